@@ -1,0 +1,73 @@
+// Counts items, and puts them into an inventory's stacks.
+import json { Json }
+
+// With this limit, all the counts in the largest file that json reads add up to less than 10^18.
+pub type Count = Int where 0 <= it <= 10_000_000_000
+pub type PositiveCount = Count where it >= 1
+
+// Some of one item: a stack in an inventory, or a letter in a mailbox.
+pub data Lot {
+  item: Text,
+  count: Count,
+  campaign: Text? = none,  // the campaign that sent this letter
+  rest: json.Unknown = json.Unknown.empty(),
+}
+
+pub Lot is Json
+
+pub spec fn count_of(lots: [Lot], item: Str) -> Int {
+  lots.sum(lot => if lot.item == item { lot.count } else { 0 })
+}
+
+// Tops up the item's stacks, and then starts new ones in the free slots. Returns what didn't fit.
+pub fn fill(
+  edit stacks: List<Lot>,
+  slots: Count,
+  item: Str,
+  count: Count,
+  limit: PositiveCount,
+) -> Count {
+  claim result <= count
+  claim every any_item: Text {
+    count_of(stacks, any_item)
+      == count_of(old stacks, any_item) + if any_item == item { count - result } else { 0 }
+  }
+
+  claim (old stacks).size <= stacks.size <= max(slots, (old stacks).size)
+  claim every at, stack in stacks {
+    (at < (old stacks).size and stack == (old stacks)[at])
+      or (stack.item == item and stack.count <= limit)
+  }
+
+  // Something overflows only if there's no room left for it.
+  claim if result > 0 {
+    stacks.size >= slots and every stack in stacks { stack.item != item or stack.count >= limit }
+  }
+
+  var left = count
+  for at in 0..stacks.size {
+    invariant every any_item: Text {
+      count_of(stacks, any_item)
+        == count_of(old stacks, any_item) + if any_item == item { count - left } else { 0 }
+    }
+
+    if stacks[at].item == item and stacks[at].count < limit {
+      added = min(left, limit - stacks[at].count)
+      stacks[at].count += added
+      left -= added
+    }
+  }
+
+  while left > 0 and stacks.size < slots {
+    invariant every any_item: Text {
+      count_of(stacks, any_item)
+        == count_of(old stacks, any_item) + if any_item == item { count - left } else { 0 }
+    }
+
+    added = min(left, limit)
+    stacks.push(Lot { item, count: added })
+    left -= added
+  }
+
+  left
+}
