@@ -19,6 +19,12 @@ pub spec fn count_of(lots: [Lot], item: Str) -> Int {
   lots.sum(lot => if lot.item == item { lot.count } else { 0 })
 }
 
+pub fn total(lots: [Lot], item: Str) -> Int {
+  claim result == count_of(lots, item)
+
+  lots.sum(lot => if lot.item == item { lot.count } else { 0 })
+}
+
 // Tops up the item's stacks, and then starts new ones in the free slots. Returns what didn't fit.
 pub fn fill(
   edit stacks: List<Lot>,

@@ -1,0 +1,50 @@
+// A player's file. Each `rest` keeps the fields that only the game knows.
+import json { Json }
+import ./stacks { Count, Lot, count_of }
+
+pub type Spent = Int where it >= 0
+pub type Balance = Int where -1_000_000_000_000_000_000 <= it <= 1_000_000_000_000_000_000
+
+// What a campaign gave of one item, and what a recall needs to tell how much of it remains.
+pub data Entry {
+  given: Count,
+  mailed: Count,
+  own_before: Balance,  // `Player.own` at the time of the gift
+  spent_before: Spent,
+  taken_back: Count = 0,
+} where mailed <= given and taken_back <= given
+
+pub data Receipt { items: Map<Text, Entry>, recalled: Bool = false }
+
+pub data Player {
+  slots: Count,
+  inventory: List<Lot>,
+  mailbox: List<Lot> = [],
+  spent: Map<Text, Spent> = Map(),       // the game's count of all that has ever left, by item
+  receipts: Map<Text, Receipt> = Map(),  // by campaign
+  rest: json.Unknown = json.Unknown.empty(),
+}
+
+pub Player is Json { is_saved = true }
+
+pub fn parse(contents: [u8]) -> Player { json.decode_saved<Player>(contents) }
+
+pub fn Player.file_text(self) -> Text { json.pretty(json.encode(self)) + "\n" }
+
+// How many of the item the player has, in the inventory and the mailbox together.
+pub spec fn held(player: Player, item: Str) -> Int {
+  count_of(player.inventory, item) + count_of(player.mailbox, item)
+}
+
+pub fn Player.spent_of(self, item: Str) -> Spent { @spent.get(item) else 0 }
+
+// What the player would hold if no campaign had given or taken anything. So only play changes it.
+// It's negative if they've used more than they had of their own.
+pub fn Player.own(self, item: Str) -> Balance {
+  var balance = stacks.total(@inventory, item) + stacks.total(@mailbox, item)
+  for _, receipt in @receipts {
+    if receipt.items.get(item) is some(entry) { balance -= entry.given - entry.taken_back }
+  }
+
+  balance
+}

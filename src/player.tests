@@ -1,0 +1,36 @@
+import json
+
+const sample = """
+  \{"name": "Ånn \\"the bold\\"", "slots": 2, "xp": 123456789012345678901234567890,
+   "position": [1.50, -0.0, 1e3], "guild": null,
+   "inventory": [\{"slot": 7, "item": "potion", "count": 12}],
+   "mailbox": [\{"item": "potion", "count": 3, "from": "bo"}],
+   "spent": \{"potion": 4},
+   "receipts": \{"jan-7": \{"recalled": false, "items": \{"potion":
+     \{"given": 5, "mailed": 0, "own_before": 14, "spent_before": 0, "taken_back": 0}}}}}
+  """
+
+test "the game's own fields and numbers are written back as they were" {
+  written = parse(sample).file_text()
+  expect json.normalize(written) == json.normalize(sample)
+  expect ["123456789012345678901234567890", "1.50", "-0.0", "1e3"].all(n => written.contains(n))
+}
+
+test "a player's own items leave out what campaigns gave" {
+  expect parse(sample).own("potion") == 10
+  expect parse(sample).own("gem") == 0
+}
+
+test "a damaged file is refused, and never read as one with no receipts" {
+  (right, wrong) = each(
+    (`"count": 12`, `"count": -1`),
+    (`"count": 12`, `"count": 10000000001`),
+    (`"inventory"`, `"bag"`),
+    (`"taken_back": 0`, `"taken_back": 6`),
+    (`"recalled"`, `"recaled"`),
+    (`"receipts": {`, `"receipts": {}, "receipts": {`),
+    (`"receipts": {`, `"receipts": null, "other": {`),
+    ("}}}}}", "}}}}"),
+  )
+  expect parse(sample.replace(right, wrong)) fails json.Error { .. }
+}
