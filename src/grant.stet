@@ -1,0 +1,83 @@
+// Adds a gift and its receipt to a player.
+import ./campaign { Gift, Portion }
+import ./player { Entry, Player, Receipt, held }
+import ./stacks { Lot }
+
+// Returns false if the player has had this campaign's gift, even if it was recalled.
+pub fn grant(edit player: Player, id: Str, gift: Gift) -> Bool {
+  // The receipt alone decides, and there's always one afterward.
+  claim result == not (old player).receipts.has(id)
+  claim player.receipts.has(id)
+  claim if not result { identical(player, old player) }
+
+  // The player gains exactly the gift, however little room they have, and the receipt says so.
+  claim if result {
+    every item: Text {
+      held(player, item) == held(old player, item) + count_in(gift, item)
+    }
+  }
+
+  claim if result {
+    every item: Text {
+      player.receipts[id].items.get(item)?.given == gift.get(item)?.count
+    }
+  }
+
+  claim keeps_limits(old player.inventory, player.inventory, gift)
+  claim player.inventory.size <= max(player.slots, (old player).inventory.size)
+
+  claim every other: Text {
+    other == id or identical(player.receipts.get(other), (old player).receipts.get(other))
+  }
+
+  claim identical(player, Player {
+    ..old player,
+    inventory: player.inventory,
+    mailbox: player.mailbox,
+    receipts: player.receipts,
+  })
+
+  if player.receipts.has(id) { return false }
+
+  var items = Map<Text, Entry>()
+  for item, portion in gift {
+    invariant every any_item: Text {
+      held(player, any_item)
+        == held(old player, any_item)
+          + if _rest.has(any_item) { 0 } else { count_in(gift, any_item) }
+    }
+
+    invariant keeps_limits(old player.inventory, player.inventory, gift)
+
+    items[item] = deliver(edit player, id, item, portion)
+  }
+
+  player.receipts[id] = Receipt { items }
+  true
+}
+
+spec fn count_in(gift: Gift, item: Str) -> Int { gift.get(item)?.count else 0 }
+
+// Each stack is either untouched, or holds one of the gift's items and is within its limit.
+spec fn keeps_limits(before: [Lot], after: [Lot], gift: Gift) -> Bool {
+  every at, stack in after {
+    (at < before.size and stack == before[at])
+      or (gift.get(stack.item) is some(portion) and stack.count <= portion.stack_limit)
+  }
+}
+
+fn deliver(edit player: Player, id: Str, item: Str, portion: Portion) -> Entry {
+  own_before = player.own(item)
+  mailed =
+    stacks.fill(edit player.inventory, player.slots, item, portion.count, portion.stack_limit)
+  if mailed > 0 {
+    player.mailbox.push(Lot { item, count: mailed, campaign: id })
+  }
+
+  Entry { given: portion.count, mailed, own_before, spent_before: player.spent_of(item) }
+}
+
+pub fn is_receipt_for(receipt: Receipt, gift: Gift) -> Bool {
+  receipt.items.size == gift.size
+    and gift.all((item, portion) => receipt.items.get(item)?.given == portion.count)
+}
