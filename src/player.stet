@@ -40,11 +40,18 @@ pub fn Player.spent_of(self, item: Str) -> Spent { @spent.get(item) else 0 }
 
 // What the player would hold if no campaign had given or taken anything. So only play changes it.
 // It's negative if they've used more than they had of their own.
-pub fn Player.own(self, item: Str) -> Balance {
-  var balance = stacks.total(@inventory, item) + stacks.total(@mailbox, item)
-  for _, receipt in @receipts {
-    if receipt.items.get(item) is some(entry) { balance -= entry.given - entry.taken_back }
-  }
+pub spec fn own_count(player: Player, item: Str) -> Int {
+  held(player, item) - player.receipts.values().sum(receipt => receipt.net_gift(item))
+}
 
-  balance
+pub fn Player.own(self, item: Str) -> Balance {
+  claim result == own_count(self, item)
+
+  from_campaigns = @receipts.values().sum(receipt => receipt.net_gift(item))
+  stacks.total(@inventory, item) + stacks.total(@mailbox, item) - from_campaigns
+}
+
+fn Receipt.net_gift(self, item: Str) -> Count {
+  entry = @items.get(item) else return 0
+  entry.given - entry.taken_back
 }

@@ -1,4 +1,4 @@
-// Counts items, and puts them into an inventory's stacks.
+// Counts items, puts them into an inventory's stacks, and takes them out again.
 import json { Json }
 
 // With this limit, all the counts in the largest file that json reads add up to less than 10^18.
@@ -76,4 +76,60 @@ pub fn fill(
   }
 
   left
+}
+
+// With no campaign, any lot of the item matches.
+fn Lot.matches(self, item: Str, campaign: Str?) -> Bool {
+  @item == item and (campaign is none or @campaign == campaign)
+}
+
+pub spec fn count_matching(lots: [Lot], item: Str, campaign: Str?) -> Int {
+  lots.sum(lot => if lot.matches(item, campaign) { lot.count } else { 0 })
+}
+
+pub fn total_from(letters: [Lot], item: Str, campaign: Str) -> Int {
+  claim result == count_matching(letters, item, campaign)
+
+  letters.sum(lot => if lot.matches(item, campaign) { lot.count } else { 0 })
+}
+
+// Takes up to `count` from the lots that match, starting at the end, and removes those that it
+// empties. Returns how many it took.
+pub fn drain(edit lots: List<Lot>, item: Str, campaign: Str?, count: Count) -> Count {
+  claim result == min(count, count_matching(old lots, item, campaign))
+  claim every any_item: Text {
+    count_of(lots, any_item)
+      == count_of(old lots, any_item) - if any_item == item { result } else { 0 }
+  }
+
+  claim only_matching_changed(old lots, lots, item, campaign)
+
+  var left = count
+  for at in reverse 0..lots.size {
+    invariant at <= lots.size and lots[..at] == (old lots)[..at]
+    invariant count - left == min(count, count_matching((old lots)[at..], item, campaign))
+    invariant every any_item: Text {
+      count_of(lots, any_item)
+        == count_of(old lots, any_item) - if any_item == item { count - left } else { 0 }
+    }
+
+    invariant only_matching_changed(old lots, lots, item, campaign)
+
+    if left > 0 and lots[at].matches(item, campaign) {
+      taken = min(left, lots[at].count)
+      left -= taken
+      if taken == lots[at].count { _ = lots.remove(at) } else { lots[at].count -= taken }
+    }
+  }
+
+  count - left
+}
+
+// Other items' letters, and other campaigns', hold as much as before.
+spec fn only_matching_changed(before: [Lot], after: [Lot], item: Str, campaign: Str?) -> Bool {
+  every other_item: Text, sender: Text {
+    if other_item != item or (campaign is some(id) and id != sender) {
+      count_matching(after, other_item, sender) == count_matching(before, other_item, sender)
+    }
+  }
 }

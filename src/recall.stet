@@ -1,0 +1,132 @@
+// Takes back what remains of a gift.
+import ./player { Entry, Player, Receipt, held, own_count }
+import ./stacks { Count, Lot, count_matching, count_of }
+
+// How much of a gift's item must still be there. The campaign's letters are plainly the gift. In a
+// stack, nothing tells its items from the player's own, so all that has gone since is counted
+// against the gift.
+spec fn remaining(player: Player, id: Str, item: Str, entry: Entry) -> Int {
+  unopened = min(entry.mailed, count_matching(player.mailbox, item, id))
+  if player.spent_of(item) < entry.spent_before { return unopened }
+  gone = max(player.spent_of(item) - entry.spent_before, entry.own_before - own_count(player, item))
+  min(max(entry.given - gone, unopened), unopened + count_of(player.inventory, item))
+}
+
+data Remains { in_mailbox: Count, in_inventory: Count }
+
+fn remains(player: Player, id: Str, item: Str, entry: Entry) -> Remains {
+  claim result.in_mailbox + result.in_inventory == remaining(player, id, item, entry)
+  claim result.in_mailbox == min(entry.mailed, count_matching(player.mailbox, item, id))
+  claim result.in_inventory <= count_of(player.inventory, item)
+
+  // A player never makes up for used gift items with their own: not by the game's count, and not
+  // by what they hold.
+  spec shortfall = entry.given - result.in_mailbox - result.in_inventory
+  claim shortfall >= 0
+  claim result.in_inventory == 0 or shortfall >= player.spent_of(item) - entry.spent_before
+  claim result.in_inventory == 0 or own_count(player, item) + shortfall >= entry.own_before
+
+  in_mailbox = min(entry.mailed, stacks.total_from(player.mailbox, item, id))
+  spent_since = player.spent_of(item) - entry.spent_before
+
+  // The game has reset its count, so any amount may have been used.
+  if spent_since < 0 { return Remains { in_mailbox, in_inventory: 0 } }
+
+  gone = max(spent_since, entry.own_before - player.own(item))
+  unpacked = entry.given - in_mailbox
+  Remains {
+    in_mailbox,
+    in_inventory: min(max(unpacked - gone, 0), stacks.total(player.inventory, item)),
+  }
+}
+
+// Returns false if the player never had the gift, or if it has been recalled already.
+pub fn recall(edit player: Player, id: Str) -> Bool {
+  claim result == ((old player).receipts.get(id) is some(receipt) and not receipt.recalled)
+  claim if not result { identical(player, old player) }
+
+  // The receipt stays, so neither the gift nor its recall can happen again.
+  claim if result {
+    player.receipts.get(id) is some(receipt) and receipt.recalled
+  }
+
+  // The player loses exactly what remained, and the receipt says how much that was.
+  claim if result {
+    every item: Text {
+      held(player, item) == held(old player, item) - taken_back(player.receipts[id].items, item)
+    }
+  }
+
+  claim if result {
+    every item: Text {
+      is_settled(old player, id, (old player).receipts[id].items, player.receipts[id].items, item)
+    }
+  }
+
+  // Other campaigns keep their letters and their receipts.
+  claim keeps_other_letters(old player.mailbox, player.mailbox, id)
+  claim every other: Text {
+    other == id or identical(player.receipts.get(other), (old player).receipts.get(other))
+  }
+
+  claim identical(player, Player {
+    ..old player,
+    inventory: player.inventory,
+    mailbox: player.mailbox,
+    receipts: player.receipts,
+  })
+
+  receipt = player.receipts.get(id) else return false
+  if receipt.recalled { return false }
+
+  var inventory = player.inventory, mailbox = player.mailbox, items = Map<Text, Entry>()
+  for item, entry in receipt.items {
+    invariant every any_item: Text {
+      count_of(inventory, any_item) + count_of(mailbox, any_item)
+        == held(player, any_item) - taken_back(items, any_item)
+    }
+
+    invariant every any_item: Text {
+      if _rest.has(any_item) {
+        not items.has(any_item)
+          and count_of(inventory, any_item) == count_of(player.inventory, any_item)
+          and count_matching(mailbox, any_item, id) == count_matching(player.mailbox, any_item, id)
+      } else {
+        is_settled(player, id, receipt.items, items, any_item)
+      }
+    }
+
+    invariant keeps_other_letters(player.mailbox, mailbox, id)
+
+    found = remains(player, id, item, entry)
+    from_mailbox = stacks.drain(edit mailbox, item, id, found.in_mailbox)
+    from_inventory = stacks.drain(edit inventory, item, none, found.in_inventory)
+    items[item] = Entry { ..entry, taken_back: from_mailbox + from_inventory }
+  }
+
+  player.inventory = inventory
+  player.mailbox = mailbox
+  player.receipts[id] = Receipt { items, recalled: true }
+  true
+}
+
+spec fn taken_back(items: Map<Text, Entry>, item: Str) -> Int { items.get(item)?.taken_back else 0 }
+
+spec fn is_settled(
+  player: Player,
+  id: Str,
+  before: Map<Text, Entry>,
+  after: Map<Text, Entry>,
+  item: Str,
+) -> Bool {
+  entry = before.get(item) else return not after.has(item)
+  after.get(item) is some(settled)
+    and settled.given == entry.given
+    and settled.taken_back == remaining(player, id, item, entry)
+}
+
+spec fn keeps_other_letters(before: [Lot], after: [Lot], id: Str) -> Bool {
+  every item: Text, other: Text {
+    other == id or count_matching(after, item, other) == count_matching(before, item, other)
+  }
+}
