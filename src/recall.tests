@@ -78,3 +78,98 @@ test "after the game resets its count, only the letter is taken" {
   player.spent = Map()
   expect player.take_back("a") == 19
 }
+
+// The model knows what a player's file can't: where each potion came from.
+type Source = own | first | second
+type Sender = Source where it is not :own
+type Few = Int where 1 <= it <= 30
+
+type Step =
+  | give(Sender, Few)
+  | recall(Sender)
+  | drink(Source)
+  | earn
+  | get_letter(Few)
+  | draw_from_letter
+  | lose_letter
+
+data Potions { carried: List<Source> = [], letters: List<Source> = [] }
+
+fn Potions.from(self, source: Source) -> Int { (@carried + @letters).count(each => each == source) }
+
+// The game's way to add a potion, which returns false if there's no room.
+fn Player.pick_up(edit self) -> Bool {
+  if edit @inventory.first_where(stack => stack.count < 20) is some(stack) {
+    stack.count += 1
+    return true
+  }
+
+  if @inventory.size == @slots { return false }
+  @inventory.push(Lot { item: "potion", count: 1 })
+  true
+}
+
+fn sender_of(letter: Lot) -> Source {
+  Source.from_name(letter.campaign else "own") else panic("only sources send letters")
+}
+
+fn remove_one(edit potions: List<Source>, source: Source) -> Bool {
+  _ = potions.remove(potions.find(source) else return false)
+  true
+}
+
+test "however a player plays, a recall takes only potions from that gift" (steps: List<Step>) {
+  var player = Player { ..ann(), slots: 2 }
+  var model = Potions { carried: List.filled(10, Source.own) }
+  var given = Map<Source, Int>(), recalled = Set<Source>(), untouched = Set<Source>()
+  for step in steps + [Step.recall(:first), Step.recall(:second)] {
+    match step {
+      :give(sender, count) => if not given.has(sender) {
+        player.give(sender.name, count)
+        fitted = min(count, 40 - model.carried.size)
+        model.carried.grow_by(fitted, sender)
+        model.letters.grow_by(count - fitted, sender)
+        given[sender] = count
+        untouched.add(sender)
+      }
+      :recall(sender) => if given.has(sender) and not recalled.has(sender) {
+        recalled.add(sender)
+        taken = player.take_back(sender.name)
+        expect taken <= model.from(sender)
+        if untouched.has(sender) { expect taken == given[sender] }
+        for _ in 0..taken {
+          _ = remove_one(edit model.letters, sender) or remove_one(edit model.carried, sender)
+        }
+      }
+      :drink(source) => if remove_one(edit model.carried, source) {
+        player.drink(1)
+        player.inventory.retain(stack => stack.count > 0)
+        untouched.clear()
+      }
+      :earn => if player.pick_up() { model.carried.push(:own) }
+      :get_letter(count) => {
+        player.mailbox.push(Lot { item: "potion", count })
+        model.letters.grow_by(count, :own)
+      }
+      :draw_from_letter => if not player.mailbox.is_empty() and player.pick_up() {
+        sender = sender_of(player.mailbox[0])
+        player.mailbox[0].count -= 1
+        player.mailbox.retain(letter => letter.count > 0)
+        expect remove_one(edit model.letters, sender)
+        model.carried.push(sender)
+      }
+      :lose_letter => if player.mailbox.pop() is some(letter) {
+        player.spent.get_or_insert("potion", 0) += letter.count
+        for _ in 0..letter.count { expect remove_one(edit model.letters, sender_of(letter)) }
+        untouched.clear()
+      }
+    }
+
+    expect player.inventory.size <= 2 and player.inventory.all(stack => stack.count <= 20)
+    expect player.inventory.sum(stack => stack.count) == model.carried.size
+    for source in Source.all {
+      mailed = player.mailbox.filter(letter => sender_of(letter) == source)
+      expect mailed.sum(letter => letter.count) == model.letters.count(each => each == source)
+    }
+  }
+}
