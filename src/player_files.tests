@@ -1,0 +1,68 @@
+import json
+import system { FakeDisk }
+
+const ann = `{"slots": 1, "inventory": []}`
+
+fn disk() -> FakeDisk {
+  var fake = FakeDisk.new()
+  for name in ["ann.json", ".hidden.json", "notes.txt"] { fake.files["players/{name}"] = ann.bytes }
+  fake
+}
+
+with Fs, Disk, FileInfo, FileControl = disk()
+
+fn players() -> io.Folder { io.Folder.open_to_edit("players") }
+
+fn add_slot() -> Outcome {
+  update(players(), "ann", (edit found) => {
+    found.slots += 1
+    true
+  })
+}
+
+test "only visible .json files are players" { expect names(players()) == ["ann"] }
+
+test "a change is saved" {
+  expect add_slot() is :changed(_)
+  expect player.parse(io.read("players/ann.json")).slots == 2
+}
+
+test "a file that's in use is left alone until it's free" {
+  way = each("flock", "shared flock", "fcntl", "open")
+  game = if way.contains("flock") {
+    players().open("ann.json")
+  } else {
+    io.open_to_write("players/ann.json")
+  }
+
+  if way.contains("flock") { game.lock(shared: way == "shared flock") }
+  if way == "fcntl" { expect Disk.lock(game.handle, 0, 1, :exclusive) is :done }
+
+  expect add_slot() is :busy
+  expect update(players(), "ann", _ => false) is :unchanged(_)
+  expect io.read_text("players/ann.json") == ann
+
+  _ = take game
+  expect add_slot() is :changed(_)
+}
+
+test "a half-written file is busy while it's locked, and damaged after that" {
+  io.save("players/ann.json", `{"slo`)
+  game = players().open("ann.json")
+  game.lock()
+  expect add_slot() is :busy
+  game.unlock()
+  expect add_slot() fails json.Error { .. }
+}
+
+test "a lock on a file that has been replaced doesn't count" {
+  stale = players().open("ann.json")
+  io.save("players/ann.json", ann)
+  expect not try_lock(players(), "ann.json", stale)
+}
+
+test "a full disk leaves the file as it was" {
+  Fs.free_bytes = 0
+  expect add_slot() fails io.Error { reason: :full, .. }
+  expect io.read_text("players/ann.json") == ann
+}
