@@ -1,0 +1,27 @@
+// Goes through the players, and comes back to those who were busy.
+import tasks
+
+const pause = 1s
+
+// Calls `visit` for each name, and again for those that it returned false for, until `wait` has
+// passed since the first round ended. Returns the names that are still put off.
+pub fn visit_all<E>(names: [Text], wait: Duration, visit: fn(Str) -> Bool fails E) -> List<Text> {
+  var put_off = round(names, visit)
+  began = Clock.monotonic()
+  while not put_off.is_empty() {
+    time_left = wait - (Clock.monotonic() - began)
+    if time_left <= 0s or tasks.sleep(min(pause, time_left)) is not :woke { break }
+    put_off = round(put_off, visit)
+  }
+
+  put_off
+}
+
+fn round<E>(names: [Text], visit: fn(Str) -> Bool fails E) -> List<Text> {
+  var put_off = List<Text>()
+  for name in names {
+    if not visit(name) { put_off.push(name) }
+  }
+
+  put_off
+}

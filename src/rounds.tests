@@ -1,0 +1,22 @@
+// Returns the visits and those left over, when "a" is busy for some time.
+fn visits(busy_for: Duration, wait: Duration) -> (Text, List<Text>) {
+  began = Clock.monotonic()
+  var visited = ""
+  left = visit_all(["a", "b"], wait, name => {
+    visited.add(name)
+    name != "a" or Clock.monotonic() - began >= busy_for
+  })
+
+  (visited, left)
+}
+
+test "a busy player holds up nobody, and is tried again each second" {
+  expect visits(0s, 1m) == ("ab", [])
+  expect visits(1.5s, 1m) == ("abaa", [])
+}
+
+test "the last try comes when the wait is over" {
+  expect visits(1h, 0s) == ("ab", ["a"])
+  expect visits(1h, 2.5s) == ("abaaa", ["a"])
+  expect visits(2.4s, 2.5s) == ("abaaa", [])
+}
