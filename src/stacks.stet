@@ -2,8 +2,10 @@
 import json { Json }
 
 // With this limit, all the counts in the largest file that json reads add up to less than 10^18.
-pub type Count = Int where 0 <= it <= 10_000_000_000
-pub type PositiveCount = Count where it >= 1
+const max_count = 10_000_000_000
+
+pub type Count = Int where 0 <= it <= max_count
+pub type PositiveCount = Int where 1 <= it <= max_count
 
 // Some of one item: a stack in an inventory, or a letter in a mailbox.
 pub data Lot {

@@ -1,0 +1,4 @@
+player,lost_minutes
+ann,180
+bo,30
+cy,5

@@ -1,0 +1,1 @@
+{"name": "Cy", "slots": 8, "inventory": []}

@@ -1,0 +1,43 @@
+// What a run did, and how that's shown.
+import csv
+import ./player { Entry, Receipt }
+
+// `receipts` has those of earlier runs too, so a resumed run's table is the whole campaign's.
+pub data Report {
+  receipts: Map<Text, Receipt> = Map(),
+  changed: Int = 0,
+  failed: Int = 0,
+  busy: List<Text> = [],
+}
+
+data Line { player: Text, item: Text, entry: Entry }
+
+fn Report.lines(self) -> List<Line> {
+  var lines = List<Line>()
+  for player in @receipts.keys().sorted() {
+    for item, entry in @receipts[player].items { lines.push(Line { player, item, entry }) }
+  }
+
+  lines
+}
+
+// Players choose their own names, so a spreadsheet mustn't take one for a formula.
+fn new_table(header: [Text]) -> csv.Writer {
+  var writer = csv.Writer.for_people(',', line_ending: :lf)
+  writer.write_row(header)
+  writer
+}
+
+pub fn Report.gift_table(self) -> Text {
+  var writer = new_table(["player", "item", "given", "mailed"])
+  for line in @lines() {
+    writer.write_row([line.player, line.item, "{line.entry.given}", "{line.entry.mailed}"])
+  }
+
+  writer.take_text()
+}
+
+pub fn Report.summary(self, verb: Str) -> Text {
+  earlier = @receipts.size - @changed
+  "{@changed} {verb}, {earlier} done earlier, {@busy.size} busy, {@failed} failed"
+}
