@@ -1,4 +1,5 @@
 // These tests run the real main on a simulated machine.
+import file_details
 import io
 import tasks
 import server/scenarios {
@@ -115,4 +116,52 @@ test "a reader that goes away doesn't stop the gifts" with scenarios {
     expect process.wait_for_exit(1m) == 1
     expect_paid_once()
   })
+}
+
+const progress_file = "players/.compensate/jan-7.progress"
+
+type Mishap = deleted | lists_everyone | overwritten(List<u8>) | is_a_folder | links_to_a_player
+
+test "everyone is paid once, whatever happens to the progress file" (mishap: Mishap)
+    with scenarios {
+  with_tool(() => {
+    while_playing("ann", () => {
+      expect run_command("{grant_command} --wait 0s").exit_code == 3
+    })
+
+    expect read_file(progress_file) == "bo\n"
+    scenarios.remove_file(progress_file)
+    match mishap {
+      :deleted => {}
+      :lists_everyone => write_file(progress_file, "ann\nbo\ncy\n")
+      :overwritten(contents) => write_file(progress_file, contents)
+      :is_a_folder => write_file("{progress_file}/x", "")
+      :links_to_a_player => main_host().run_function(() => {
+        file_details.make_symlink("../cy.json", "players/.compensate/jan-7.progress")
+      })
+    }
+
+    run = run_command(grant_command)
+    expect run.exit_code == 0 and run.stdout == gift_table
+    expect_paid_once()
+  })
+}
+
+test "a player who's restored from before the gift gets it again" with scenarios {
+  with_tool(() => {
+    expect run_command(grant_command).exit_code == 0
+    write_file("players/ann.json", newcomer)
+    expect run_command(grant_command).stderr.contains("1 granted, 1 done earlier")
+    expect_paid_once()
+  })
+}
+
+test "a second run of a campaign gives way to the first" with scenarios {
+  with_tool(() => while_playing("ann", () => {
+    first = start_command("{grant_command} --wait 5s")
+    _ = tasks.sleep(1s)
+    second = run_command(grant_command)
+    expect second.exit_code == 2 and second.stderr.contains("another run")
+    expect first.wait_for_exit(1m) == 3
+  }))
 }
