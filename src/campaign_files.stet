@@ -16,3 +16,17 @@ pub fn lock(players: io.Folder, id: Str, wait: Duration) -> io.File {
 
   file
 }
+
+pub fn has_begun(players: io.Folder, id: Str) -> Bool { players.exists(path(id, "lock")) }
+
+// Receipts protect only those who were paid. This mark keeps a mistaken gift from the rest.
+pub fn mark_recalled(players: io.Folder, id: Str) {
+  players.make_folders(folder)
+  players.save(path(id, "recalled"), "")
+}
+
+pub fn fail_if_recalled(players: io.Folder, id: Str) {
+  if players.exists(path(id, "recalled")) {
+    fail error.other("campaign {id} has been recalled, so a new gift needs a new id")
+  }
+}

@@ -1,4 +1,5 @@
-// Runs a campaign over a folder of players.
+// Runs a campaign, or its recall, over a folder of players.
+import error
 import io
 import system
 import ./campaign { Campaign, Gift }
@@ -6,21 +7,31 @@ import ./campaign_files
 import ./grant
 import ./player_files { Outcome }
 import ./progress
+import ./recall
 import ./report { Report }
 import ./roster { Roster }
 import ./rounds
+
+// A grant notices a recall before its next player, so this is ample time for it to stop.
+const grant_stop_time = 10s
 
 pub fn say(message: Str) { Log.line("compensate: {system.unquoted_line(message)}") }
 
 pub fn grant_all(players: io.Folder, terms: Campaign, lost: Roster, wait: Duration) -> Report {
   _lock = campaign_files.lock(players, terms.id, 0s)
+  campaign_files.fail_if_recalled(players, terms.id)
   gifts = eligible_gifts(terms, lost)
   say("{gifts.size} of {lost.size.with_noun("listed player", "listed players")} eligible")
 
   names = gifts.keys()
   var report = Report {}, so_far = progress.load(players, terms.id, names)
   busy = rounds.visit_all(so_far.unpaid_first(names), wait, name => {
-    is_finished = grant_one(players, name, terms.id, gifts[name], edit report)
+    campaign_files.fail_if_recalled(players, terms.id)
+    gift = gifts[name]
+    is_finished = record_grant(edit report, name, terms.id, gift, () => {
+      player_files.update(players, name, (edit found) => grant.grant(edit found, terms.id, gift))
+    })
+
     if report.receipts.has(name) { so_far.add(players, name) }
     is_finished
   })
@@ -41,26 +52,72 @@ fn eligible_gifts(terms: Campaign, lost: Roster) -> Map<Text, Gift> {
   gifts
 }
 
-// Returns false if the player is busy.
-fn grant_one(players: io.Folder, name: Str, id: Str, gift: Gift, edit report: Report) -> Bool {
-  outcome = player_files.update(
-    players,
-    name,
-    (edit found) => grant.grant(edit found, id, gift),
-  ) catch e {
+pub fn recall_all(players: io.Folder, id: Str, wait: Duration) -> Report {
+  fail_if_unknown(players, id)
+  campaign_files.mark_recalled(players, id)
+  _lock = campaign_files.lock(players, id, grant_stop_time)
+
+  // The lost-time list may have changed since the grant, so this goes by the receipts.
+  var report = Report {}
+  busy = rounds.visit_all(player_files.names(players), wait, name => {
+    record(edit report, name, id, () => {
+      player_files.update(players, name, (edit found) => recall.recall(edit found, id))
+    })
+  })
+
+  players.sync()
+  Report { ..report, busy }
+}
+
+// A mistyped id mustn't look like a recall that succeeded.
+fn fail_if_unknown(players: io.Folder, id: Str) {
+  if campaign_files.has_begun(players, id) { return }
+  for name in player_files.names(players) {
+    found = player_files.load(players, name) catch e {
+      say("{name}: {e}")
+      continue
+    }
+
+    if found.receipts.has(id) { return }
+  }
+
+  fail error.other("found no sign of campaign {id} in this folder")
+}
+
+// Makes one attempt at a player, and adds how it went to the report. Returns false if they're busy.
+fn record<E: Shown>(
+  edit report: Report,
+  name: Str,
+  id: Str,
+  attempt: fn() -> Outcome fails E,
+) -> Bool {
+  outcome = attempt() catch e {
     add_failure(edit report, name, "{e}")
     return true
   }
 
   (:changed(found) | :unchanged(found)) = outcome else return false
   if outcome is :changed(_) { report.changed += 1 }
-  if grant.is_receipt_for(found.receipts[id], gift) {
-    report.receipts[name] = found.receipts[id]
-  } else {
+  if found.receipts.get(id) is some(receipt) { report.receipts[name] = receipt }
+  true
+}
+
+// Like `record`, but it's a failure if the player's receipt is for another gift than this one, as
+// when an id is reused or the terms are edited.
+fn record_grant<E: Shown>(
+  edit report: Report,
+  name: Str,
+  id: Str,
+  gift: Gift,
+  attempt: fn() -> Outcome fails E,
+) -> Bool {
+  is_finished = record(edit report, name, id, attempt)
+  if report.receipts.get(name) is some(receipt) and not grant.is_receipt_for(receipt, gift) {
+    _ = report.receipts.swap_remove(name)
     add_failure(edit report, name, "has had a different gift from this campaign")
   }
 
-  true
+  is_finished
 }
 
 fn add_failure(edit report: Report, name: Str, reason: Str) {

@@ -11,6 +11,7 @@ import ./roster
 // Gives each player their compensation for an outage, exactly once.
 type Command =
   | grant(players: cli.File, campaign: cli.File, lost_time: cli.File, Options)  // give the gifts
+  | recall(players: cli.File, id: campaign.CampaignId, Options)  // take back what remains of them
 
 data Options {
   wait: Duration = 30s,  // how long to keep trying busy players
@@ -28,6 +29,10 @@ fn run(command: Command) -> u8 {
       (terms, lost) = (read_campaign(campaign_file), read_roster(lost_time_file))
       report = commands.grant_all(io.Folder.open_to_edit(folder.path()), terms, lost, options.wait)
       finish(report, "granted", report.gift_table())
+    }
+    :recall(folder, id, options) => {
+      report = commands.recall_all(io.Folder.open_to_edit(folder.path()), id, options.wait)
+      finish(report, "recalled", report.shortfall_table())
     }
   }
 }

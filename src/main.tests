@@ -165,3 +165,68 @@ test "a second run of a campaign gives way to the first" with scenarios {
     expect first.wait_for_exit(1m) == 3
   }))
 }
+
+const recall_command = "recall players jan-7"
+const shortfall_header = "player,item,given,taken_back,shortfall\n"
+
+fn drink(name: Str, count: stacks.Count) {
+  var playing = saved(name)
+  playing.inventory[0].count -= count
+  playing.spent.get_or_insert("potion", 0) += count
+  write_file("players/{name}.json", playing.file_text())
+}
+
+test "a recall reports its shortfalls, and a second takes nothing more" with scenarios {
+  with_tool(() => {
+    expect run_command(grant_command).exit_code == 0
+    drink("bo", 3)
+    for counts in ["2 recalled, 0 done earlier", "0 recalled, 2 done earlier"] {
+      expect run_command(recall_command) == CommandResult {
+        stdout: "{shortfall_header}bo,potion,5,2,3\n",
+        stderr: "compensate: {counts}, 0 busy, 0 failed\n",
+      }
+
+      expect potions("ann") == 10 and potions("bo") == 10
+      expect read_file("players/cy.json") == newcomer
+    }
+  })
+}
+
+test "a recall puts off a busy player, unless they never had the gift" with scenarios {
+  with_tool(() => {
+    expect run_command(grant_command).exit_code == 0
+    while_playing("ann", () => {
+      expect run_command("{recall_command} --wait 2s").exit_code == 3
+      expect potions("ann") == 40 and potions("bo") == 10
+    })
+
+    while_playing("cy", () => { expect run_command(recall_command).exit_code == 0 })
+    expect potions("ann") == 10
+  })
+}
+
+test "a recall stops a running grant, which can't be resumed" with scenarios {
+  with_tool(() => {
+    while_playing("ann", () => {
+      granting = start_command("{grant_command} --wait 1h")
+      _ = tasks.sleep(2s)
+      expect run_command(recall_command).exit_code == 0
+      expect granting.wait_for_exit(1s) == 2
+    })
+
+    again = run_command(grant_command)
+    expect again.exit_code == 2 and again.stderr.contains("has been recalled")
+    expect potions("ann") == 10 and potions("bo") == 10
+  })
+}
+
+test "a mistyped id is refused, but the receipts are enough for a real one" with scenarios {
+  with_tool(() => {
+    expect run_command(grant_command).exit_code == 0
+    main_host().run_function(() => io.remove_tree("players/.compensate"))
+    mistyped = run_command("recall players jan-8")
+    expect mistyped.exit_code == 2 and mistyped.stderr.contains("no sign of campaign")
+    expect run_command(recall_command).exit_code == 0
+    expect potions("ann") == 10 and potions("bo") == 10
+  })
+}

@@ -19,9 +19,11 @@ pub fn names(players: io.Folder) -> List<Text> {
   found
 }
 
+pub fn load(players: io.Folder, name: Str) -> Player { player.parse(players.read("{name}.json")) }
+
 // Says what `update` would do if the player weren't busy. It takes no lock, and saves nothing.
 pub fn preview(players: io.Folder, name: Str, change: fn(edit Player) -> Bool) -> Outcome {
-  var found = player.parse(players.read("{name}.json"))
+  var found = load(players, name)
   if change(edit found) { :changed(found) } else { :unchanged(found) }
 }
 

@@ -37,6 +37,18 @@ pub fn Report.gift_table(self) -> Text {
   writer.take_text()
 }
 
+pub fn Report.shortfall_table(self) -> Text {
+  var writer = new_table(["player", "item", "given", "taken_back", "shortfall"])
+  for line in @lines() {
+    (given, taken) = (line.entry.given, line.entry.taken_back)
+    if taken < given {
+      writer.write_row([line.player, line.item, "{given}", "{taken}", "{given - taken}"])
+    }
+  }
+
+  writer.take_text()
+}
+
 pub fn Report.summary(self, verb: Str) -> Text {
   earlier = @receipts.size - @changed
   "{@changed} {verb}, {earlier} done earlier, {@busy.size} busy, {@failed} failed"

@@ -28,5 +28,9 @@ expect_text err '1 granted, 1 done earlier'
 expect_text out 'ann,potion,30,25'
 [ "$(stat -c %a players/ann.json)" = 640 ]
 
+sed -i 's/"count": 7/"count": 4/' players/bo.json
+expect_exit 0 "$PROGRAM" recall players jan-7
+printf 'player,item,given,taken_back,shortfall\nbo,potion,5,2,3\n' | diff - out
+
 expect_exit 2 "$PROGRAM" grant missing jan-7.json lost.csv
 expect_text err 'no such file or folder'
