@@ -21,8 +21,6 @@ pub fn grant_all(players: io.Folder, terms: Campaign, lost: Roster, wait: Durati
   _lock = campaign_files.lock(players, terms.id, 0s)
   campaign_files.fail_if_recalled(players, terms.id)
   gifts = eligible_gifts(terms, lost)
-  say("{gifts.size} of {lost.size.with_noun("listed player", "listed players")} eligible")
-
   names = gifts.keys()
   var report = Report {}, so_far = progress.load(players, terms.id, names)
   busy = rounds.visit_all(so_far.unpaid_first(names), wait, name => {
@@ -43,12 +41,27 @@ pub fn grant_all(players: io.Folder, terms: Campaign, lost: Roster, wait: Durati
   Report { ..report, busy }
 }
 
+pub fn preview_grant(players: io.Folder, terms: Campaign, lost: Roster) -> Report {
+  claim never uses files except [files.read]
+
+  campaign_files.fail_if_recalled(players, terms.id)
+  var report = Report {}
+  for name, gift in eligible_gifts(terms, lost) {
+    _ = record_grant(edit report, name, terms.id, gift, () => {
+      player_files.preview(players, name, (edit found) => grant.grant(edit found, terms.id, gift))
+    })
+  }
+
+  report
+}
+
 fn eligible_gifts(terms: Campaign, lost: Roster) -> Map<Text, Gift> {
   var gifts = Map<Text, Gift>()
   for name, minutes in lost {
     if terms.gift_for(minutes) is some(gift) { gifts[name] = gift }
   }
 
+  say("{gifts.size} of {lost.size.with_noun("listed player", "listed players")} eligible")
   gifts
 }
 
@@ -67,6 +80,20 @@ pub fn recall_all(players: io.Folder, id: Str, wait: Duration) -> Report {
 
   players.sync()
   Report { ..report, busy }
+}
+
+pub fn preview_recall(players: io.Folder, id: Str) -> Report {
+  claim never uses files except [files.read]
+
+  fail_if_unknown(players, id)
+  var report = Report {}
+  for name in player_files.names(players) {
+    _ = record(edit report, name, id, () => {
+      player_files.preview(players, name, (edit found) => recall.recall(edit found, id))
+    })
+  }
+
+  report
 }
 
 // A mistyped id mustn't look like a recall that succeeded.

@@ -15,6 +15,7 @@ type Command =
 
 data Options {
   wait: Duration = 30s,  // how long to keep trying busy players
+  dry_run: Bool,         // show what would happen, and change nothing
 }
 
 Command is cli.Cli
@@ -27,12 +28,27 @@ fn run(command: Command) -> u8 {
   match command {
     :grant(folder, campaign_file, lost_time_file, options) => {
       (terms, lost) = (read_campaign(campaign_file), read_roster(lost_time_file))
-      report = commands.grant_all(io.Folder.open_to_edit(folder.path()), terms, lost, options.wait)
-      finish(report, "granted", report.gift_table())
+      report = if options.dry_run {
+        commands.preview_grant(io.Folder.open_to_read(folder.path()), terms, lost)
+      } else {
+        commands.grant_all(io.Folder.open_to_edit(folder.path()), terms, lost, options.wait)
+      }
+
+      finish(
+        report,
+        if options.dry_run { "would be granted" } else { "granted" },
+        report.gift_table(),
+      )
     }
     :recall(folder, id, options) => {
-      report = commands.recall_all(io.Folder.open_to_edit(folder.path()), id, options.wait)
-      finish(report, "recalled", report.shortfall_table())
+      report = if options.dry_run {
+        commands.preview_recall(io.Folder.open_to_read(folder.path()), id)
+      } else {
+        commands.recall_all(io.Folder.open_to_edit(folder.path()), id, options.wait)
+      }
+
+      verb = if options.dry_run { "would be recalled" } else { "recalled" }
+      finish(report, verb, report.shortfall_table())
     }
   }
 }

@@ -230,3 +230,18 @@ test "a mistyped id is refused, but the receipts are enough for a real one" with
     expect potions("ann") == 10 and potions("bo") == 10
   })
 }
+
+fn every_file() -> Map<Text, List<u8>> { main_host().edit_disk(disk => copy disk.files) }
+
+test "a dry run prints what the real one will, and changes no file" with scenarios {
+  with_tool(() => {
+    for command in [grant_command, recall_command] {
+      before = every_file()
+      dry = run_command("{command} --dry-run")
+      expect dry.exit_code == 0 and dry.stderr.contains("2 would be")
+      expect every_file() == before
+      expect run_command(command).stdout == dry.stdout
+      drink("bo", 3)
+    }
+  })
+}
