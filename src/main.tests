@@ -1,6 +1,7 @@
 // These tests run the real main on a simulated machine.
 import file_details
 import io
+import sim
 import tasks
 import server/scenarios {
   CommandResult, main_host, read_file, run_command, start_command, write_file,
@@ -243,5 +244,78 @@ test "a dry run prints what the real one will, and changes no file" with scenari
       expect run_command(command).stdout == dry.stdout
       drink("bo", 3)
     }
+  })
+}
+
+fn expect_all_or_nothing() {
+  for (name, paid) in [("ann", 40), ("bo", 15)] {
+    has_gift = saved(name).receipts.get("jan-7") is some(receipt) and not receipt.recalled
+    expect potions(name) == if has_gift { paid } else { 10 }
+  }
+}
+
+test "after a kill, a power cut or a failing disk, a second run pays the rest" with scenarios {
+  with_tool(() => {
+    first = simulate(() => run_command(grant_command))
+    expect_all_or_nothing()
+    if first.exit_code == 0 { expect_paid_once() }
+
+    second = run_command(grant_command)
+    expect second.exit_code == 0 and second.stdout == gift_table
+    scenarios.power_loss()
+    expect_paid_once()
+  })
+}
+
+test "after a kill, a power cut or a failing disk, a second recall takes the rest" with scenarios {
+  with_tool(() => {
+    expect run_command(grant_command).exit_code == 0
+    _ = simulate(() => run_command(recall_command))
+    expect_all_or_nothing()
+
+    expect run_command(recall_command).stdout == shortfall_header
+    scenarios.power_loss()
+    expect potions("ann") == 10 and potions("bo") == 10
+    expect run_command(grant_command).exit_code == 2
+  })
+}
+
+// Starts a grant, pauses it at one of its file operations, and calls `other` there.
+fn during_grant(other: concurrent fn()) {
+  last = 120
+  operation = each(1..=last)
+  (_, interruption) =
+    sim.pause_at_file_operation(operation, 3s, () => run_command(grant_command), _ => other())
+  if operation == last { expect interruption is none }  // So no operation was left out.
+  if interruption is none { other() }
+}
+
+test "two campaigns at once both pay everyone" with scenarios {
+  with_tool(() => {
+    write_file("jan-8.json", terms.replace("jan-7", "jan-8"))
+    during_grant(() => {
+      expect run_command("grant players jan-8.json lost.csv").exit_code == 0
+    })
+
+    expect potions("ann") == 70 and potions("bo") == 20
+  })
+}
+
+test "two runs of one campaign pay once, even if its lock file is deleted" with scenarios {
+  with_tool(() => {
+    during_grant(() => {
+      main_host().run_function(() => io.remove("players/.compensate/jan-7.lock"))
+      expect run_command(grant_command).exit_code == 0
+    })
+
+    expect_paid_once()
+  })
+}
+
+test "a recall during a grant leaves nobody with the gift" with scenarios {
+  with_tool(() => {
+    write_file("players/.compensate/jan-7.lock", "")  // An earlier run was killed as it began.
+    during_grant(() => { expect run_command(recall_command).exit_code == 0 })
+    expect potions("ann") == 10 and potions("bo") == 10
   })
 }
