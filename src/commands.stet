@@ -61,7 +61,7 @@ fn eligible_gifts(terms: Campaign, lost: Roster) -> Map<Text, Gift> {
     if terms.gift_for(minutes) is some(gift) { gifts[name] = gift }
   }
 
-  say("{gifts.size} of {lost.size.with_noun("listed player", "listed players")} eligible")
+  say("{gifts.size} of {lost.size} listed players eligible")
   gifts
 }
 
