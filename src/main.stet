@@ -4,9 +4,23 @@ import error
 import io
 import system
 import ./campaign
+import ./campaign_files
 import ./commands { say }
+import ./player_files
+import ./progress
 import ./report { Report }
 import ./roster
+
+// Only `player_files.update` changes a player. The others keep the tool's own files.
+claim never uses files except [
+  files.read,
+  io.Folder.open_to_edit,
+  io.Folder.sync,
+  player_files.update,
+  campaign_files.lock,
+  campaign_files.mark_recalled,
+  progress.Progress.save,
+]
 
 // Gives each player their compensation for an outage, exactly once.
 type Command =

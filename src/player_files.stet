@@ -30,6 +30,11 @@ pub fn preview(players: io.Folder, name: Str, change: fn(edit Player) -> Bool) -
 // Saves the player if `change` returns true, which may be called twice. The gift and its receipt
 // are in one file, so a single rename makes both or neither.
 pub fn update(players: io.Folder, name: Str, change: fn(edit Player) -> Bool) -> Outcome {
+  // A file is saved at most once, and only after it was locked.
+  claim io.Folder.save.calls.size <= 1
+  claim before io.Folder.save(_, saved, _, _, _) { try_lock(file_name: saved) returned true }
+  claim if succeeds { (result is :changed(_)) == (io.Folder.save returned _) }
+
   // A player who needs nothing isn't locked or waited for. If this look fails, the game may be
   // halfway through a write, so only the read under the lock can say that the file is damaged.
   first_look = preview(players, name, change) catch _ { Outcome.busy }
@@ -48,6 +53,8 @@ pub fn update(players: io.Folder, name: Str, change: fn(edit Player) -> Bool) ->
 
 // Returns false if another program is using the file. The locks last until `file` is closed.
 fn try_lock(players: io.Folder, file_name: Str, file: io.File) -> Bool {
+  claim if succeeds and result { io.File.lock returned _ and Disk.lock returned :done }
+
   file.lock(wait: 0s) catch io.Error { reason: :busy, .. } { return false }
 
   // On Linux, flock and fcntl locks don't see each other, so this takes one of each.
