@@ -26,7 +26,9 @@ pub fn mark_recalled(players: io.Folder, id: Str) {
 }
 
 pub fn fail_if_recalled(players: io.Folder, id: Str) {
-  if players.exists(path(id, "recalled")) {
-    fail error.other("campaign {id} has been recalled, so a new gift needs a new id")
-  }
+  if players.exists(path(id, "recalled")) { fail recalled_error(id) }
+}
+
+pub fn recalled_error(id: Str) -> error.Error {
+  error.other("campaign {id} has been recalled, so a new gift needs a new id")
 }

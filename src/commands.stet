@@ -139,7 +139,11 @@ fn record_grant<E: Shown>(
   attempt: fn() -> Outcome fails E,
 ) -> Bool {
   is_finished = record(edit report, name, id, attempt)
-  if report.receipts.get(name) is some(receipt) and not grant.is_receipt_for(receipt, gift) {
+  receipt = report.receipts.get(name) else return is_finished
+
+  // The mark of the recall has been deleted.
+  if receipt.recalled { fail campaign_files.recalled_error(id) }
+  if not grant.is_receipt_for(receipt, gift) {
     _ = report.receipts.swap_remove(name)
     add_failure(edit report, name, "has had a different gift from this campaign")
   }

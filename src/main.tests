@@ -221,6 +221,20 @@ test "a recall stops a running grant, which can't be resumed" with scenarios {
   })
 }
 
+test "a recalled receipt stops a grant, even if the tool's own files are gone" with scenarios {
+  with_tool(() => {
+    while_playing("bo", () => {
+      expect run_command("{grant_command} --wait 0s").exit_code == 3
+    })
+
+    expect run_command(recall_command).exit_code == 0
+    main_host().run_function(() => io.remove_tree("players/.compensate"))
+    again = run_command(grant_command)
+    expect again.exit_code == 2 and again.stderr.contains("has been recalled")
+    expect potions("ann") == 10 and potions("bo") == 10
+  })
+}
+
 test "a mistyped id is refused, but the receipts are enough for a real one" with scenarios {
   with_tool(() => {
     expect run_command(grant_command).exit_code == 0
