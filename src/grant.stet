@@ -1,7 +1,7 @@
 // Adds a gift and its receipt to a player.
 import ./campaign { Gift, Portion }
-import ./player { Entry, Player, Receipt, held }
-import ./stacks { Lot }
+import ./player { Entry, Player, Receipt, held, own_count }
+import ./stacks { Lot, count_matching }
 
 // Returns false if the player has had this campaign's gift, even if it was recalled.
 pub fn grant(edit player: Player, id: Str, gift: Gift) -> Bool {
@@ -20,6 +20,13 @@ pub fn grant(edit player: Player, id: Str, gift: Gift) -> Bool {
   claim if result {
     every item: Text {
       player.receipts[id].items.get(item)?.given == gift.get(item)?.count
+    }
+  }
+
+  // The receipt has the facts that a recall relies on.
+  claim if result {
+    every item, entry in player.receipts[id].items {
+      is_accurate(entry, old player, player, id, item)
     }
   }
 
@@ -47,6 +54,15 @@ pub fn grant(edit player: Player, id: Str, gift: Gift) -> Bool {
           + if _rest.has(any_item) { 0 } else { count_in(gift, any_item) }
     }
 
+    invariant every any_item: Text {
+      if items.get(any_item) is some(entry) {
+        not _rest.has(any_item) and is_accurate(entry, old player, player, id, any_item)
+      } else {
+        count_matching(player.mailbox, any_item, id)
+          == count_matching(old player.mailbox, any_item, id)
+      }
+    }
+
     invariant keeps_limits(old player.inventory, player.inventory, gift)
 
     items[item] = deliver(edit player, id, item, portion)
@@ -57,6 +73,13 @@ pub fn grant(edit player: Player, id: Str, gift: Gift) -> Bool {
 }
 
 spec fn count_in(gift: Gift, item: Str) -> Int { gift.get(item)?.count else 0 }
+
+spec fn is_accurate(entry: Entry, before: Player, after: Player, id: Str, item: Str) -> Bool {
+  entry.own_before == own_count(before, item)
+    and entry.spent_before == before.spent_of(item)
+    and entry.mailed
+      == count_matching(after.mailbox, item, id) - count_matching(before.mailbox, item, id)
+}
 
 // Each stack is either untouched, or holds one of the gift's items and is within its limit.
 spec fn keeps_limits(before: [Lot], after: [Lot], gift: Gift) -> Bool {
