@@ -27,3 +27,21 @@ SPEC.md names no game, so these were decided here. Check them against the real o
    shortfall.
 5. A busy player's file is left alone, and no file is ever half written.
 6. Nothing else that a player has is changed.
+
+## Other rules
+- A stack that's already over its limit, or an inventory that's over its slots, is left so.
+- Stacks match by `item` alone, whatever other fields they have.
+- A player who's listed twice, a bad row or an unknown field in the campaign stops the run before
+  anyone is paid.
+- Players can be added to the list and the campaign run again. One whose receipt is for a different
+  gift than the terms now give gets nothing more, and counts as failed.
+- A player whose file is restored from before the gift is paid by the next run.
+- A player's file that's missing, damaged or a symbolic link is reported, and never made or mended.
+- A saved file is indented afresh, and the game's own fields come after the tool's.
+- A count in a stack, a letter or a reward is at most 10,000,000,000.
+- A recall looks at every visible `.json` file in the folder, and refuses an id that it finds no
+  sign of.
+- A recall stops a running grant of its campaign, and that id can't be granted again.
+- A recall takes its letters first, and then from the last stacks. A shortfall is never collected
+  later, and doesn't change the exit code.
+- If an item's `spent` count has gone down since the gift, a recall takes only the letters.
