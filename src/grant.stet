@@ -63,6 +63,12 @@ pub fn grant(edit player: Player, id: Str, gift: Gift) -> Bool {
       }
     }
 
+    // Each item that's done is in the receipt. Without this, the proof takes a long search.
+    invariant every any_item: Text {
+      items.get(any_item)?.given
+        == if _rest.has(any_item) { none } else { gift.get(any_item)?.count }
+    }
+
     invariant keeps_limits(old player.inventory, player.inventory, gift)
 
     items[item] = deliver(edit player, id, item, portion)

@@ -96,8 +96,6 @@ pub fn recall(edit player: Player, id: Str) -> Bool {
       }
     }
 
-    invariant keeps_other_letters(player.mailbox, mailbox, id)
-
     found = remains(player, id, item, entry)
     from_mailbox = stacks.drain(edit mailbox, item, id, found.in_mailbox)
     from_inventory = stacks.drain(edit inventory, item, none, found.in_inventory)

@@ -54,11 +54,6 @@ pub fn fill(
 
   var left = count
   for at in 0..stacks.size {
-    invariant every any_item: Text {
-      count_of(stacks, any_item)
-        == count_of(old stacks, any_item) + if any_item == item { count - left } else { 0 }
-    }
-
     if stacks[at].item == item and stacks[at].count < limit {
       added = min(left, limit - stacks[at].count)
       stacks[at].count += added
@@ -67,11 +62,6 @@ pub fn fill(
   }
 
   while left > 0 and stacks.size < slots {
-    invariant every any_item: Text {
-      count_of(stacks, any_item)
-        == count_of(old stacks, any_item) + if any_item == item { count - left } else { 0 }
-    }
-
     added = min(left, limit)
     stacks.push(Lot { item, count: added })
     left -= added
@@ -109,13 +99,9 @@ pub fn drain(edit lots: List<Lot>, item: Str, campaign: Str?, count: Count) -> C
   var left = count
   for at in reverse 0..lots.size {
     invariant at <= lots.size and lots[..at] == (old lots)[..at]
-    invariant count - left == min(count, count_matching((old lots)[at..], item, campaign))
-    invariant every any_item: Text {
-      count_of(lots, any_item)
-        == count_of(old lots, any_item) - if any_item == item { count - left } else { 0 }
-    }
 
-    invariant only_matching_changed(old lots, lots, item, campaign)
+    // The lots from `at` on have given all that they could.
+    invariant count - left == min(count, count_matching((old lots)[at..], item, campaign))
 
     if left > 0 and lots[at].matches(item, campaign) {
       taken = min(left, lots[at].count)
