@@ -1,6 +1,7 @@
 // These tests run the real main on a simulated machine.
 import file_details
 import io
+import json
 import sim
 import tasks
 import server/scenarios {
@@ -12,7 +13,8 @@ import ./stacks
 const terms = `{"id": "jan-7", "minimum_minutes": 10, "rewards": {"potion": {"per_hour": 10, "max": 50, "stack_limit": 20}}}`
 const newcomer = `{"slots": 1, "inventory": [{"item": "potion", "count": 10}]}`
 const grant_command = "grant players jan-7.json lost.csv"
-const gift_table = "player,item,given,mailed\nann,potion,30,20\nbo,potion,5,0\n"
+const gift_header = "player,item,given,mailed\n"
+const gift_table = "{gift_header}ann,potion,30,20\nbo,potion,5,0\n"
 
 fn with_tool(scene: fn()) {
   files: [(Str, [u8])] = [
@@ -243,6 +245,88 @@ test "a mistyped id is refused, but the receipts are enough for a real one" with
     expect mistyped.exit_code == 2 and mistyped.stderr.contains("no sign of campaign")
     expect run_command(recall_command).exit_code == 0
     expect potions("ann") == 10 and potions("bo") == 10
+  })
+}
+
+fn inventory_text(name: Str) -> Text { json.encode(saved(name).inventory) }
+
+test "a grant and its recall leave a player's rare items alone" with scenarios {
+  stacks_before = `[{"item":"potion","count":5},{"item":"potion","count":12,"quality":"rare"}]`
+  with_tool(() => {
+    write_file("lost.csv", "player,lost_minutes\nann,120\n")
+    write_file("players/ann.json", `{"slots": 2, "inventory": ` + stacks_before + "}")
+    granted = run_command(grant_command)
+    stacks_between = inventory_text("ann")
+    recalled = run_command(recall_command)
+    expect inventory_text("ann") == stacks_before and saved("ann").mailbox.is_empty()
+    expect stacks_between == stacks_before.replace(`"count":5`, `"count":20`)
+    expect granted.exit_code == 0 and granted.stdout == "{gift_header}ann,potion,20,5\n"
+    expect recalled.exit_code == 0 and recalled.stdout == shortfall_header
+  })
+}
+
+test "a recall takes the gift, and not a special item that was earned later" with scenarios {
+  enchanted = `{"item":"sword","count":1,"enchant":"fire"}`
+  with_tool(() => {
+    write_file(
+      "jan-7.json",
+      `{"id": "jan-7", "rewards": {"sword": {"per_hour": 1, "max": 1, "stack_limit": 1}}}`,
+    )
+    write_file("players/ann.json", `{"slots": 2, "inventory": []}`)
+    expect run_command(grant_command).exit_code == 0
+    var playing = saved("ann")
+    playing.inventory.push(json.decode<stacks.Lot>(enchanted))
+    write_file("players/ann.json", playing.file_text())
+    expect run_command(recall_command).stdout == shortfall_header
+    expect inventory_text("ann") == "[{enchanted}]"
+  })
+}
+
+test "a field of any value makes a stack special, and it still takes a slot" with scenarios {
+  value = each("false", "null", "0", `""`, "[]", `{}`)
+  special = `{"item":"potion","count":3,"bound":` + value + "}"
+  with_tool(() => {
+    write_file("lost.csv", "player,lost_minutes\nbo,180\n")
+    write_file("players/bo.json", `{"slots": 2, "inventory": [` + special + "]}")
+    run = run_command(grant_command)
+    expect run.exit_code == 0 and run.stdout == "{gift_header}bo,potion,30,10\n"
+    expect inventory_text("bo") == "[{special}," + `{"item":"potion","count":20}]`
+  })
+}
+
+test "a receipt that's already saved stops a second gift, and is recalled" with scenarios {
+  (name, contents, shortfalls, stacks_after) = each(
+    // The gift has become special.
+    (
+      "cy",
+      `{"slots": 5, "inventory": [{"item": "sword", "count": 1, "enchant": "fire"}], "receipts": {"jan-7": {"items": {"sword": {"given": 1, "mailed": 0, "own_before": 0, "spent_before": 0, "taken_back": 0}}, "recalled": false}}}`,
+      "cy,sword,1,0,1\n",
+      `[{"item":"sword","count":1,"enchant":"fire"}]`,
+    ),
+    // The receipt counted a special stack, so the recall errs in the player's favor.
+    (
+      "di",
+      `{"slots": 5, "inventory": [{"item": "potion", "count": 11}, {"item": "potion", "count": 4, "quality": "rare"}], "receipts": {"jan-7": {"items": {"potion": {"given": 10, "mailed": 0, "own_before": 5, "spent_before": 0, "taken_back": 0}}, "recalled": false}}}`,
+      "di,potion,10,6,4\n",
+      `[{"item":"potion","count":5},{"item":"potion","count":4,"quality":"rare"}]`,
+    ),
+    // `campaign` doesn't make a stack special, and nothing makes a letter so.
+    (
+      "ed",
+      `{"slots": 1, "inventory": [{"item": "potion", "count": 20, "campaign": "jan-7"}], "mailbox": [{"item": "potion", "count": 10, "campaign": "jan-7", "read": true}], "receipts": {"jan-7": {"items": {"potion": {"given": 30, "mailed": 30, "own_before": 0, "spent_before": 0, "taken_back": 0}}, "recalled": false}}}`,
+      "",
+      "[]",
+    ),
+  )
+  with_tool(() => {
+    write_file("lost.csv", "player,lost_minutes\n{name},60\n")
+    write_file("players/{name}.json", contents)
+    expect run_command(grant_command).stderr.contains(" 0 granted")
+    expect read_file("players/{name}.json") == contents
+
+    run = run_command(recall_command)
+    expect run.exit_code == 0 and run.stdout == shortfall_header + shortfalls
+    expect inventory_text(name) == stacks_after and saved(name).mailbox.is_empty()
   })
 }
 
