@@ -1,7 +1,7 @@
 // Adds a gift and its receipt to a player.
 import ./campaign { Gift, Portion }
 import ./player { Entry, Player, Receipt, held, own_count }
-import ./stacks { Lot, count_matching }
+import ./stacks { Lot, count_matching, special_stacks }
 
 // Returns false if the player has had this campaign's gift, even if it was recalled.
 pub fn grant(edit player: Player, id: Str, gift: Gift) -> Bool {
@@ -29,6 +29,9 @@ pub fn grant(edit player: Player, id: Str, gift: Gift) -> Bool {
       is_accurate(entry, old player, player, id, item)
     }
   }
+
+  // No special stack is changed, removed or added.
+  claim identical(special_stacks(player.inventory), special_stacks(old player.inventory))
 
   claim keeps_limits(old player.inventory, player.inventory, gift)
   claim player.inventory.size <= max(player.slots, (old player).inventory.size)

@@ -1,6 +1,8 @@
 // Takes back what remains of a gift.
+import ./campaign { Gift }
+import ./grant
 import ./player { Entry, Player, Receipt, held, own_count }
-import ./stacks { Count, Lot, count_matching, count_of }
+import ./stacks { Count, Lot, count_matching, count_of, count_ordinary, special_stacks }
 
 // How much of a gift's item must still be there. The campaign's letters are plainly the gift. In a
 // stack, nothing tells its items from the player's own, so all that has gone since is counted
@@ -63,6 +65,9 @@ pub fn recall(edit player: Player, id: Str) -> Bool {
     }
   }
 
+  // No special stack is changed, removed or added.
+  claim identical(special_stacks(player.inventory), special_stacks(old player.inventory))
+
   // Other campaigns keep their letters and their receipts.
   claim keeps_other_letters(old player.mailbox, player.mailbox, id)
   claim every other: Text {
@@ -106,6 +111,22 @@ pub fn recall(edit player: Player, id: Str) -> Bool {
   player.mailbox = mailbox
   player.receipts[id] = Receipt { items, recalled: true }
   true
+}
+
+// With no play in between, a recall leaves as many ordinary items of each kind as there were before
+// the grant, both in the inventory and in the mailbox. This is only here to be proved.
+pub fn recall_undoes_grant(before: Player, id: Str, gift: Gift, item: Str) -> ProofOnly<Bool> {
+  require not before.receipts.has(id)
+
+  claim result
+
+  var after = copy before
+  _ = grant.grant(edit after, id, gift)
+  _ = recall(edit after, id)
+  proof_only(
+    count_ordinary(after.inventory, item) == count_ordinary(before.inventory, item)
+      and count_of(after.mailbox, item) == count_of(before.mailbox, item),
+  )
 }
 
 spec fn taken_back(items: Map<Text, Entry>, item: Str) -> Int { items.get(item)?.taken_back else 0 }

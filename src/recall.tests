@@ -1,3 +1,4 @@
+import json
 import ./campaign { Portion }
 import ./grant
 import ./stacks { Lot }
@@ -77,6 +78,86 @@ test "after the game resets its count, only the letter is taken" {
   player.give("a", 30)
   player.spent = Map()
   expect player.take_back("a") == 19
+}
+
+table Fields         | text: Str                          | is_special: Bool {
+  plain              | ""                                 | false
+  campaign           | `,"campaign":"a"`                  | false
+  rare               | `,"quality":"rare"`                | true
+  null_valued        | `,"bound":null`                    | true
+  rare_with_campaign | `,"campaign":"a","quality":"rare"` | true
+}
+
+type Item = potion | gem
+type Amount = Int where 0 <= it <= 30
+data Sample { item: Item, count: Amount, fields: Fields }
+
+fn lots(samples: [Sample]) -> List<Lot> {
+  samples.map(
+    sample => json.decode<Lot>(
+      "\{\"item\":\"{sample.item.name}\",\"count\":{sample.count}{sample.fields.text}}"
+    )
+  )
+}
+
+fn special_lots(samples: [Sample]) -> List<Lot> {
+  lots(samples.filter(sample => sample.fields.is_special))
+}
+
+test "whatever special stacks come and go, a recall keeps them and undoes the grant" (
+  carried: List<Sample>,
+  letters: List<Sample>,
+  free_slots: Amount,
+  portions: List<(Item, Few, Few)>,
+  later: List<Sample>?,
+) {
+  gift = Map.of(
+    portions,
+    ((item, count, stack_limit)) => ("{item.name}", Portion { count, stack_limit }),
+  )
+  var player = Player {
+    slots: carried.size + free_slots,
+    inventory: lots(carried),
+    mailbox: lots(letters),
+  }
+
+  var special = special_lots(carried)
+  expect grant.grant(edit player, "a", gift)
+  expect player.inventory.filter(stack => special.has(stack)) == special
+
+  if later is some(samples) {
+    player.inventory.retain(stack => not special.has(stack))
+    special = special_lots(samples)
+    player.inventory.extend(special)
+  }
+
+  expect recall(edit player, "a")
+  expect player.inventory.filter(stack => special.has(stack)) == special
+  expect player.mailbox == lots(letters)
+  for item in Item.all {
+    before = carried.filter(sample => sample.item == item and not sample.fields.is_special)
+    after = player.inventory.filter(stack => stack.item == item.name and not special.has(stack))
+    expect after.sum(stack => stack.count) == before.sum(sample => sample.count)
+  }
+}
+
+test "what has become special isn't made up from the player's own items" {
+  improved = each(1..=15)
+  rare = lots([Sample { item: :potion, count: improved, fields: :rare }])
+  var player = Player { ..ann(), slots: 2 }
+  player.give("a", 5)
+  player.inventory[0].count -= improved
+  player.inventory.extend(rare)
+  expect player.take_back("a") == max(5 - improved, 0)
+  expect player.inventory == [Lot { item: "potion", count: min(10, 15 - improved) }] + rare
+}
+
+test "a letter counts toward what a player holds, whatever fields it has" {
+  letters = lots([Sample { item: :potion, count: 3, fields: each(Fields.all) }])
+  var player = Player { ..ann(), mailbox: letters }
+  player.give("a", 5)
+  player.mailbox.clear()
+  expect player.take_back("a") == 2
 }
 
 // The model knows what a player's file can't: where each potion came from.

@@ -17,6 +17,15 @@ pub data Lot {
 
 pub Lot is Json
 
+// A stack is special if it has any of the game's own fields. This doesn't apply to letters.
+pub spec fn special_stacks(stacks: [Lot]) -> [Lot] {
+  stacks.filter(stack => stack.rest != json.Unknown.empty())
+}
+
+pub spec fn count_ordinary(stacks: [Lot], item: Str) -> Int {
+  stacks.sum(stack => if stack.item == item and stack.rest == json.Unknown.empty() { stack.count } else { 0 })
+}
+
 pub spec fn count_of(lots: [Lot], item: Str) -> Int {
   lots.sum(lot => if lot.item == item { lot.count } else { 0 })
 }
