@@ -1,7 +1,7 @@
 // Adds a gift and its receipt to a player.
 import ./campaign { Gift, Portion }
 import ./player { Entry, Player, Receipt, held, own_count }
-import ./stacks { Lot, count_matching, special_stacks }
+import ./stacks { Lot, count_matching, count_of, special_stacks }
 
 // Returns false if the player has had this campaign's gift, even if it was recalled.
 pub fn grant(edit player: Player, id: Str, gift: Gift) -> Bool {
@@ -24,6 +24,7 @@ pub fn grant(edit player: Player, id: Str, gift: Gift) -> Bool {
   }
 
   // The receipt has the facts that a recall relies on.
+  claim if result { not player.receipts[id].recalled }
   claim if result {
     every item, entry in player.receipts[id].items {
       is_accurate(entry, old player, player, id, item)
@@ -62,7 +63,8 @@ pub fn grant(edit player: Player, id: Str, gift: Gift) -> Bool {
         not _rest.has(any_item) and is_accurate(entry, old player, player, id, any_item)
       } else {
         count_matching(player.mailbox, any_item, id)
-          == count_matching(old player.mailbox, any_item, id)
+            == count_matching(old player.mailbox, any_item, id)
+          and count_of(player.mailbox, any_item) == count_of(old player.mailbox, any_item)
       }
     }
 
@@ -86,6 +88,8 @@ spec fn count_in(gift: Gift, item: Str) -> Int { gift.get(item)?.count else 0 }
 spec fn is_accurate(entry: Entry, before: Player, after: Player, id: Str, item: Str) -> Bool {
   entry.own_before == own_count(before, item)
     and entry.spent_before == before.spent_of(item)
+    and entry.taken_back == 0
+    and entry.mailed == count_of(after.mailbox, item) - count_of(before.mailbox, item)
     and entry.mailed
       == count_matching(after.mailbox, item, id) - count_matching(before.mailbox, item, id)
 }

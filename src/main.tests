@@ -248,7 +248,8 @@ test "a mistyped id is refused, but the receipts are enough for a real one" with
   })
 }
 
-fn inventory_text(name: Str) -> Text { json.encode(saved(name).inventory) }
+// This leaves out the spaces that the game's fields get when a saved file is indented.
+fn inventory_text(name: Str) -> Text { json.encode(saved(name).inventory).replace(": ", ":") }
 
 test "a grant and its recall leave a player's rare items alone" with scenarios {
   stacks_before = `[{"item":"potion","count":5},{"item":"potion","count":12,"quality":"rare"}]`

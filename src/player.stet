@@ -1,6 +1,6 @@
 // A player's file. Each `rest` keeps the fields that only the game knows.
 import json { Json }
-import ./stacks { Count, Lot, count_of }
+import ./stacks { Count, Lot, count_of, count_ordinary }
 
 pub type Spent = Int where it >= 0
 pub type Balance = Int where -1_000_000_000_000_000_000 <= it <= 1_000_000_000_000_000_000
@@ -31,9 +31,9 @@ pub fn parse(contents: [u8]) -> Player { json.decode_saved<Player>(contents) }
 
 pub fn Player.file_text(self) -> Text { json.pretty(json.encode(self)) + "\n" }
 
-// How many of the item the player has, in the inventory and the mailbox together.
+// How many of the item the player has, in ordinary stacks and letters together.
 pub spec fn held(player: Player, item: Str) -> Int {
-  count_of(player.inventory, item) + count_of(player.mailbox, item)
+  count_ordinary(player.inventory, item) + count_of(player.mailbox, item)
 }
 
 pub fn Player.spent_of(self, item: Str) -> Spent { @spent.get(item) else 0 }
@@ -48,7 +48,7 @@ pub fn Player.own(self, item: Str) -> Balance {
   claim result == own_count(self, item)
 
   from_campaigns = @receipts.values().sum(receipt => receipt.net_gift(item))
-  stacks.total(@inventory, item) + stacks.total(@mailbox, item) - from_campaigns
+  stacks.total_ordinary(@inventory, item) + stacks.total(@mailbox, item) - from_campaigns
 }
 
 fn Receipt.net_gift(self, item: Str) -> Count {

@@ -16,8 +16,9 @@ test "the game's own fields and numbers are written back as they were" {
   expect ["123456789012345678901234567890", "1.50", "-0.0", "1e3"].all(n => written.contains(n))
 }
 
-test "a player's own items leave out what campaigns gave" {
-  expect parse(sample).own("potion") == 10
+test "a player's own items leave out what campaigns gave, and special stacks" {
+  expect parse(sample.replace(`"slot": 7, `, "")).own("potion") == 10
+  expect parse(sample).own("potion") == -2
   expect parse(sample).own("gem") == 0
 }
 

@@ -5,13 +5,13 @@ import ./player { Entry, Player, Receipt, held, own_count }
 import ./stacks { Count, Lot, count_matching, count_of, count_ordinary, special_stacks }
 
 // How much of a gift's item must still be there. The campaign's letters are plainly the gift. In a
-// stack, nothing tells its items from the player's own, so all that has gone since is counted
-// against the gift.
+// stack, nothing tells its items from the player's own, so all that has gone or become special
+// since is counted against the gift.
 spec fn remaining(player: Player, id: Str, item: Str, entry: Entry) -> Int {
   unopened = min(entry.mailed, count_matching(player.mailbox, item, id))
   if player.spent_of(item) < entry.spent_before { return unopened }
   gone = max(player.spent_of(item) - entry.spent_before, entry.own_before - own_count(player, item))
-  min(max(entry.given - gone, unopened), unopened + count_of(player.inventory, item))
+  min(max(entry.given - gone, unopened), unopened + count_ordinary(player.inventory, item))
 }
 
 data Remains { in_mailbox: Count, in_inventory: Count }
@@ -19,7 +19,7 @@ data Remains { in_mailbox: Count, in_inventory: Count }
 fn remains(player: Player, id: Str, item: Str, entry: Entry) -> Remains {
   claim result.in_mailbox + result.in_inventory == remaining(player, id, item, entry)
   claim result.in_mailbox == min(entry.mailed, count_matching(player.mailbox, item, id))
-  claim result.in_inventory <= count_of(player.inventory, item)
+  claim result.in_inventory <= count_ordinary(player.inventory, item)
 
   // A player never makes up for used gift items with their own: not by the game's count, and not
   // by what they hold.
@@ -38,7 +38,7 @@ fn remains(player: Player, id: Str, item: Str, entry: Entry) -> Remains {
   unpacked = entry.given - in_mailbox
   Remains {
     in_mailbox,
-    in_inventory: min(max(unpacked - gone, 0), stacks.total(player.inventory, item)),
+    in_inventory: min(max(unpacked - gone, 0), stacks.total_ordinary(player.inventory, item)),
   }
 }
 
@@ -65,6 +65,14 @@ pub fn recall(edit player: Player, id: Str) -> Bool {
     }
   }
 
+  // The mailbox loses just the campaign's unopened letters.
+  claim if result {
+    every item: Text {
+      count_of(player.mailbox, item)
+        == count_of(old player.mailbox, item) - still_mailed(old player, id, item)
+    }
+  }
+
   // No special stack is changed, removed or added.
   claim identical(special_stacks(player.inventory), special_stacks(old player.inventory))
 
@@ -87,18 +95,24 @@ pub fn recall(edit player: Player, id: Str) -> Bool {
   var inventory = player.inventory, mailbox = player.mailbox, items = Map<Text, Entry>()
   for item, entry in receipt.items {
     invariant every any_item: Text {
-      count_of(inventory, any_item) + count_of(mailbox, any_item)
+      count_ordinary(inventory, any_item) + count_of(mailbox, any_item)
         == held(player, any_item) - taken_back(items, any_item)
     }
 
     invariant every any_item: Text {
       if _rest.has(any_item) {
         not items.has(any_item)
-          and count_of(inventory, any_item) == count_of(player.inventory, any_item)
+          and count_ordinary(inventory, any_item) == count_ordinary(player.inventory, any_item)
           and count_matching(mailbox, any_item, id) == count_matching(player.mailbox, any_item, id)
       } else {
         is_settled(player, id, receipt.items, items, any_item)
       }
+    }
+
+    invariant every any_item: Text {
+      count_of(mailbox, any_item)
+        == count_of(player.mailbox, any_item)
+          - if _rest.has(any_item) { 0 } else { still_mailed(player, id, any_item) }
     }
 
     found = remains(player, id, item, entry)
@@ -122,6 +136,7 @@ pub fn recall_undoes_grant(before: Player, id: Str, gift: Gift, item: Str) -> Pr
 
   var after = copy before
   _ = grant.grant(edit after, id, gift)
+  prove own_count(after, item) == own_count(before, item)
   _ = recall(edit after, id)
   proof_only(
     count_ordinary(after.inventory, item) == count_ordinary(before.inventory, item)
@@ -130,6 +145,12 @@ pub fn recall_undoes_grant(before: Player, id: Str, gift: Gift, item: Str) -> Pr
 }
 
 spec fn taken_back(items: Map<Text, Entry>, item: Str) -> Int { items.get(item)?.taken_back else 0 }
+
+spec fn still_mailed(player: Player, id: Str, item: Str) -> Int {
+  receipt = player.receipts.get(id) else return 0
+  entry = receipt.items.get(item) else return 0
+  min(entry.mailed, count_matching(player.mailbox, item, id))
+}
 
 spec fn is_settled(
   player: Player,

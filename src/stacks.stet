@@ -17,15 +17,6 @@ pub data Lot {
 
 pub Lot is Json
 
-// A stack is special if it has any of the game's own fields. This doesn't apply to letters.
-pub spec fn special_stacks(stacks: [Lot]) -> [Lot] {
-  stacks.filter(stack => stack.rest != json.Unknown.empty())
-}
-
-pub spec fn count_ordinary(stacks: [Lot], item: Str) -> Int {
-  stacks.sum(stack => if stack.item == item and stack.rest == json.Unknown.empty() { stack.count } else { 0 })
-}
-
 pub spec fn count_of(lots: [Lot], item: Str) -> Int {
   lots.sum(lot => if lot.item == item { lot.count } else { 0 })
 }
@@ -36,7 +27,28 @@ pub fn total(lots: [Lot], item: Str) -> Int {
   lots.sum(lot => if lot.item == item { lot.count } else { 0 })
 }
 
-// Tops up the item's stacks, and then starts new ones in the free slots. Returns what didn't fit.
+// A stack is special if it has any of the game's own fields, and otherwise it's ordinary. This
+// doesn't apply to letters.
+fn Lot.is_ordinary(self, item: Str) -> Bool { @item == item and @rest == json.Unknown.empty() }
+
+pub spec fn special_stacks(stacks: [Lot]) -> [Lot] {
+  stacks.filter(stack => stack.rest != json.Unknown.empty())
+}
+
+pub spec fn count_ordinary(stacks: [Lot], item: Str) -> Int {
+  stacks.sum(stack => {
+    if stack.item == item and stack.rest == json.Unknown.empty() { stack.count } else { 0 }
+  })
+}
+
+pub fn total_ordinary(stacks: [Lot], item: Str) -> Int {
+  claim result == count_ordinary(stacks, item)
+
+  stacks.sum(stack => if stack.is_ordinary(item) { stack.count } else { 0 })
+}
+
+// Tops up the item's ordinary stacks, and then starts new ones in the free slots. Returns what
+// didn't fit.
 pub fn fill(
   edit stacks: List<Lot>,
   slots: Count,
@@ -46,10 +58,11 @@ pub fn fill(
 ) -> Count {
   claim result <= count
   claim every any_item: Text {
-    count_of(stacks, any_item)
-      == count_of(old stacks, any_item) + if any_item == item { count - result } else { 0 }
+    count_ordinary(stacks, any_item)
+      == count_ordinary(old stacks, any_item) + if any_item == item { count - result } else { 0 }
   }
 
+  claim identical(special_stacks(stacks), special_stacks(old stacks))
   claim (old stacks).size <= stacks.size <= max(slots, (old stacks).size)
   claim every at, stack in stacks {
     (at < (old stacks).size and stack == (old stacks)[at])
@@ -58,12 +71,13 @@ pub fn fill(
 
   // Something overflows only if there's no room left for it.
   claim if result > 0 {
-    stacks.size >= slots and every stack in stacks { stack.item != item or stack.count >= limit }
+    stacks.size >= slots
+      and every stack in stacks { not stack.is_ordinary(item) or stack.count >= limit }
   }
 
   var left = count
   for at in 0..stacks.size {
-    if stacks[at].item == item and stacks[at].count < limit {
+    if stacks[at].is_ordinary(item) and stacks[at].count < limit {
       added = min(left, limit - stacks[at].count)
       stacks[at].count += added
       left -= added
@@ -79,9 +93,9 @@ pub fn fill(
   left
 }
 
-// With no campaign, any lot of the item matches.
+// With a campaign, its letters of the item match. With none, the item's ordinary stacks do.
 fn Lot.matches(self, item: Str, campaign: Str?) -> Bool {
-  @item == item and (campaign is none or @campaign == campaign)
+  if campaign is none { @is_ordinary(item) } else { @item == item and @campaign == campaign }
 }
 
 pub spec fn count_matching(lots: [Lot], item: Str, campaign: Str?) -> Int {
@@ -104,6 +118,13 @@ pub fn drain(edit lots: List<Lot>, item: Str, campaign: Str?, count: Count) -> C
   }
 
   claim only_matching_changed(old lots, lots, item, campaign)
+  claim if campaign is none { identical(special_stacks(lots), special_stacks(old lots)) }
+  claim if campaign is none {
+    every any_item: Text {
+      count_ordinary(lots, any_item)
+        == count_ordinary(old lots, any_item) - if any_item == item { result } else { 0 }
+    }
+  }
 
   var left = count
   for at in reverse 0..lots.size {
