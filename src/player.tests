@@ -16,6 +16,17 @@ test "the game's own fields and numbers are written back as they were" {
   expect ["123456789012345678901234567890", "1.50", "-0.0", "1e3"].all(n => written.contains(n))
 }
 
+test "a stack or a letter is written back as it was, less a null campaign" (value: json.Sample) {
+  campaign = each("", `, "campaign": null`, `, "campaign": ""`, `, "campaign": "jan-7"`)
+  field = each("", ", \"quality\": {json.encode(value.tree())}")
+  lots = "[\{\"item\": \"potion\", \"count\": 0{campaign}{field}}]"
+  written = parse("\{\"slots\": 1, \"inventory\": {lots}, \"mailbox\": {lots}}").file_text()
+  expected = lots.replace(`, "campaign": null`, "")
+  for place in ["inventory", "mailbox"] {
+    expect json.normalize(json.parse(written).at(place).json()) == json.normalize(expected)
+  }
+}
+
 test "a player's own items leave out what campaigns gave, and special stacks" {
   expect parse(sample.replace(`"slot": 7, `, "")).own("potion") == 10
   expect parse(sample).own("potion") == -2
