@@ -1,22 +1,12 @@
 # Notes
 
 ## Open questions
-SPEC.md names no game, so these were decided here. Check them against the real one.
-
-1. **What is a player's file?** One JSON file for each player, in one folder. The game has to keep
-   the `receipts` field when it saves.
-2. **What is a locked file?** One with an flock or an fcntl write lock on it, or that's open for
-   writing. A save puts a new file at the name, so once the game has its lock, it has to check that
-   the name still leads to the file that it locked, and open it again if not.
-3. **Where does lost playing time come from?** From a list that the crew supplies, in minutes.
-4. **What remains of a gift, once it's mixed into a stack?** Only what must still be there,
-   whichever items the player used. So all that they've used since counts against the gift, and if
-   they have two gifts of one item, against both. This needs the game to keep a `spent` count for
-   each item. Without one, only a drop in what the player holds can be seen, and items that were
-   used and then earned again look like the gift.
-5. **Does a gift take free slots?** Yes, after it has filled the existing stacks.
-6. **Is a letter a stack?** No. One letter carries all of an item's overflow, and the mailbox has
-   no limit, so a typo in a campaign can't bury a player in letters.
+1. **Can the game add to `spent` when an item becomes special?** If it doesn't, a player who
+   enchants a gift sword and then earns an ordinary one has the same file as one who kept the gift
+   and earned an enchanted sword. A recall takes the ordinary sword from both.
+2. **Does the game put `"campaign": null` or `stet_version` on a stack or a letter?** We assume not.
+   A null `campaign` and `"stet_version": 1` are read as no field, so a save leaves them out, even
+   of a special stack. Any other `stet_version` makes the file count as damaged.
 
 ## Rules that must always hold
 1. Every eligible player gets a campaign's gift exactly once, whatever happens to the progress
@@ -27,10 +17,15 @@ SPEC.md names no game, so these were decided here. Check them against the real o
    shortfall.
 5. A busy player's file is left alone, and no file is ever half written.
 6. Nothing else that a player has is changed.
+7. No grant or recall changes or removes a special stack.
+8. A grant that's recalled with no play in between leaves the player as many ordinary items of each
+   kind as before.
 
 ## Other rules
 - A stack that's already over its limit, or an inventory that's over its slots, is left so.
-- Stacks match by `item` alone, whatever other fields they have.
+- A player is busy if their file has an flock or an fcntl write lock on it, or is open for writing.
+- One letter carries all of an item's overflow, whatever the stack limit. The mailbox has no limit.
+- If a player has two gifts of one item, what they've used since counts against both.
 - A player who's listed twice, a bad row or an unknown field in the campaign stops the run before
   anyone is paid.
 - Players can be added to the list and the campaign run again. One whose receipt is for a different
