@@ -1,6 +1,6 @@
 // Adds a gift and its receipt to a player.
 import ./campaign { Gift, Portion }
-import ./player { Entry, Player, Receipt, held, own_count }
+import ./player { Entry, Player, Receipt, held, own_count, spent_count }
 import ./stacks { Lot, count_matching, count_of, special_stacks }
 
 // Returns false if the player has had this campaign's gift, even if it was recalled.
@@ -87,7 +87,7 @@ spec fn count_in(gift: Gift, item: Str) -> Int { gift.get(item)?.count else 0 }
 
 spec fn is_accurate(entry: Entry, before: Player, after: Player, id: Str, item: Str) -> Bool {
   entry.own_before == own_count(before, item)
-    and entry.spent_before == before.spent_of(item)
+    and entry.spent_before == spent_count(before, item)
     and entry.taken_back == 0
     and entry.mailed == count_of(after.mailbox, item) - count_of(before.mailbox, item)
     and entry.mailed

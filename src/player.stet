@@ -36,12 +36,18 @@ pub spec fn held(player: Player, item: Str) -> Int {
   count_ordinary(player.inventory, item) + count_of(player.mailbox, item)
 }
 
+pub spec fn spent_count(player: Player, item: Str) -> Int { player.spent.get(item) else 0 }
+
 pub fn Player.spent_of(self, item: Str) -> Spent { @spent.get(item) else 0 }
 
 // What the player would hold if no campaign had given or taken anything. So only play changes it.
 // It's negative if they've used more than they had of their own.
 pub spec fn own_count(player: Player, item: Str) -> Int {
-  held(player, item) - player.receipts.values().sum(receipt => receipt.net_gift(item))
+  held(player, item) - player.receipts.values().sum(receipt => not_taken_back(receipt, item))
+}
+
+spec fn not_taken_back(receipt: Receipt, item: Str) -> Int {
+  if receipt.items.get(item) is some(entry) { entry.given - entry.taken_back } else { 0 }
 }
 
 pub fn Player.own(self, item: Str) -> Balance {

@@ -1,7 +1,7 @@
 // Takes back what remains of a gift.
 import ./campaign { Gift }
 import ./grant
-import ./player { Entry, Player, Receipt, held, own_count }
+import ./player { Entry, Player, Receipt, held, own_count, spent_count }
 import ./stacks { Count, Lot, count_matching, count_of, count_ordinary, special_stacks }
 
 // How much of a gift's item must still be there. The campaign's letters are plainly the gift. In a
@@ -9,8 +9,9 @@ import ./stacks { Count, Lot, count_matching, count_of, count_ordinary, special_
 // since is counted against the gift.
 spec fn remaining(player: Player, id: Str, item: Str, entry: Entry) -> Int {
   unopened = min(entry.mailed, count_matching(player.mailbox, item, id))
-  if player.spent_of(item) < entry.spent_before { return unopened }
-  gone = max(player.spent_of(item) - entry.spent_before, entry.own_before - own_count(player, item))
+  spent_since = spent_count(player, item) - entry.spent_before
+  if spent_since < 0 { return unopened }
+  gone = max(spent_since, entry.own_before - own_count(player, item))
   min(max(entry.given - gone, unopened), unopened + count_ordinary(player.inventory, item))
 }
 
@@ -25,7 +26,7 @@ fn remains(player: Player, id: Str, item: Str, entry: Entry) -> Remains {
   // by what they hold.
   spec shortfall = entry.given - result.in_mailbox - result.in_inventory
   claim shortfall >= 0
-  claim result.in_inventory == 0 or shortfall >= player.spent_of(item) - entry.spent_before
+  claim result.in_inventory == 0 or shortfall >= spent_count(player, item) - entry.spent_before
   claim result.in_inventory == 0 or own_count(player, item) + shortfall >= entry.own_before
 
   in_mailbox = min(entry.mailed, stacks.total_from(player.mailbox, item, id))

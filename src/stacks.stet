@@ -35,10 +35,12 @@ pub spec fn special_stacks(stacks: [Lot]) -> [Lot] {
   stacks.filter(stack => stack.rest != json.Unknown.empty())
 }
 
+pub spec fn is_ordinary_stack(stack: Lot, item: Str) -> Bool {
+  stack.item == item and stack.rest == json.Unknown.empty()
+}
+
 pub spec fn count_ordinary(stacks: [Lot], item: Str) -> Int {
-  stacks.sum(stack => {
-    if stack.item == item and stack.rest == json.Unknown.empty() { stack.count } else { 0 }
-  })
+  stacks.sum(stack => if is_ordinary_stack(stack, item) { stack.count } else { 0 })
 }
 
 pub fn total_ordinary(stacks: [Lot], item: Str) -> Int {
@@ -72,7 +74,7 @@ pub fn fill(
   // Something overflows only if there's no room left for it.
   claim if result > 0 {
     stacks.size >= slots
-      and every stack in stacks { not stack.is_ordinary(item) or stack.count >= limit }
+      and every stack in stacks { not is_ordinary_stack(stack, item) or stack.count >= limit }
   }
 
   var left = count
@@ -98,8 +100,13 @@ fn Lot.matches(self, item: Str, campaign: Str?) -> Bool {
   if campaign is none { @is_ordinary(item) } else { @item == item and @campaign == campaign }
 }
 
+spec fn is_match(lot: Lot, item: Str, campaign: Str?) -> Bool {
+  id = campaign else return is_ordinary_stack(lot, item)
+  lot.item == item and lot.campaign == id
+}
+
 pub spec fn count_matching(lots: [Lot], item: Str, campaign: Str?) -> Int {
-  lots.sum(lot => if lot.matches(item, campaign) { lot.count } else { 0 })
+  lots.sum(lot => if is_match(lot, item, campaign) { lot.count } else { 0 })
 }
 
 pub fn total_from(letters: [Lot], item: Str, campaign: Str) -> Int {
