@@ -1,7 +1,7 @@
 // Adds a gift and its receipt to a player.
 import ./campaign { Gift, Portion }
 import ./player { Entry, Player, Receipt, held, own_count, spent_count }
-import ./stacks { Lot, count_matching, count_of, special_stacks }
+import ./stacks { Lot, are_full, count_matching, count_of, only_topped_up, special_stacks }
 
 // Returns false if the player has had this campaign's gift, even if it was recalled.
 pub fn grant(edit player: Player, id: Str, gift: Gift) -> Bool {
@@ -36,6 +36,17 @@ pub fn grant(edit player: Player, id: Str, gift: Gift) -> Bool {
 
   claim keeps_limits(old player.inventory, player.inventory, gift)
   claim player.inventory.size <= max(player.slots, (old player).inventory.size)
+
+  // The player keeps each stack and each letter, with all of its fields.
+  claim only_topped_up(old player.inventory, player.inventory)
+  claim only_adds_letters(old player.mailbox, player.mailbox, id)
+
+  // An item takes a free slot only if its old stacks are full, and is mailed only for lack of room.
+  claim fills_old_stacks_first(old player.inventory, player.inventory, gift)
+  claim every item: Text {
+    count_of(player.mailbox, item) == count_of(old player.mailbox, item)
+      or has_no_room(player, item, gift)
+  }
 
   claim every other: Text {
     other == id or identical(player.receipts.get(other), (old player).receipts.get(other))
@@ -75,6 +86,9 @@ pub fn grant(edit player: Player, id: Str, gift: Gift) -> Bool {
     }
 
     invariant keeps_limits(old player.inventory, player.inventory, gift)
+    invariant only_topped_up(old player.inventory, player.inventory)
+    invariant fills_old_stacks_first(old player.inventory, player.inventory, gift)
+    invariant every done, entry in items { entry.mailed == 0 or has_no_room(player, done, gift) }
 
     items[item] = deliver(edit player, id, item, portion)
   }
@@ -100,6 +114,29 @@ spec fn keeps_limits(before: [Lot], after: [Lot], gift: Gift) -> Bool {
     (at < before.size and stack == before[at])
       or (gift.get(stack.item) is some(portion) and stack.count <= portion.stack_limit)
   }
+}
+
+// The old letters are as they were. Each new one is the campaign's, and isn't empty.
+spec fn only_adds_letters(before: [Lot], after: [Lot], id: Str) -> Bool {
+  before.size <= after.size and every at, letter in after {
+    if at < before.size {
+      identical(letter, before[at])
+    } else {
+      letter.campaign == id and letter.count > 0
+    }
+  }
+}
+
+spec fn fills_old_stacks_first(before: [Lot], after: [Lot], gift: Gift) -> Bool {
+  every at in before.size..after.size {
+    gift.get(after[at].item) is some(portion)
+      and are_full(after[..before.size], after[at].item, portion.stack_limit)
+  }
+}
+
+spec fn has_no_room(player: Player, item: Str, gift: Gift) -> Bool {
+  portion = gift.get(item) else return false
+  player.inventory.size >= player.slots and are_full(player.inventory, item, portion.stack_limit)
 }
 
 fn deliver(edit player: Player, id: Str, item: Str, portion: Portion) -> Entry {

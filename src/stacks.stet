@@ -71,11 +71,13 @@ pub fn fill(
       or (stack.item == item and stack.count <= limit)
   }
 
+  claim only_topped_up(old stacks, stacks)
+
   // Something overflows only if there's no room left for it.
-  claim if result > 0 {
-    stacks.size >= slots
-      and every stack in stacks { not is_ordinary_stack(stack, item) or stack.count >= limit }
-  }
+  claim if result > 0 { stacks.size >= slots and are_full(stacks, item, limit) }
+
+  // A free slot is used only when the stacks that were there are full.
+  claim if stacks.size > (old stacks).size { are_full(stacks[..(old stacks).size], item, limit) }
 
   var left = count
   for at in 0..stacks.size {
@@ -93,6 +95,20 @@ pub fn fill(
   }
 
   left
+}
+
+// Each stack is still in its place, with the same fields and no fewer items.
+pub spec fn only_topped_up(before: [Lot], after: [Lot]) -> Bool {
+  before.size <= after.size and every at, stack in before { covers(after[at], stack) }
+}
+
+// The two are alike in all but their counts, and `lot` has at least as many.
+pub spec fn covers(lot: Lot, part: Lot) -> Bool {
+  lot.count >= part.count and identical(Lot { ..lot, count: part.count }, part)
+}
+
+pub spec fn are_full(stacks: [Lot], item: Str, limit: Int) -> Bool {
+  every stack in stacks { not is_ordinary_stack(stack, item) or stack.count >= limit }
 }
 
 // With a campaign, its letters of the item match. With none, the item's ordinary stacks do.
