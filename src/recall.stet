@@ -2,7 +2,10 @@
 import ./campaign { Gift }
 import ./grant
 import ./player { Entry, Player, Receipt, held, own_count, spent_count }
-import ./stacks { Count, Lot, count_matching, count_of, count_ordinary, special_stacks }
+import ./stacks {
+  Count, Lot, count_matching, count_of, count_ordinary, has_same_lots, only_reduced, other_letters,
+  special_stacks,
+}
 
 // How much of a gift's item must still be there. The campaign's letters are plainly the gift. In a
 // stack, nothing tells its items from the player's own, so all that has gone or become special
@@ -76,6 +79,21 @@ pub fn recall(edit player: Player, id: Str) -> Bool {
 
   // No special stack is changed, removed or added.
   claim identical(special_stacks(player.inventory), special_stacks(old player.inventory))
+
+  // No stack or letter grows or has its fields changed, and no more slots are used.
+  claim only_reduced(old player.inventory, player.inventory)
+  claim only_reduced(old player.mailbox, player.mailbox)
+
+  // The stacks of an item that wasn't in the gift are left exactly as they were.
+  claim if result {
+    every item: Text {
+      (old player).receipts[id].items.has(item)
+        or has_same_lots(old player.inventory, player.inventory, item)
+    }
+  }
+
+  // A letter that the campaign didn't send is left exactly as it was.
+  claim identical(other_letters(player.mailbox, id), other_letters(old player.mailbox, id))
 
   // Other campaigns keep their letters and their receipts.
   claim keeps_other_letters(old player.mailbox, player.mailbox, id)

@@ -141,6 +141,12 @@ pub fn drain(edit lots: List<Lot>, item: Str, campaign: Str?, count: Count) -> C
   }
 
   claim only_matching_changed(old lots, lots, item, campaign)
+  claim only_reduced(old lots, lots)
+  claim every other: Text { other == item or has_same_lots(old lots, lots, other) }
+  claim if campaign is some(id) {
+    identical(other_letters(lots, id), other_letters(old lots, id))
+  }
+
   claim if campaign is none { identical(special_stacks(lots), special_stacks(old lots)) }
   claim if campaign is none {
     every any_item: Text {
@@ -164,6 +170,23 @@ pub fn drain(edit lots: List<Lot>, item: Str, campaign: Str?, count: Count) -> C
   }
 
   count - left
+}
+
+// No lot has been added, has grown or has had a field changed. So of any kind of lot, and from any
+// count upward, there are no more than there were.
+pub spec fn only_reduced(before: [Lot], after: [Lot]) -> Bool {
+  after.size <= before.size and every least: Lot {
+    after.count(lot => covers(lot, least)) <= before.count(lot => covers(lot, least))
+  }
+}
+
+pub spec fn has_same_lots(before: [Lot], after: [Lot], item: Str) -> Bool {
+  identical(after.filter(lot => lot.item == item), before.filter(lot => lot.item == item))
+}
+
+// The letters that the campaign didn't send, with those that have no campaign.
+pub spec fn other_letters(letters: [Lot], id: Str) -> [Lot] {
+  letters.filter(letter => letter.campaign != id)
 }
 
 // Other items' letters, and other campaigns', hold as much as before.
