@@ -6,6 +6,20 @@ const pause = 1s
 // Calls `visit` for each name, and again for those that it returned false for, until `wait` has
 // passed since the first round ended. Returns the names that are still put off.
 pub fn visit_all<E>(names: [Text], wait: Duration, visit: fn(Str) -> Bool fails E) -> List<Text> {
+  // Everyone is either finished or returned, and nobody else is visited.
+  claim if succeeds {
+    every name in names { visit_one(name) returned true or result.has(name) }
+  }
+
+  claim before visit_one(name, _) { names.has(name) }
+
+  // Only those who were put off are returned.
+  claim if succeeds {
+    every name in result { visit_one(name) returned false }
+  }
+
+  claim fails == (visit_one failed _)
+
   var put_off = round(names, visit)
   began = Clock.monotonic()
   while not put_off.is_empty() {
@@ -20,8 +34,11 @@ pub fn visit_all<E>(names: [Text], wait: Duration, visit: fn(Str) -> Bool fails 
 fn round<E>(names: [Text], visit: fn(Str) -> Bool fails E) -> List<Text> {
   var put_off = List<Text>()
   for name in names {
-    if not visit(name) { put_off.push(name) }
+    if not visit_one(name, visit) { put_off.push(name) }
   }
 
   put_off
 }
+
+// A claim can't name a parameter's calls, so every visit goes through here.
+fn visit_one<E>(name: Str, visit: fn(Str) -> Bool fails E) -> Bool { visit(name) }
