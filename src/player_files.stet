@@ -19,7 +19,19 @@ pub fn names(players: io.Folder) -> List<Text> {
   found
 }
 
-pub fn load(players: io.Folder, name: Str) -> Player { player.parse(players.read("{name}.json")) }
+pub fn load(players: io.Folder, name: Str) -> Player {
+  claim if succeeds {
+    any io.Folder.read(folder, path, _) returned contents {
+      identical(folder, players) and path == "{name}.json" and was_parsed(contents, result)
+    }
+  }
+
+  player.parse(players.read("{name}.json"))
+}
+
+spec fn was_parsed(contents: [u8], found: Player) -> Bool {
+  any player.parse(source) returned parsed { source == contents and identical(parsed, found) }
+}
 
 // Says what `update` would do if the player weren't busy. It takes no lock, and saves nothing.
 pub fn preview(players: io.Folder, name: Str, change: fn(edit Player) -> Bool) -> Outcome {
@@ -34,26 +46,91 @@ pub fn update(players: io.Folder, name: Str, change: fn(edit Player) -> Bool) ->
   claim io.Folder.save.calls.size <= 1
   claim before io.Folder.save(_, saved, _, _, _) { try_lock(file_name: saved) returned true }
   claim if succeeds { (result is :changed(_)) == (io.Folder.save returned _) }
+  claim never uses files except [files.read, io.File.lock, Disk.lock, io.Folder.save]
+
+  // It's read and saved under the same locks.
+  claim lock.calls.size <= 1
+  claim before LockedFile.save(locked, _, _) {
+    locked.name == name and any LockedFile.load(from) returned _ { identical(from, locked) }
+  }
+
+  // The outcome has a player who was read from this name's file, or saved to it.
+  claim if succeeds and result is :unchanged(found) { was_read(name, found) }
+  claim if succeeds and result is :changed(found) { was_saved(name, found) }
 
   // A player who needs nothing isn't locked or waited for. If this look fails, the game may be
   // halfway through a write, so only the read under the lock can say that the file is damaged.
   first_look = preview(players, name, change) catch _ { Outcome.busy }
   if first_look is :unchanged(_) { return first_look }
 
+  locked = lock(players, name) else return :busy
+  var found = locked.load()
+  if not change(edit found) { return :unchanged(found) }
+  locked.save(players, found)
+  :changed(found)
+}
+
+pub spec fn was_read(name: Str, found: Player) -> Bool {
+  (any load(_, from) returned loaded { from == name and identical(loaded, found) })
+    or any LockedFile.load(locked) returned loaded {
+      locked.name == name and identical(loaded, found)
+    }
+}
+
+pub spec fn was_saved(name: Str, found: Player) -> Bool {
+  any LockedFile.save(locked, _, saved) returned _ {
+    locked.name == name and identical(saved, found)
+  }
+}
+
+// A player's file, whose locks are held for as long as this value lives.
+type LockedFile { name: Text, file: io.File }
+
+// Returns none if the player is busy.
+fn lock(players: io.Folder, name: Str) -> LockedFile? {
+  claim if succeeds and result is some(locked) {
+    locked.name == name and locked.file.name == players.name_of("{name}.json")
+  }
+
   file_name = "{name}.json"
   file = players.open(file_name)
-  if not try_lock(players, file_name, file) { return :busy }
+  if not try_lock(players, file_name, file) { return none }
+  LockedFile { name, file }
+}
 
-  var found = player.parse(file.read_all())
-  if not change(edit found) { return :unchanged(found) }
-  players.save(file_name, found.file_text())
-  _ = take file  // This releases the locks, so it has to follow the save.
-  :changed(found)
+fn LockedFile.load(self) -> Player {
+  claim if succeeds {
+    any io.File.read_all(file, _) returned contents {
+      file.name == @file.name and was_parsed(contents, result)
+    }
+  }
+
+  player.parse(@file.read_all())
+}
+
+fn LockedFile.save(self, players: io.Folder, found: Player) {
+  claim if succeeds { io.Folder.save returned _ }
+  claim before io.Folder.save(folder, path, contents, _, durable) {
+    identical(folder, players)
+      and path == "{@name}.json"
+      and durable
+      and any Player.file_text(written) returned text {
+        identical(written, found) and contents == text.bytes
+      }
+  }
+
+  players.save("{@name}.json", found.file_text())
 }
 
 // Returns false if another program is using the file. The locks last until `file` is closed.
 fn try_lock(players: io.Folder, file_name: Str, file: io.File) -> Bool {
   claim if succeeds and result { io.File.lock returned _ and Disk.lock returned :done }
+  claim before io.File.lock(locked, _, is_shared) { identical(locked, file) and not is_shared }
+  claim if succeeds and result {
+    any io.Folder.is_open_for_writing(_, path) returned is_open {
+      path == file_name and is_open != true
+    }
+  }
 
   file.lock(wait: 0s) catch io.Error { reason: :busy, .. } { return false }
 

@@ -1,3 +1,4 @@
+import file_details
 import json
 import system { FakeDisk }
 
@@ -44,6 +45,27 @@ test "a file that's in use is left alone until it's free" {
 
   _ = take game
   expect add_slot() is :changed(_)
+}
+
+test "what the game saves between the first look and the lock is kept" {
+  var is_first_look = true
+  outcome = update(players(), "ann", (edit found) => {
+    if is_first_look {
+      io.save("players/ann.json", ann.replace("1", "7")) catch _ { panic("the disk works") }
+    }
+
+    is_first_look = false
+    found.slots += 1
+    true
+  })
+
+  expect outcome is :changed(_) and load(players(), "ann").slots == 8
+}
+
+test "a symbolic link is refused, and its target is left alone" {
+  file_details.make_symlink("ann.json", "players/bo.json")
+  expect update(players(), "bo", _ => true) fails io.Error { reason: :link, .. }
+  expect io.read_text("players/ann.json") == ann
 }
 
 test "a half-written file is busy while it's locked, and damaged after that" {
