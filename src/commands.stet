@@ -18,27 +18,79 @@ const grant_stop_time = 10s
 pub fn say(message: Str) { Log.line("compensate: {system.unquoted_line(message)}") }
 
 pub fn grant_all(players: io.Folder, terms: Campaign, lost: Roster, wait: Duration) -> Report {
+  // Every eligible player is paid, or else reported as busy or as failed.
+  claim if succeeds {
+    every name, minutes in lost {
+      if terms.gift_for(minutes) is some(gift) {
+        is_paid(name, terms.id, gift) or is_reported(name, result)
+      }
+    }
+  }
+
+  claim if succeeds { result.failed == add_failure.calls.size }
+
   _lock = campaign_files.lock(players, terms.id, 0s)
   campaign_files.fail_if_recalled(players, terms.id)
-  gifts = eligible_gifts(terms, lost)
-  names = gifts.keys()
-  var report = Report {}, so_far = progress.load(players, terms.id, names)
-  busy = rounds.visit_all(so_far.unpaid_first(names), wait, name => {
-    campaign_files.fail_if_recalled(players, terms.id)
-    gift = gifts[name]
-    is_finished = record_grant(edit report, name, terms.id, gift, () => {
-      player_files.update(players, name, (edit found) => grant.grant(edit found, terms.id, gift))
-    })
+  report = grant_each(players, terms.id, eligible_gifts(terms, lost), wait)
 
+  // A run that was killed just after a rename has left a receipt that isn't durable yet.
+  players.sync()
+  report
+}
+
+fn grant_each(players: io.Folder, id: Str, gifts: Map<Text, Gift>, wait: Duration) -> Report {
+  claim if succeeds { result.failed == add_failure.calls.size }
+
+  // A visit finishes only by paying the player or reporting a failure. The next claim rests on
+  // this.
+  claim if succeeds {
+    every name, gift in gifts {
+      not rounds.visit_one(name) returned true
+        or add_failure(name: name) called
+        or is_paid(name, id, gift)
+    }
+  }
+
+  claim if succeeds {
+    every name, gift in gifts { is_paid(name, id, gift) or is_reported(name, result) }
+  }
+
+  names = gifts.keys()
+  var report = Report {}, so_far = progress.load(players, id, names)
+  busy = rounds.visit_all(so_far.unpaid_first(names), wait, name => {
+    is_finished = grant_one(edit report, players, name, id, gifts[name])
     if report.receipts.has(name) { so_far.add(players, name) }
     is_finished
   })
 
   so_far.save(players)
-
-  // A run that was killed just after a rename has left a receipt that isn't durable yet.
-  players.sync()
   Report { ..report, busy }
+}
+
+// Returns false if the player is busy.
+fn grant_one(edit report: Report, players: io.Folder, name: Str, id: Str, gift: Gift) -> Bool {
+  claim report.failed == old report.failed + add_failure.calls.size
+  claim if succeeds and result { add_failure(name: name) called or is_paid(name, id, gift) }
+
+  campaign_files.fail_if_recalled(players, id)
+  record_grant(edit report, name, id, gift, () => {
+    player_files.update(players, name, (edit found) => grant.grant(edit found, id, gift))
+  })
+}
+
+// The player's file was read or saved with a receipt for just this gift, which isn't recalled.
+pub spec fn is_paid(name: Str, id: Str, gift: Gift) -> Bool {
+  any player_files.update(_, updated, _) returned outcome {
+    updated == name
+      and outcome is (:changed(found) | :unchanged(found))
+      and found.receipts.get(id) is some(receipt)
+      and not receipt.recalled
+      and grant.lists_gift(receipt, gift)
+  }
+}
+
+spec fn is_reported(name: Str, report: Report) -> Bool {
+  report.busy.has(name) or add_failure(name: name) called
 }
 
 pub fn preview_grant(players: io.Folder, terms: Campaign, lost: Roster) -> Report {
@@ -56,6 +108,9 @@ pub fn preview_grant(players: io.Folder, terms: Campaign, lost: Roster) -> Repor
 }
 
 fn eligible_gifts(terms: Campaign, lost: Roster) -> Map<Text, Gift> {
+  claim every name, minutes in lost { identical(result.get(name), terms.gift_for(minutes)) }
+  claim every name, _ in result { lost.has(name) }
+
   var gifts = Map<Text, Gift>()
   for name, minutes in lost {
     if terms.gift_for(minutes) is some(gift) { gifts[name] = gift }

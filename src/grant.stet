@@ -150,7 +150,21 @@ fn deliver(edit player: Player, id: Str, item: Str, portion: Portion) -> Entry {
   Entry { given: portion.count, mailed, own_before, spent_before: player.spent_of(item) }
 }
 
+// The receipt has the gift's items and counts, and no others.
+pub spec fn lists_gift(receipt: Receipt, gift: Gift) -> Bool {
+  every item: Text { receipt.items.get(item)?.given == gift.get(item)?.count }
+}
+
 pub fn is_receipt_for(receipt: Receipt, gift: Gift) -> Bool {
+  claim result == lists_gift(receipt, gift)
+
+  // Of two maps, one whose keys are all in the other has the same keys only if it's the same size.
+  proof {
+    (given, due) = (receipt.items.keys(), gift.keys())
+    if every item in due { given.has(item) } { pigeonhole(due, item => item, given) }
+    if every item in given { due.has(item) } { pigeonhole(given, item => item, due) }
+  }
+
   receipt.items.size == gift.size
     and gift.all((item, portion) => receipt.items.get(item)?.given == portion.count)
 }

@@ -38,7 +38,24 @@ const some_failed: u8 = 1
 const stopped: u8 = 2
 const some_busy: u8 = 3
 
+// Each eligible player on the list that the command names has a receipt for their gift.
+spec fn is_done(command: Command) -> Bool {
+  if command is :grant(_, campaign_file, lost_time_file, options) and not options.dry_run {
+    any read_campaign(terms_from) returned terms {
+      any read_roster(lost_from) returned lost {
+        identical(terms_from, campaign_file)
+          and identical(lost_from, lost_time_file)
+          and every name, minutes in lost {
+            if terms.gift_for(minutes) is some(gift) { commands.is_paid(name, terms.id, gift) }
+          }
+      }
+    }
+  }
+}
+
 fn run(command: Command) -> u8 {
+  claim if succeeds and result == 0 { is_done(command) }
+
   match command {
     :grant(folder, campaign_file, lost_time_file, options) => {
       (terms, lost) = (read_campaign(campaign_file), read_roster(lost_time_file))
@@ -84,6 +101,12 @@ fn read_roster(file: cli.File) -> roster.Roster {
 }
 
 fn finish(report: Report, verb: Str, table_text: Str) -> u8 {
+  claim (result == 0)
+    == (report.failed <= 0 and report.busy.is_empty() and io.write_stdout returned _)
+  claim (result == 3)
+    == (report.failed <= 0 and not report.busy.is_empty() and io.write_stdout returned _)
+  claim result is 0 | 1 | 3
+
   for name in report.busy { say("{name}: still busy, so run this again later") }
   say(report.summary(verb))
   io.write_stdout(table_text) catch e {
@@ -95,6 +118,11 @@ fn finish(report: Report, verb: Str, table_text: Str) -> u8 {
 }
 
 fn main() -> u8 {
+  // Exit code 0 means that everyone is done, unless there was no command, as with --help.
+  claim if result == 0 {
+    cli.read<Command> failed _ or any cli.read<Command> returned command { is_done(command) }
+  }
+
   command = cli.read<Command>("compensate") catch e { return cli.report(e) }
   run(command) catch e {
     say("{e}")
