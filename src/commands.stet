@@ -28,6 +28,7 @@ pub fn grant_all(players: io.Folder, terms: Campaign, lost: Roster, wait: Durati
   }
 
   claim if succeeds { result.failed == add_failure.calls.size }
+  claim if succeeds { is_synced(players) }
 
   _lock = campaign_files.lock(players, terms.id, 0s)
   campaign_files.fail_if_recalled(players, terms.id)
@@ -93,6 +94,13 @@ spec fn is_reported(name: Str, report: Report) -> Bool {
   report.busy.has(name) or add_failure(name: name) called
 }
 
+// The folder was synced after the last player's turn.
+spec fn is_synced(players: io.Folder) -> Bool {
+  after player_files.update(_, _, _) returned _ {
+    any io.Folder.sync(folder, path) returned _ { identical(folder, players) and path == "" }
+  }
+}
+
 pub fn preview_grant(players: io.Folder, terms: Campaign, lost: Roster) -> Report {
   claim never uses files except [files.read]
 
@@ -121,20 +129,65 @@ fn eligible_gifts(terms: Campaign, lost: Roster) -> Map<Text, Gift> {
 }
 
 pub fn recall_all(players: io.Folder, id: Str, wait: Duration) -> Report {
+  // Every player in the folder is left without the gift, or else reported as busy or as failed.
+  claim if succeeds {
+    last player_files.names returned names
+      and every name in names { is_recalled(name, id) or is_reported(name, result) }
+  }
+
+  claim if succeeds { result.failed == add_failure.calls.size }
+  claim if succeeds { is_synced(players) }
+
+  // A grant is stopped first, so that it can't pay someone whom the recall has passed.
+  claim before player_files.update(_, _, _) {
+    campaign_files.mark_recalled(id: id) returned _ and campaign_files.lock(id: id) returned _
+  }
+
   fail_if_unknown(players, id)
   campaign_files.mark_recalled(players, id)
   _lock = campaign_files.lock(players, id, grant_stop_time)
 
   // The lost-time list may have changed since the grant, so this goes by the receipts.
-  var report = Report {}
-  busy = rounds.visit_all(player_files.names(players), wait, name => {
-    record(edit report, name, id, () => {
-      player_files.update(players, name, (edit found) => recall.recall(edit found, id))
-    })
-  })
-
+  report = recall_each(players, id, player_files.names(players), wait)
   players.sync()
+  report
+}
+
+fn recall_each(players: io.Folder, id: Str, names: [Text], wait: Duration) -> Report {
+  claim result.failed == add_failure.calls.size
+
+  // A visit finishes only by recalling the gift or reporting a failure. The next claim rests on
+  // this.
+  claim every name in names {
+    not rounds.visit_one(name) returned true
+      or add_failure(name: name) called
+      or is_recalled(name, id)
+  }
+
+  claim every name in names { is_recalled(name, id) or is_reported(name, result) }
+
+  var report = Report {}
+  busy = rounds.visit_all(names, wait, name => recall_one(edit report, players, name, id))
   Report { ..report, busy }
+}
+
+// Returns false if the player is busy.
+fn recall_one(edit report: Report, players: io.Folder, name: Str, id: Str) -> Bool {
+  claim report.failed == old report.failed + add_failure.calls.size
+  claim if result { add_failure(name: name) called or is_recalled(name, id) }
+
+  record(edit report, name, id, () => {
+    player_files.update(players, name, (edit found) => recall.recall(edit found, id))
+  })
+}
+
+// The player's file was read or saved with no receipt from the campaign, or with a recalled one.
+pub spec fn is_recalled(name: Str, id: Str) -> Bool {
+  any player_files.update(_, updated, _) returned outcome {
+    updated == name
+      and outcome is (:changed(found) | :unchanged(found))
+      and found.receipts.get(id)?.recalled != false
+  }
 }
 
 pub fn preview_recall(players: io.Folder, id: Str) -> Report {

@@ -38,19 +38,28 @@ const some_failed: u8 = 1
 const stopped: u8 = 2
 const some_busy: u8 = 3
 
-// Each eligible player on the list that the command names has a receipt for their gift.
 spec fn is_done(command: Command) -> Bool {
-  if command is :grant(_, campaign_file, lost_time_file, options) and not options.dry_run {
-    any read_campaign(terms_from) returned terms {
-      any read_roster(lost_from) returned lost {
-        identical(terms_from, campaign_file)
-          and identical(lost_from, lost_time_file)
-          and every name, minutes in lost {
-            if terms.gift_for(minutes) is some(gift) { commands.is_paid(name, terms.id, gift) }
-          }
-      }
+  match command {
+    :grant(_, campaign_file, lost_time_file, options) =>
+      options.dry_run or is_everyone_paid(campaign_file, lost_time_file)
+    :recall(_, id, options) => options.dry_run or is_everyone_recalled(id)
+  }
+}
+
+spec fn is_everyone_paid(campaign_file: cli.File, lost_time_file: cli.File) -> Bool {
+  any read_campaign(terms_from) returned terms {
+    any read_roster(lost_from) returned lost {
+      identical(terms_from, campaign_file)
+        and identical(lost_from, lost_time_file)
+        and every name, minutes in lost {
+          if terms.gift_for(minutes) is some(gift) { commands.is_paid(name, terms.id, gift) }
+        }
     }
   }
+}
+
+spec fn is_everyone_recalled(id: Str) -> Bool {
+  last player_files.names returned names and every name in names { commands.is_recalled(name, id) }
 }
 
 fn run(command: Command) -> u8 {
