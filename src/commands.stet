@@ -30,6 +30,21 @@ pub fn grant_all(players: io.Folder, terms: Campaign, lost: Roster, wait: Durati
   claim if succeeds { result.failed == add_failure.calls.size }
   claim if succeeds { is_synced(players) }
 
+  // Only an eligible player who has no receipt is saved, and just their own gift is added.
+  claim before player_files.LockedFile.save(locked, _, saved) {
+    last player_files.LockedFile.load returned found
+      and not found.receipts.has(terms.id)
+      and lost.get(locked.name) is some(minutes)
+      and terms.gift_for(minutes) is some(gift)
+      and identical(grant.granted(found, terms.id, gift), saved)
+  }
+
+  // No player has a turn until the campaign is locked, and isn't marked as recalled.
+  claim before player_files.update(_, _, _) {
+    campaign_files.lock(id: terms.id) returned _
+      and last campaign_files.fail_if_recalled(id: terms.id) returned _
+  }
+
   _lock = campaign_files.lock(players, terms.id, 0s)
   campaign_files.fail_if_recalled(players, terms.id)
   report = grant_each(players, terms.id, eligible_gifts(terms, lost), wait)
@@ -137,6 +152,12 @@ pub fn recall_all(players: io.Folder, id: Str, wait: Duration) -> Report {
 
   claim if succeeds { result.failed == add_failure.calls.size }
   claim if succeeds { is_synced(players) }
+
+  // A player is saved with just this campaign's recall applied.
+  claim before player_files.LockedFile.save(_, _, saved) {
+    last player_files.LockedFile.load returned found
+      and identical(recall.recalled(found, id), saved)
+  }
 
   // A grant is stopped first, so that it can't pay someone whom the recall has passed.
   claim before player_files.update(_, _, _) {

@@ -97,6 +97,13 @@ pub fn grant(edit player: Player, id: Str, gift: Gift) -> Bool {
   true
 }
 
+// `grant` as a value, for claims. To a proof, it's none only if the call doesn't return.
+pub fn granted(before: Player, id: Str, gift: Gift) -> Player? {
+  var after = copy before
+  _ = grant(edit after, id, gift)
+  after
+}
+
 spec fn count_in(gift: Gift, item: Str) -> Int { gift.get(item)?.count else 0 }
 
 spec fn is_accurate(entry: Entry, before: Player, after: Player, id: Str, item: Str) -> Bool {

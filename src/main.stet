@@ -6,10 +6,12 @@ import system
 import ./campaign
 import ./campaign_files
 import ./commands { say }
+import ./player { Player }
 import ./player_files
 import ./progress
 import ./report { Report }
 import ./roster
+import ./stacks { special_stacks }
 
 // Only `player_files.update` changes a player. The others keep the tool's own files.
 claim never uses files except [
@@ -21,6 +23,19 @@ claim never uses files except [
   campaign_files.mark_recalled,
   progress.Progress.save,
 ]
+
+// Whatever the command, a save keeps every receipt, every special stack and the game's own fields.
+claim before player_files.LockedFile.save(_, _, saved) {
+  last player_files.LockedFile.load returned found and does_no_harm(found, saved)
+}
+
+spec fn does_no_harm(before: Player, after: Player) -> Bool {
+  identical(special_stacks(after.inventory), special_stacks(before.inventory))
+    and identical((after.slots, after.spent, after.rest), (before.slots, before.spent, before.rest))
+    and every id, receipt in before.receipts {
+      after.receipts.get(id) is some(kept) and (kept.recalled or not receipt.recalled)
+    }
+}
 
 // Gives each player their compensation for an outage, exactly once.
 type Command =

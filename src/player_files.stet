@@ -84,7 +84,7 @@ pub spec fn was_saved(name: Str, found: Player) -> Bool {
 }
 
 // A player's file, whose locks are held for as long as this value lives.
-type LockedFile { name: Text, file: io.File }
+pub type LockedFile { pub readonly name: Text, file: io.File }
 
 // Returns none if the player is busy.
 fn lock(players: io.Folder, name: Str) -> LockedFile? {

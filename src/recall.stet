@@ -146,6 +146,13 @@ pub fn recall(edit player: Player, id: Str) -> Bool {
   true
 }
 
+// `recall` as a value, for claims. To a proof, it's none only if the call doesn't return.
+pub fn recalled(before: Player, id: Str) -> Player? {
+  var after = copy before
+  _ = recall(edit after, id)
+  after
+}
+
 // With no play in between, a recall leaves as many ordinary items of each kind as there were before
 // the grant, both in the inventory and in the mailbox. This is only here to be proved.
 pub fn recall_undoes_grant(before: Player, id: Str, gift: Gift, item: Str) -> ProofOnly<Bool> {
