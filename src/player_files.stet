@@ -9,8 +9,21 @@ pub type Outcome = changed(Player) | unchanged(Player) | busy
 
 // Returns the name of every player who has a file.
 pub fn names(players: io.Folder) -> List<Text> {
+  claim if succeeds {
+    any io.Folder.list_names(folder, path) returned listed {
+      identical(folder, players) and path == "" and every name: Text {
+        result.has(name) == (listed.has("{name}.json") and roster.is_player_name(name))
+      }
+    }
+  }
+
   var found = List<Text>()
-  for file_name in players.list_names() {
+  file_names = players.list_names()
+  for at, file_name in file_names {
+    invariant every name: Text {
+      found.has(name) == (file_names[..at].has("{name}.json") and roster.is_player_name(name))
+    }
+
     if file_name.strip_suffix(".json") is some(name) and roster.is_player_name(name) {
       found.push(name)
     }

@@ -5,6 +5,9 @@ import ./campaign { Minutes }
 
 // A player's file is NAME.json. A hidden one could be a save that isn't finished.
 pub fn is_player_name(name: Str) -> Bool {
+  claim result
+    == (name.size > 0 and name[0] != '.' and every byte in name.bytes { byte is not '/' | 0 })
+
   not name.is_empty() and not name.starts_with(".") and not name.has('/') and not name.has(0)
 }
 
@@ -19,8 +22,21 @@ pub type Roster = Map<Text, Minutes>
 // A player who's listed twice is refused, since the second row could be a correction, an addition
 // or a repeat.
 pub fn parse(text: Str) -> Roster {
+  // It has each row's player, with that row's time, and nobody else.
+  claim if succeeds {
+    any csv.decode<Row>(source, _) returned rows {
+      source == text
+        and result.size == rows.size
+        and every row in rows { result.get(row.player) == row.lost_minutes }
+    }
+  }
+
   var roster = Map<Text, Minutes>()
-  for row in csv.decode<Row>(text, ',') {
+  listed = csv.decode<Row>(text, ',')
+  for at, row in listed {
+    invariant roster.size == at
+    invariant every done in listed[..at] { roster.get(done.player) == done.lost_minutes }
+
     if roster.has(row.player) { fail error.other("{row.player} is listed twice") }
     roster[row.player] = row.lost_minutes
   }
