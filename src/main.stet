@@ -24,6 +24,23 @@ claim never uses files except [
   progress.Progress.save,
 ]
 
+// None of them removes a file, or writes one in place.
+claim never uses files except [
+  files.read,
+  io.Folder.open_to_edit,
+  io.Folder.sync,
+  player_files.update,
+  io.Folder.make_folders,
+  io.Folder.open_to_write,
+  io.File.lock,
+  io.Folder.save,
+]
+
+// Outside the tool's hidden folder, a file is saved only after it was locked.
+claim before io.Folder.save(_, path, _, _, _) {
+  path.starts_with(".compensate/") or player_files.try_lock(file_name: path) returned true
+}
+
 // Whatever the command, a save keeps every receipt, every special stack and the game's own fields.
 claim before player_files.LockedFile.save(_, _, saved) {
   last player_files.LockedFile.load returned found and does_no_harm(found, saved)
@@ -79,6 +96,13 @@ spec fn is_everyone_recalled(id: Str) -> Bool {
 
 fn run(command: Command) -> u8 {
   claim if succeeds and result == 0 { is_done(command) }
+
+  // A dry run makes none of the calls that can change the disk.
+  claim if command is (:grant(_, _, _, options) | :recall(_, _, options)) and options.dry_run {
+    io.Folder.save never called
+      and io.Folder.make_folders never called
+      and io.Folder.open_to_write never called
+  }
 
   match command {
     :grant(folder, campaign_file, lost_time_file, options) => {

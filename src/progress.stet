@@ -10,6 +10,7 @@ const save_interval = 1s
 const max_bytes = 1 << 27
 
 pub type Progress { path: Text, paid: Set<Text>, saved_at: MonotonicTime, can_save: Bool = true }
+  claim @path.starts_with(".compensate/")
 
 pub fn load(players: io.Folder, id: Str, names: [Text]) -> Progress {
   path = campaign_files.path(id, "progress")
