@@ -173,14 +173,33 @@ type Step =
   | get_letter(Few)
   | draw_from_letter
   | lose_letter
+  | enchant(Source)
+  | disenchant
+  | find_special
+  | use_special
 
-data Potions { carried: List<Source> = [], letters: List<Source> = [] }
+// `special` counts the special stacks, which have one potion each.
+data Potions { carried: List<Source> = [], letters: List<Source> = [], special: Int = 0 }
 
 fn Potions.from(self, source: Source) -> Int { (@carried + @letters).count(each => each == source) }
 
+fn rare_potion() -> Lot {
+  json.decode<Lot>(`{"item": "potion", "count": 1, "quality": "rare"}`)
+}
+
+fn is_plain(stack: Lot) -> Bool { stack == Lot { item: "potion", count: stack.count } }
+
+fn Player.take_out(edit self) {
+  edit stack = @inventory.first_where(is_plain) else panic("the model has an ordinary potion")
+  stack.count -= 1
+  @inventory.retain(each => each.count > 0)
+}
+
+fn Player.add_spent(edit self, count: Count) { @spent.get_or_insert("potion", 0) += count }
+
 // The game's way to add a potion, which returns false if there's no room.
 fn Player.pick_up(edit self) -> Bool {
-  if edit @inventory.first_where(stack => stack.count < 20) is some(stack) {
+  if edit @inventory.first_where(stack => is_plain(stack) and stack.count < 20) is some(stack) {
     stack.count += 1
     return true
   }
@@ -199,33 +218,39 @@ fn remove_one(edit potions: List<Source>, source: Source) -> Bool {
   true
 }
 
-test "however a player plays, a recall takes only potions from that gift" (steps: List<Step>) {
-  var player = Player { ..ann(), slots: 2 }
+type Slots = Int where 2 <= it <= 4
+
+// `counts_enchanted` says whether the game adds to `spent` when a potion becomes special.
+fn play(steps: [Step], slots: Slots, counts_enchanted: Bool) {
+  var player = Player { ..ann(), slots }
   var model = Potions { carried: List.filled(10, Source.own) }
-  var given = Map<Source, Int>(), recalled = Set<Source>(), untouched = Set<Source>()
+  var given = Map<Source, Int>()
+  var recalled = Set<Source>()
+  var gone = 0
+  var gone_before = Map<Source, Int>()
   for step in steps + [Step.recall(:first), Step.recall(:second)] {
     match step {
       :give(sender, count) => if not given.has(sender) {
         player.give(sender.name, count)
-        fitted = min(count, 40 - model.carried.size)
+        fitted = min(count, 20 * (slots - model.special) - model.carried.size)
         model.carried.grow_by(fitted, sender)
         model.letters.grow_by(count - fitted, sender)
         given[sender] = count
-        untouched.add(sender)
+        gone_before[sender] = gone
       }
       :recall(sender) => if given.has(sender) and not recalled.has(sender) {
         recalled.add(sender)
         taken = player.take_back(sender.name)
         expect taken <= model.from(sender)
-        if untouched.has(sender) { expect taken == given[sender] }
+        expect taken >= given[sender] - (gone - gone_before[sender])
         for _ in 0..taken {
           _ = remove_one(edit model.letters, sender) or remove_one(edit model.carried, sender)
         }
       }
       :drink(source) => if remove_one(edit model.carried, source) {
-        player.drink(1)
-        player.inventory.retain(stack => stack.count > 0)
-        untouched.clear()
+        player.take_out()
+        player.add_spent(1)
+        gone += 1
       }
       :earn => if player.pick_up() { model.carried.push(:own) }
       :get_letter(count) => {
@@ -240,17 +265,98 @@ test "however a player plays, a recall takes only potions from that gift" (steps
         model.carried.push(sender)
       }
       :lose_letter => if player.mailbox.pop() is some(letter) {
-        player.spent.get_or_insert("potion", 0) += letter.count
+        player.add_spent(letter.count)
         for _ in 0..letter.count { expect remove_one(edit model.letters, sender_of(letter)) }
-        untouched.clear()
+        gone += letter.count
+      }
+      :enchant(source) => if player.inventory.size < slots
+          and remove_one(edit model.carried, source) {
+        player.take_out()
+        player.inventory.push(rare_potion())
+        if counts_enchanted { player.add_spent(1) }
+        model.special += 1
+        gone += 1
+      }
+      :disenchant => if player.inventory.find(rare_potion()) is some(at) {
+        player.inventory[at] = Lot { item: "potion", count: 1 }
+        model.special -= 1
+        model.carried.push(:own)
+      }
+      :find_special => if player.inventory.size < slots {
+        player.inventory.insert(0, rare_potion())
+        model.special += 1
+      }
+      :use_special => if player.inventory.find(rare_potion()) is some(at) {
+        _ = player.inventory.remove(at)
+        player.add_spent(1)
+        model.special -= 1
+        gone += 1
       }
     }
 
-    expect player.inventory.size <= 2 and player.inventory.all(stack => stack.count <= 20)
-    expect player.inventory.sum(stack => stack.count) == model.carried.size
+    expect player.inventory.size <= slots and player.inventory.all(stack => stack.count <= 20)
+    expect player.inventory.filter(is_plain).sum(stack => stack.count) == model.carried.size
+    expect player.inventory.filter(stack => not is_plain(stack))
+      == List.filled(model.special, rare_potion())
     for source in Source.all {
       mailed = player.mailbox.filter(letter => sender_of(letter) == source)
       expect mailed.sum(letter => letter.count) == model.letters.count(each => each == source)
     }
   }
+}
+
+test "however a player plays, a recall takes only potions from that gift" (
+  steps: List<Step>,
+  slots: Slots,
+) {
+  play(steps, slots, counts_enchanted: true)
+}
+
+test "that holds after any three steps that follow a gift" {
+  choices: List<Step> = [
+    :give(:second, 1),
+    :recall(:first),
+    :recall(:second),
+    :drink(:first),
+    :drink(:own),
+    :earn,
+    :get_letter(1),
+    :draw_from_letter,
+    :lose_letter,
+    :enchant(:first),
+    :enchant(:own),
+    :disenchant,
+    :find_special,
+    :use_special,
+  ]
+
+  // The first gift fits, and the second is partly mailed.
+  (count, slots) = each((1, 3), (11, 2))
+  for a in choices {
+    for b in choices {
+      for c in choices {
+        play([:find_special, :give(:first, count), a, b, c], slots, counts_enchanted: true)
+      }
+    }
+  }
+}
+
+test "if enchanting isn't counted, it holds for a player who earns nothing" (
+  steps: List<Step>,
+  slots: Slots,
+) {
+  play(
+    steps.filter(step => step is not :earn | :get_letter(_) | :disenchant),
+    slots,
+    counts_enchanted: false,
+  )
+}
+
+test "a potion that's earned after the gift is enchanted is kept only if the game counts that" {
+  counts_enchanted = each(true, false)
+  var player = Player { slots: 2, inventory: [] }
+  player.give("a", 1)
+  player.inventory = [rare_potion(), Lot { item: "potion", count: 1 }]
+  if counts_enchanted { player.add_spent(1) }
+  expect player.take_back("a") == if counts_enchanted { 0 } else { 1 }
 }
