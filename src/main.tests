@@ -418,3 +418,126 @@ test "a recall during a grant leaves nobody with the gift" with scenarios {
     expect potions("ann") == 10 and potions("bo") == 10
   })
 }
+
+type Name = ann | bo | cy
+type Id = a | b
+type Lost = Int where 0 <= it <= 400
+type Sips = Int where 1 <= it <= 20
+
+// A run's `Name` is a player who's busy throughout.
+type Action = grant(Id, Name?) | recall(Id, Name?) | drink(Name, Sips) | spoil_progress(Id)
+type Actions = List<Action> where it.size <= 12
+
+// A plain model of the rules, for players who have one slot. It uses none of the tool's code.
+data ModelGift { given: Int, mailed: Int, drunk_since: Int = 0, taken_back: Int? = none }
+
+data ModelPlayer {
+  lost: Int,
+  carried: Int = 10,
+  mailed: Int = 0,
+  gifts: Map<Id, ModelGift> = Map(),
+}
+
+fn ModelPlayer.give(edit self, id: Id) {
+  given = min(50, @lost.ceil_div(6))
+  mailed = max(@carried + given - 20, 0)
+  @carried += given - mailed
+  @mailed += mailed
+  @gifts[id] = ModelGift { given, mailed }
+}
+
+fn ModelPlayer.take_back(edit self, id: Id) {
+  gift = @gifts[id]
+  unused = max(gift.given - gift.mailed - gift.drunk_since, 0)
+  @carried -= unused
+  @mailed -= gift.mailed
+  @gifts[id].taken_back = unused + gift.mailed
+}
+
+data Model { players: Map<Name, ModelPlayer>, begun: Set<Id> = Set(), recalled: Set<Id> = Set() }
+
+// Returns the exit code and the table, as `Model.recall` does.
+fn Model.grant(edit self, id: Id, busy: Name?) -> (Int, Text) {
+  if @recalled.has(id) { return (2, "") }
+  @begun.add(id)
+  var code = 0, printed = Text(gift_header)
+  for name in Name.all {
+    edit one = @players[name]
+    if one.lost >= 10 and not one.gifts.has(id) {
+      if name == busy { code = 3 } else { one.give(id) }
+    }
+
+    if one.gifts.get(id) is some(gift) {
+      printed.add("{name.name},potion,{gift.given},{gift.mailed}\n")
+    }
+  }
+
+  (code, printed)
+}
+
+fn Model.recall(edit self, id: Id, busy: Name?) -> (Int, Text) {
+  if not @begun.has(id) { return (2, "") }
+  @recalled.add(id)
+  var code = 0, printed = Text(shortfall_header)
+  for name in Name.all {
+    edit one = @players[name]
+    gift = one.gifts.get(id) else continue
+    if gift.taken_back is none {
+      if name == busy { code = 3 } else { one.take_back(id) }
+    }
+
+    if one.gifts[id].taken_back is some(taken) and taken < gift.given {
+      printed.add("{name.name},potion,{gift.given},{taken},{gift.given - taken}\n")
+    }
+  }
+
+  (code, printed)
+}
+
+fn expect_run(command: Str, busy: Name?, expected: (Int, Text)) {
+  if busy is some(name) {
+    return while_playing(name.name, () => expect_run(command, none, expected))
+  }
+
+  run = run_command("{command} --wait 0s")
+  expect (run.exit_code, run.stdout) == expected
+}
+
+test "the files, the tables and the exit codes agree with a plain model" (
+  lost: [Lost; 3],
+  actions: Actions,
+) with scenarios {
+  with_tool(() => {
+    write_file("lost.csv", "player,lost_minutes\ncy,{lost[2]}\nann,{lost[0]}\nbo,{lost[1]}\n")
+    for id in Id.all {
+      write_file("{id.name}.json", terms.replace("jan-7", id.name))
+    }
+
+    var model = Model {
+      players: Map.of(Name.all, name => (name, ModelPlayer { lost: lost[Int(name)] })),
+    }
+
+    for action in actions + [Action.recall(:a, none), Action.recall(:b, none)] {
+      match action {
+        :grant(id, busy) =>
+          expect_run("grant players {id.name}.json lost.csv", busy, model.grant(id, busy))
+        :recall(id, busy) => expect_run("recall players {id.name}", busy, model.recall(id, busy))
+        :drink(name, sips) => {
+          edit one = model.players[name]
+          count = min(sips, one.carried)
+          if count > 0 { drink(name.name, count) }
+          one.carried -= count
+          for _, edit gift in one.gifts { gift.drunk_since += count }
+        }
+        :spoil_progress(id) =>
+          write_file("players/.compensate/{id.name}.progress", "cy\nann\nzed\n")
+      }
+
+      for name, one in model.players {
+        found = saved(name.name)
+        expect found.inventory.sum(stack => stack.count) == one.carried
+        expect found.mailbox.sum(letter => letter.count) == one.mailed
+      }
+    }
+  })
+}
