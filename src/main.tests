@@ -224,16 +224,37 @@ test "a recall stops a running grant, which can't be resumed" with scenarios {
 }
 
 test "a recalled receipt stops a grant, even if the tool's own files are gone" with scenarios {
+  unpaid = each("ann", "bo")
+  is_only_mark_gone = each(false, true)
   with_tool(() => {
-    while_playing("bo", () => {
+    while_playing(unpaid, () => {
       expect run_command("{grant_command} --wait 0s").exit_code == 3
     })
 
     expect run_command(recall_command).exit_code == 0
-    main_host().run_function(() => io.remove_tree("players/.compensate"))
+    scenarios.remove_file("players/.compensate/jan-7.recalled")
+    if not is_only_mark_gone {
+      main_host().run_function(() => io.remove_tree("players/.compensate"))
+    }
+
     again = run_command(grant_command)
     expect again.exit_code == 2 and again.stderr.contains("has been recalled")
     expect potions("ann") == 10 and potions("bo") == 10
+  })
+}
+
+test "with the mark gone, an unfinished recall stops a grant at a recalled receipt" with scenarios {
+  with_tool(() => {
+    expect run_command(grant_command).exit_code == 0
+    while_playing("ann", () => {
+      expect run_command("{recall_command} --wait 0s").exit_code == 3
+    })
+
+    main_host().run_function(() => io.remove_tree("players/.compensate"))
+    write_file("lost.csv", "player,lost_minutes\nann,180\nbo,30\ncy,60\n")
+    again = run_command(grant_command)
+    expect again.exit_code == 2 and again.stderr.contains("has been recalled")
+    expect read_file("players/cy.json") == newcomer
   })
 }
 
