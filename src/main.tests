@@ -101,6 +101,7 @@ test "changed terms pay nobody twice, and are reported" with scenarios {
 test "bad input stops the run before anyone is paid" with scenarios {
   (file, contents, message) = each(
     ("jan-7.json", terms.replace("minimum", "least"), "least_minutes"),
+    ("jan-7.json", "", "is empty"),
     ("lost.csv", "player,lost_minutes\nann,180\nann,5\n", `"ann" is listed twice`),
     ("lost.csv", "player,lost_minutes\nann,180\nbo,soon\n", "line 3"),
   )
@@ -109,6 +110,26 @@ test "bad input stops the run before anyone is paid" with scenarios {
     run = run_command(grant_command)
     expect run.exit_code == 2 and run.stderr.contains(file) and run.stderr.contains(message)
     expect read_file("players/ann.json") == newcomer
+  })
+}
+
+test "a mistaken command line never looks like success" with scenarios {
+  command = each("grant players", "{grant_command} --dryrun", "recall players ../jan-7")
+  with_tool(() => {
+    before = every_file()
+    expect run_command(command).exit_code == 2
+    expect every_file() == before
+  })
+}
+
+test "a player who's added to the list is paid, and nobody else again" with scenarios {
+  with_tool(() => {
+    write_file("lost.csv", "player,lost_minutes\nbo,30\n")
+    expect run_command(grant_command).exit_code == 0
+    write_file("lost.csv", "player,lost_minutes\nbo,30\nann,180\n")
+    run = run_command(grant_command)
+    expect run.exit_code == 0 and run.stdout == gift_table
+    expect_paid_once()
   })
 }
 
@@ -205,6 +226,21 @@ test "a recall puts off a busy player, unless they never had the gift" with scen
 
     while_playing("cy", () => { expect run_command(recall_command).exit_code == 0 })
     expect potions("ann") == 10
+  })
+}
+
+test "a recall reports a damaged file, and takes that gift once it's mended" with scenarios {
+  with_tool(() => {
+    expect run_command(grant_command).exit_code == 0
+    main_host().run_function(() => io.remove_tree("players/.compensate"))
+    paid = saved("ann")
+    write_file("players/ann.json", `{"slots": 1`)
+    run = run_command(recall_command)
+    expect run.exit_code == 1 and run.stderr.contains("compensate: ann: ")
+    expect read_file("players/ann.json") == `{"slots": 1` and potions("bo") == 10
+
+    write_file("players/ann.json", paid.file_text())
+    expect run_command(recall_command).exit_code == 0 and potions("ann") == 10
   })
 }
 

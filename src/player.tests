@@ -46,3 +46,29 @@ test "a damaged file is refused, and never read as one with no receipts" {
   )
   expect parse(sample.replace(right, wrong)) fails json.Error { .. }
 }
+
+// The proofs stop at `parse` and `file_text`, and a receipt that's lost there means a second gift.
+test "a saved player reads back the same" (
+  slots: Count,
+  lots: List<(Text, Count, Text?)>,
+  spent: Map<Text, Spent>,
+  receipts: Map<Text, Receipt>,
+) {
+  inventory = lots.map(((item, count, campaign)) => Lot { item, count, campaign })
+  before = Player { slots, inventory, mailbox: inventory.reversed(), spent, receipts }
+  expect parse(before.file_text()) == before
+}
+
+test "a campaign or an item can have a name that the format uses" {
+  name = each("stet_version", "rest", "items", "recalled")
+  contents = sample.replace("jan-7", name).replace("potion", name)
+  expect parse(contents).receipts[name].items[name].given == 5
+  expect json.normalize(parse(contents).file_text()) == json.normalize(contents)
+}
+
+test "a stet_version of 1 is left out by a save, and any other is refused" {
+  field = each(`"slots"`, `"slot"`, `"from"`)
+  written = parse(sample.replace(field, `"stet_version": 1, ` + field)).file_text()
+  expect json.normalize(written) == json.normalize(sample)
+  expect parse(sample.replace(field, `"stet_version": 2, ` + field)) fails json.Error { .. }
+}

@@ -1,0 +1,35 @@
+#!/usr/bin/env python3
+"""Checks on the real kernel that each way of using a player's file puts off a grant and a recall."""
+import fcntl
+import os
+import shutil
+import subprocess
+from pathlib import Path
+
+DEMO = Path(__file__).resolve().parent.parent / "demo"
+COMMANDS = [["grant", "players", "jan-7.json", "lost.csv"], ["recall", "players", "jan-7"]]
+WAYS = {
+    "flock": ("r", lambda file: fcntl.flock(file, fcntl.LOCK_EX)),
+    "shared-flock": ("r", lambda file: fcntl.flock(file, fcntl.LOCK_SH)),
+    "fcntl": ("r+", lambda file: fcntl.lockf(file, fcntl.LOCK_EX, 1)),
+    "open-for-writing": ("r+", lambda file: None),
+}
+
+
+def exit_code(folder, command):
+    arguments = [os.environ["PROGRAM"], *command, "--wait", "0s"]
+    return subprocess.run(arguments, cwd=folder, stdout=subprocess.DEVNULL).returncode
+
+
+for way, (mode, lock) in WAYS.items():
+    shutil.copytree(DEMO, way)
+    ann = Path(way, "players/ann.json")
+    for command in COMMANDS:
+        before = ann.read_bytes()
+        with open(ann, mode) as file:
+            lock(file)
+            assert exit_code(way, command) == 3, (way, command)
+        assert ann.read_bytes() == before, (way, command)
+
+        assert exit_code(way, command) == 0, (way, command)
+        assert ann.read_bytes() != before, (way, command)
