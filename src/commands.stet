@@ -71,8 +71,7 @@ fn fail_if_first_receipt_recalled(players: io.Folder, id: Str, names: [Text]) {
 fn grant_each(players: io.Folder, id: Str, gifts: Map<Text, Gift>, wait: Duration) -> Report {
   claim if succeeds { result.failed == add_failure.calls.size }
 
-  // A visit finishes only by paying the player or reporting a failure. The next claim rests on
-  // this.
+  // The next claim rests on this: a visit finishes only with the gift or a reported failure.
   claim if succeeds {
     every name, gift in gifts {
       not rounds.visit_one(name) returned true
@@ -191,8 +190,7 @@ pub fn recall_all(players: io.Folder, id: Str, wait: Duration) -> Report {
 fn recall_each(players: io.Folder, id: Str, names: [Text], wait: Duration) -> Report {
   claim result.failed == add_failure.calls.size
 
-  // A visit finishes only by recalling the gift or reporting a failure. The next claim rests on
-  // this.
+  // The next claim rests on this: a visit finishes only with the recall or a reported failure.
   claim every name in names {
     not rounds.visit_one(name) returned true
       or add_failure(name: name) called

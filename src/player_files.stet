@@ -102,7 +102,9 @@ pub type LockedFile { pub readonly name: Text, file: io.File }
 // Returns none if the player is busy.
 fn lock(players: io.Folder, name: Str) -> LockedFile? {
   claim if succeeds and result is some(locked) {
-    locked.name == name and locked.file.name == players.name_of("{name}.json")
+    locked.name == name
+      and locked.file.name == players.name_of("{name}.json")
+      and any try_lock(_, _, file) returned true { identical(file, locked.file) }
   }
 
   file_name = "{name}.json"

@@ -23,6 +23,9 @@ pub fn visit_all<E>(names: [Text], wait: Duration, visit: fn(Str) -> Bool fails 
   var put_off = round(names, visit)
   began = Clock.monotonic()
   while not put_off.is_empty() {
+    // The prover doesn't always find this by itself.
+    invariant every name in put_off { names.has(name) }
+
     time_left = wait - (Clock.monotonic() - began)
     if time_left <= 0s or tasks.sleep(min(pause, time_left)) is not :woke { break }
     put_off = round(put_off, visit)
@@ -32,6 +35,10 @@ pub fn visit_all<E>(names: [Text], wait: Duration, visit: fn(Str) -> Bool fails 
 }
 
 fn round<E>(names: [Text], visit: fn(Str) -> Bool fails E) -> List<Text> {
+  claim if succeeds {
+    every name in result { names.has(name) }
+  }
+
   var put_off = List<Text>()
   for name in names {
     if not visit_one(name, visit) { put_off.push(name) }
