@@ -4,9 +4,10 @@
 1. **Can the game add to `spent` when an item becomes special?** If it doesn't, a player who
    enchants a gift sword and then earns an ordinary one has the same file as one who kept the gift
    and earned an enchanted sword. A recall takes the ordinary sword from both.
-2. **Does the game put `"campaign": null` or `stet_version` on a stack or a letter?** We assume not.
-   A null `campaign` and `"stet_version": 1` are read as no field, so a save leaves them out, even
-   of a special stack. Any other `stet_version` makes the file count as damaged.
+2. **Does the game put `"campaign": null` on a stack or a letter, or `stet_version` on those or on
+   a player?** We assume not. A null `campaign` and `"stet_version": 1` are read as no field, so a
+   save leaves them out, even of a special stack. Any other `stet_version` makes the file count as
+   damaged.
 
 ## Rules that must always hold
 1. Every eligible player gets a campaign's gift exactly once, whatever happens to the progress
@@ -37,6 +38,8 @@
 - A recall looks at every visible `.json` file in the folder, and refuses an id that it finds no
   sign of.
 - A recall stops a running grant of its campaign, and that id can't be granted again.
+- If a recall's mark is deleted, a grant goes by its eligible players' receipts. It pays nobody if
+  the first one on its list is recalled, and otherwise pays until it meets one that is.
 - A recall takes its letters first, and then from the last stacks. A shortfall is never collected
   later, and doesn't change the exit code.
 - If an item's `spent` count has gone down since the gift, a recall takes only the letters.

@@ -45,6 +45,7 @@ rest are done. `--dry-run` changes nothing. A first run over 50,000 players took
   `campaign`. The tool adds `receipts`, and keeps every field that it doesn't know.
 - **`.compensate/`**, in the players' folder, has each campaign's lock, progress file and mark of a
   recall. Progress only makes a resumed run start with the unpaid. The receipts decide who is paid.
+  Keep the mark, since it's what protects those whom a mistaken campaign hadn't reached.
 
 ## Special stacks
 
@@ -73,28 +74,52 @@ up, and only letters recalled.
 
 ## What's proved
 
+About one player:
+
 - A gift follows the campaign's terms, and losing more time never pays less.
 - A player with a campaign's receipt is left unchanged. One without gains exactly the gift, between
   inventory and mailbox, and a receipt that says so.
 - Every stack that a gift touches is within its limit, and no gift takes a slot that isn't there.
+  An item takes a free slot only if its old stacks are full, and is mailed only if there's no room.
+- A grant leaves the old letters as they were, and each stack in its place, with its fields.
 - A recall acts once, keeps the receipt, and removes exactly what remains: the campaign's unopened
   letters, and the rest of the gift less all that has gone since, by `spent` or by the drop in
   ordinary stacks and letters. That's never more than was given.
+- A recall never adds a stack or a letter, raises one's count or changes its other fields. Letters
+  that the campaign didn't send, and stacks of other items, stay exactly as they were.
 - Neither changes the count of any other item, another campaign's receipt, or the game's own fields.
 - Neither changes, removes or adds a special stack.
 - A grant that's recalled straight away leaves as many ordinary items of each kind in the inventory
   as before, and as many items in the mailbox.
-- Whatever the progress file holds, the order of work has each player once.
-- A player's file is saved only after its locks were taken, and a dry run only reads.
 
-The first seven are about a player in memory. They share four small helpers with the code, which are
-only tested: `Lot.matches`, `Lot.is_ordinary`, `Receipt.net_gift` and `Player.spent_of`.
+About one run, whatever the progress file holds:
 
-## What's only tested
+- If a grant exits with 0, each eligible player's file was read or saved with a receipt for just
+  their gift, which isn't recalled.
+- If a recall exits with 0, each player's file in the folder's listing was read or saved with a
+  recalled receipt, or with none from that campaign.
+- A run that reaches its end has done the same for everyone whom it doesn't count as busy or failed,
+  and has then synced the folder.
+- A grant saves only an eligible player whose file had no receipt from it. What either command
+  saves is the grant or the recall of what it read from that file, under the same locks.
+- No file is removed or written in place, and none outside `.compensate/` is saved without being
+  locked first. A dry run only reads, so its exit code of 0 promises none of the above.
 
-Reading and writing the files, holding the locks until the save, visiting every player, retries,
-the reports and the exit codes. So "exactly once" from end to end rests on tests too: simulated
-kills, power cuts, disk failures, overlapping runs and spoiled progress files, and real killed runs
-over 3,000 players beside a game that's writing. That what "remains" really came from the gift is
-tested against a model that tracks every item, in a game without special stacks. Which fields in a
-file make a stack special is tested too. The ranges of numbers are checked as files are read.
+## Where the proofs stop
+
+These are only tested:
+
+- **The files' text.** The proofs begin once the command line, the JSON and the CSV are parsed, and
+  end where a player becomes JSON. So tests show that receipts and the game's fields survive a save,
+  and which fields make a stack special. Two fields don't survive: see [NOTES.md](NOTES.md).
+- **The disk and other programs:** that the right folder is opened, a save is whole and durable, a
+  lock keeps others out, a replaced file is noticed, and a recalled id stays refused. So "exactly
+  once" across runs rests on tests too: simulated kills, power cuts, disk failures and overlapping
+  runs, real locks of each kind, and real killed runs over 3,000 players beside a live game.
+- **That a run gets anywhere.** The proofs would let it count every player as busy or failed. Whole
+  runs are compared with a plain model, which also checks the tables. Retries have their own tests.
+- **That what "remains" really came from the gift.** A model tracks every item, with special stacks.
+  If its game doesn't add to `spent` when an item becomes special, its players earn nothing.
+
+The ranges of numbers are checked at run time, as files are read. It isn't proved that the tool
+never panics.
