@@ -244,6 +244,29 @@ test "a recall reports a damaged file, and takes that gift once it's mended" wit
   })
 }
 
+// A game that keeps a backup saves in two steps, and in between the player has no file.
+fn begin_backup_save(name: Str) {
+  main_host().run_function(() => io.rename("players/{name}.json", "players/{name}.old"))
+}
+
+fn finish_backup_save(name: Str) {
+  main_host().run_function(() => {
+    io.save("players/{name}.json", io.read("players/{name}.old"))
+  })
+}
+
+test "a recall finds a player whose file is being replaced as it starts" with scenarios {
+  with_tool(() => {
+    expect run_command(grant_command).exit_code == 0
+    begin_backup_save("ann")
+    recalling = start_command(recall_command)
+    _ = tasks.sleep(100ms)
+    finish_backup_save("ann")
+    expect recalling.wait_for_exit(1m) == 0
+    expect potions("ann") == 10 and potions("bo") == 10
+  })
+}
+
 test "a recall stops a running grant, which can't be resumed" with scenarios {
   with_tool(() => {
     while_playing("ann", () => {
