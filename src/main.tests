@@ -267,6 +267,40 @@ test "a recall finds a player whose file is being replaced as it starts" with sc
   })
 }
 
+// Both count ticks of 50ms. So a save takes under a second, and may begin before the recall does.
+type SaveStart = Int where -18 <= it <= 24
+type SaveLength = Int where 1 <= it <= 19
+
+test "whenever the game saves, a recall names everyone that it leaves with the gift" (
+  saves: [(SaveStart, SaveLength); 2],
+  are_own_files_gone: Bool,
+) with scenarios {
+  paid = ["ann", "bo"]
+  with_tool(() => {
+    expect run_command(grant_command).exit_code == 0
+    if are_own_files_gone {
+      main_host().run_function(() => io.remove_tree("players/.compensate"))
+    }
+
+    var started: scenarios.HostProcess? = none
+    for tick in -18..=43 {
+      for at, (start, length) in saves {
+        if tick == start { begin_backup_save(paid[at]) }
+        if tick == start + length { finish_backup_save(paid[at]) }
+      }
+
+      if tick == 0 { started = start_command(recall_command) }
+      _ = tasks.sleep(50ms)
+    }
+
+    recalling = started else panic("the ticks include 0")
+    code = recalling.wait_for_exit(1m)
+    left = paid.filter(name => potions(name) != 10)
+    expect left.all(name => recalling.stderr().contains("compensate: {name}: "))
+    expect (code == 0) == left.is_empty()
+  })
+}
+
 test "a recall stops a running grant, which can't be resumed" with scenarios {
   with_tool(() => {
     while_playing("ann", () => {
