@@ -35,8 +35,10 @@
 - A player's file that's missing, damaged or a symbolic link is reported, and never made or mended.
 - A saved file is indented afresh, and the game's own fields come after the tool's.
 - A count in a stack, a letter or a reward is at most 10,000,000,000.
-- A recall looks at every visible `.json` file in the folder, and refuses an id that it finds no
-  sign of.
+- A recall looks at every visible `.json` file that's in any of five listings of the folder, made
+  over a second. It refuses an id that it finds no sign of.
+- A file that the game has moved aside just as its turn comes is reported as missing. The next run
+  handles it.
 - A recall stops a running grant of its campaign, and that id can't be granted again.
 - If a recall's mark is deleted, a grant goes by its eligible players' receipts. It pays nobody if
   the first one on its list is recalled, and otherwise pays until it meets one that is.

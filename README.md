@@ -68,6 +68,8 @@ up, and only letters recalled.
 - Keep `receipts`, and each letter's `campaign`, when it saves.
 - Lock a player's file from before it reads until it has written, and then check that the locked
   file still has that name. `open_locked` in [test/live_game.py](test/live_game.py) shows how.
+- Keep a player's file under its name, or put it back within a second. A recall can't see a player
+  whose file is away for longer, and doesn't report them.
 - Add to `spent`, by item, whatever leaves the inventory and the mailbox. A recall counts all
   that's been spent since the gift against the gift. Without `spent`, it can only see a drop in what
   the player holds, and may take items that they earned after using the gift.
@@ -96,8 +98,8 @@ About one run, whatever the progress file holds:
 
 - If a grant exits with 0, each eligible player's file was read or saved with a receipt for just
   their gift, which isn't recalled.
-- If a recall exits with 0, each player's file in the folder's listing was read or saved with a
-  recalled receipt, or with none from that campaign.
+- If a recall exits with 0, each player's file that it found in the folder was read or saved with a
+  recalled receipt, or with none from that campaign. That it finds them all is only tested.
 - A run that reaches its end has done the same for everyone whom it doesn't count as busy or failed,
   and has then synced the folder.
 - A grant saves only an eligible player whose file had no receipt from it. What either command

@@ -1,14 +1,40 @@
 // Changes players' files while the game is running. No other module writes to them.
 import io
 import system { Disk }
+import tasks
 import ./player { Player }
 import ./roster
 
 // The cases hold the player as they are afterward.
 pub type Outcome = changed(Player) | unchanged(Player) | busy
 
+// A listing can miss a player whom the game is saving, if it moves the old file aside first. So the
+// folder is listed several times, over a second.
+const listing_count = 5
+const listing_pause = 250ms
+
 // Returns the name of every player who has a file.
 pub fn names(players: io.Folder) -> List<Text> {
+  claim if succeeds { list_once.calls.size == listing_count }
+  claim before list_once(folder) { identical(folder, players) }
+  claim if succeeds {
+    every name: Text {
+      result.has(name) == (any list_once(_) returned listed { listed.has(name) })
+    }
+  }
+
+  var found = list_once(players)
+  for _ in 1..listing_count {
+    _ = tasks.sleep(listing_pause)
+    found.append(list_once(players))
+    found.sort()
+    found.dedup()
+  }
+
+  found
+}
+
+fn list_once(players: io.Folder) -> List<Text> {
   claim if succeeds {
     any io.Folder.list_names(folder, path) returned listed {
       identical(folder, players) and path == "" and every name: Text {
