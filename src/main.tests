@@ -460,6 +460,41 @@ test "a dry run prints what the real one will, and changes no file" with scenari
   })
 }
 
+// The game has locked the player's file, and has written only its first bytes so far.
+fn while_writing(name: Str, size: Size, f: fn()) {
+  main_host().run_function(() => {
+    file = io.open_to_write("players/{name}.json")
+    file.lock()
+    contents = file.read_all()
+    file.resize(size)
+    f()
+    file.write_at(0, contents)
+  })
+}
+
+test "a dry run puts off a player who's half written, as the real one does" with scenarios {
+  with_tool(() => while_writing("ann", 0, () => {
+    dry = run_command("{grant_command} --dry-run --wait 2s")
+    expect dry.exit_code == 3 and dry.stderr.contains("ann: still busy")
+    expect dry.stdout == "{gift_header}bo,potion,5,0\n"
+  }))
+}
+
+test "a dry run waits for the game to finish writing" with scenarios {
+  (command, printed) = each((grant_command, gift_table), (recall_command, shortfall_header))
+  with_tool(() => {
+    expect run_command(grant_command).exit_code == 0
+    var started: scenarios.HostProcess? = none
+    while_writing("ann", 9, () => {
+      started = start_command("{command} --dry-run")
+      _ = tasks.sleep(5s)
+    })
+
+    dry = started else panic("it was started")
+    expect dry.wait_for_exit(1m) == 0 and dry.stdout() == printed
+  })
+}
+
 fn expect_all_or_nothing() {
   for (name, paid) in [("ann", 40), ("bo", 15)] {
     has_gift = saved(name).receipts.get("jan-7") is some(receipt) and not receipt.recalled
