@@ -58,7 +58,13 @@ fn list_once(players: io.Folder) -> List<Text> {
   found
 }
 
+// The game may be halfway through a write, so a file isn't called damaged until it's been locked.
+spec fn failed_with_lock() -> Bool {
+  lock failed _ or LockedFile.load failed _ or LockedFile.save failed _
+}
+
 pub fn load(players: io.Folder, name: Str) -> Player {
+  claim if fails { failed_with_lock() }
   claim if succeeds {
     any io.Folder.read(folder, path, _) returned contents {
       identical(folder, players) and path == "{name}.json" and was_parsed(contents, result)
@@ -74,6 +80,8 @@ spec fn was_parsed(contents: [u8], found: Player) -> Bool {
 
 // Says what `update` would do if the player weren't busy. It takes no lock, and saves nothing.
 pub fn preview(players: io.Folder, name: Str, change: fn(edit Player) -> Bool) -> Outcome {
+  claim if fails { failed_with_lock() }
+
   var found = load(players, name)
   if change(edit found) { :changed(found) } else { :unchanged(found) }
 }
@@ -81,6 +89,8 @@ pub fn preview(players: io.Folder, name: Str, change: fn(edit Player) -> Bool) -
 // Saves the player if `change` returns true, which may be called twice. The gift and its receipt
 // are in one file, so a single rename makes both or neither.
 pub fn update(players: io.Folder, name: Str, change: fn(edit Player) -> Bool) -> Outcome {
+  claim if fails { failed_with_lock() }
+
   // A file is saved at most once, and only after it was locked.
   claim io.Folder.save.calls.size <= 1
   claim before io.Folder.save(_, saved, _, _, _) { try_lock(file_name: saved) returned true }
