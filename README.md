@@ -24,7 +24,8 @@ the shortfalls:
 
 **To resume, run the same command again.** That's always safe, and the table covers the earlier
 runs too. Busy players are put off, and tried each second for `--wait` (30s by default) after the
-rest are done. `--dry-run` changes nothing. A first run over 50,000 players took 30 seconds.
+rest are done. `--dry-run` changes nothing, and puts off only those whose files are half written. A
+first run over 50,000 players took 30 seconds.
 
 | Exit code | Meaning |
 |-|-|
@@ -105,7 +106,8 @@ About one run, whatever the progress file holds:
 - A grant saves only an eligible player whose file had no receipt from it. What either command
   saves is the grant or the recall of what it read from that file, under the same locks.
 - No file is removed or written in place, and none outside `.compensate/` is saved without being
-  locked first. A dry run only reads, so its exit code of 0 promises none of the above.
+  locked first. A dry run saves nothing, so its exit code of 0 promises none of the above.
+- A player's file is called damaged only after it was read under its lock.
 
 ## Where the proofs stop
 

@@ -1,7 +1,7 @@
 // Runs a campaign, or its recall, over a folder of players.
 import error
 import io
-import system
+import system { Disk }
 import ./campaign { Campaign, Gift }
 import ./campaign_files
 import ./grant
@@ -62,7 +62,7 @@ fn fail_if_first_receipt_recalled(players: io.Folder, id: Str, names: [Text]) {
   for name in names {
     // A file that can't be read is reported when its turn comes.
     found = player_files.load(players, name) catch _ { continue }
-    receipt = found.receipts.get(id) else continue
+    receipt = found?.receipts.get(id) else continue
     if receipt.recalled { fail campaign_files.recalled_error(id) }
     return
   }
@@ -129,18 +129,20 @@ spec fn is_synced(players: io.Folder) -> Bool {
   }
 }
 
-pub fn preview_grant(players: io.Folder, terms: Campaign, lost: Roster) -> Report {
-  claim never uses files except [files.read]
+pub fn preview_grant(players: io.Folder, terms: Campaign, lost: Roster, wait: Duration) -> Report {
+  claim never uses files except [files.read, io.File.lock, Disk.lock]
 
   campaign_files.fail_if_recalled(players, terms.id)
+  gifts = eligible_gifts(terms, lost)
   var report = Report {}
-  for name, gift in eligible_gifts(terms, lost) {
-    _ = record_grant(edit report, name, terms.id, gift, () => {
+  busy = rounds.visit_all(gifts.keys(), wait, name => {
+    gift = gifts[name]
+    record_grant(edit report, name, terms.id, gift, () => {
       player_files.preview(players, name, (edit found) => grant.grant(edit found, terms.id, gift))
     })
-  }
+  })
 
-  report
+  Report { ..report, busy }
 }
 
 fn eligible_gifts(terms: Campaign, lost: Roster) -> Map<Text, Gift> {
@@ -223,30 +225,33 @@ pub spec fn is_recalled(name: Str, id: Str) -> Bool {
   }
 }
 
-pub fn preview_recall(players: io.Folder, id: Str) -> Report {
-  claim never uses files except [files.read]
+pub fn preview_recall(players: io.Folder, id: Str, wait: Duration) -> Report {
+  claim never uses files except [files.read, io.File.lock, Disk.lock]
 
   fail_if_unknown(players, id)
   var report = Report {}
-  for name in player_files.names(players) {
-    _ = record(edit report, name, id, () => {
+  busy = rounds.visit_all(player_files.names(players), wait, name => {
+    record(edit report, name, id, () => {
       player_files.preview(players, name, (edit found) => recall.recall(edit found, id))
     })
-  }
+  })
 
-  report
+  Report { ..report, busy }
 }
 
 // A mistyped id mustn't look like a recall that succeeded.
 fn fail_if_unknown(players: io.Folder, id: Str) {
   if campaign_files.has_begun(players, id) { return }
   for name in player_files.names(players) {
-    found = player_files.load(players, name) catch e {
+    loaded = player_files.load(players, name) catch e {
       say("{name}: {e}")
       continue
     }
 
-    if found.receipts.has(id) { return }
+    match loaded {
+      some(found) => if found.receipts.has(id) { return }
+      none => say("{name}: busy, and couldn't be read")
+    }
   }
 
   fail error.other("found no sign of campaign {id} in this folder")

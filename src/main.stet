@@ -2,7 +2,7 @@
 import cli
 import error
 import io
-import system
+import system { Disk }
 import ./campaign
 import ./campaign_files
 import ./commands { say }
@@ -18,6 +18,8 @@ claim never uses files except [
   files.read,
   io.Folder.open_to_edit,
   io.Folder.sync,
+  io.File.lock,
+  Disk.lock,
   player_files.update,
   campaign_files.lock,
   campaign_files.mark_recalled,
@@ -33,6 +35,7 @@ claim never uses files except [
   io.Folder.make_folders,
   io.Folder.open_to_write,
   io.File.lock,
+  Disk.lock,
   io.Folder.save,
 ]
 
@@ -97,7 +100,7 @@ spec fn is_everyone_recalled(id: Str) -> Bool {
 fn run(command: Command) -> u8 {
   claim if succeeds and result == 0 { is_done(command) }
 
-  // A dry run makes none of the calls that can change the disk.
+  // A dry run opens the folder to edit, as a lock needs, but makes no call that changes the disk.
   claim if command is (:grant(_, _, _, options) | :recall(_, _, options)) and options.dry_run {
     io.Folder.save never called
       and io.Folder.make_folders never called
@@ -107,10 +110,11 @@ fn run(command: Command) -> u8 {
   match command {
     :grant(folder, campaign_file, lost_time_file, options) => {
       (terms, lost) = (read_campaign(campaign_file), read_roster(lost_time_file))
+      players = io.Folder.open_to_edit(folder.path())
       report = if options.dry_run {
-        commands.preview_grant(io.Folder.open_to_read(folder.path()), terms, lost)
+        commands.preview_grant(players, terms, lost, options.wait)
       } else {
-        commands.grant_all(io.Folder.open_to_edit(folder.path()), terms, lost, options.wait)
+        commands.grant_all(players, terms, lost, options.wait)
       }
 
       finish(
@@ -120,10 +124,11 @@ fn run(command: Command) -> u8 {
       )
     }
     :recall(folder, id, options) => {
+      players = io.Folder.open_to_edit(folder.path())
       report = if options.dry_run {
-        commands.preview_recall(io.Folder.open_to_read(folder.path()), id)
+        commands.preview_recall(players, id, options.wait)
       } else {
-        commands.recall_all(io.Folder.open_to_edit(folder.path()), id, options.wait)
+        commands.recall_all(players, id, options.wait)
       }
 
       verb = if options.dry_run { "would be recalled" } else { "recalled" }

@@ -63,26 +63,35 @@ spec fn failed_with_lock() -> Bool {
   lock failed _ or LockedFile.load failed _ or LockedFile.save failed _
 }
 
-pub fn load(players: io.Folder, name: Str) -> Player {
+// Returns none if the player is busy and can't be read. Only a file that can't be read is locked.
+pub fn load(players: io.Folder, name: Str) -> Player? {
   claim if fails { failed_with_lock() }
-  claim if succeeds {
+
+  if peek(players, name) is some(found) { return found }
+  locked = try lock(players, name)
+  locked.load()
+}
+
+// Reads a player with no lock, so a failure says nothing about their file.
+fn peek(players: io.Folder, name: Str) -> Player? {
+  claim if result is some(found) {
     any io.Folder.read(folder, path, _) returned contents {
-      identical(folder, players) and path == "{name}.json" and was_parsed(contents, result)
+      identical(folder, players) and path == "{name}.json" and was_parsed(contents, found)
     }
   }
 
-  player.parse(players.read("{name}.json"))
+  player.parse(players.read("{name}.json")) catch _ { none }
 }
 
 spec fn was_parsed(contents: [u8], found: Player) -> Bool {
   any player.parse(source) returned parsed { source == contents and identical(parsed, found) }
 }
 
-// Says what `update` would do if the player weren't busy. It takes no lock, and saves nothing.
+// Says what `update` would do, and saves nothing. A player is busy only if they can't be read.
 pub fn preview(players: io.Folder, name: Str, change: fn(edit Player) -> Bool) -> Outcome {
   claim if fails { failed_with_lock() }
 
-  var found = load(players, name)
+  var found = load(players, name) else return :busy
   if change(edit found) { :changed(found) } else { :unchanged(found) }
 }
 
@@ -107,10 +116,9 @@ pub fn update(players: io.Folder, name: Str, change: fn(edit Player) -> Bool) ->
   claim if succeeds and result is :unchanged(found) { was_read(name, found) }
   claim if succeeds and result is :changed(found) { was_saved(name, found) }
 
-  // A player who needs nothing isn't locked or waited for. If this look fails, the game may be
-  // halfway through a write, so only the read under the lock can say that the file is damaged.
-  first_look = preview(players, name, change) catch _ { Outcome.busy }
-  if first_look is :unchanged(_) { return first_look }
+  // A player who needs nothing isn't locked or waited for.
+  var first_look = peek(players, name)
+  if edit first_look is some(seen) and not change(edit seen) { return :unchanged(seen) }
 
   locked = lock(players, name) else return :busy
   var found = locked.load()
@@ -120,7 +128,7 @@ pub fn update(players: io.Folder, name: Str, change: fn(edit Player) -> Bool) ->
 }
 
 pub spec fn was_read(name: Str, found: Player) -> Bool {
-  (any load(_, from) returned loaded { from == name and identical(loaded, found) })
+  (any peek(_, from) returned some(loaded) { from == name and identical(loaded, found) })
     or any LockedFile.load(locked) returned loaded {
       locked.name == name and identical(loaded, found)
     }

@@ -59,7 +59,7 @@ test "what the game saves between the first look and the lock is kept" {
     true
   })
 
-  expect outcome is :changed(_) and load(players(), "ann").slots == 8
+  expect outcome is :changed(_) and load(players(), "ann")?.slots == 8
 }
 
 test "a symbolic link is refused, and its target is left alone" {

@@ -33,3 +33,11 @@ for way, (mode, lock) in WAYS.items():
 
         assert exit_code(way, command) == 0, (way, command)
         assert ann.read_bytes() != before, (way, command)
+
+    # A dry run can't read a file that's cut short. That's damage only if nobody is using the file.
+    dry_run = [*COMMANDS[1], "--dry-run"]
+    ann.write_bytes(before[:9])
+    with open(ann, mode) as file:
+        lock(file)
+        assert exit_code(way, dry_run) == 3, way
+    assert exit_code(way, dry_run) == 1, way
