@@ -351,6 +351,21 @@ test "with the mark gone, an unfinished recall stops a grant at a recalled recei
   })
 }
 
+test "with the mark gone, a recalled receipt anywhere on the list stops every gift" with scenarios {
+  with_tool(() => {
+    expect run_command(grant_command).exit_code == 0
+    while_playing("ann", () => {
+      expect run_command("{recall_command} --wait 0s").exit_code == 3
+    })
+
+    scenarios.remove_file("players/.compensate/jan-7.recalled")
+    write_file("lost.csv", "player,lost_minutes\nann,180\ncy,60\nbo,30\n")
+    again = run_command(grant_command)
+    expect again.exit_code == 2 and again.stderr.contains("has been recalled")
+    expect read_file("players/cy.json") == newcomer
+  })
+}
+
 test "a mistyped id is refused, but the receipts are enough for a real one" with scenarios {
   with_tool(() => {
     expect run_command(grant_command).exit_code == 0
