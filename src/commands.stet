@@ -45,6 +45,13 @@ pub fn grant_all(players: io.Folder, terms: Campaign, lost: Roster, wait: Durati
       and last campaign_files.fail_if_recalled(id: terms.id) returned _
   }
 
+  // Nor until every eligible player has been looked at, and none found with a recalled receipt.
+  claim before player_files.update(_, _, _) {
+    every name, minutes in lost {
+      if terms.gift_for(minutes) is not none { shows_no_recall(name, terms.id) }
+    }
+  }
+
   _lock = campaign_files.lock(players, terms.id, 0s)
   campaign_files.fail_if_recalled(players, terms.id)
   gifts = eligible_gifts(terms, lost)
@@ -54,6 +61,13 @@ pub fn grant_all(players: io.Folder, terms: Campaign, lost: Roster, wait: Durati
   // A run that was killed just after a rename has left a receipt that isn't durable yet.
   players.sync()
   report
+}
+
+// The player's file was looked at, and either couldn't be read or had no recalled receipt.
+spec fn shows_no_recall(name: Str, id: Str) -> Bool {
+  player_files.load(name: name) failed _ or any player_files.load(_, loaded) returned found {
+    loaded == name and found?.receipts.get(id)?.recalled != true
+  }
 }
 
 // The mark of a recall may have been deleted. A finished recall has marked every receipt too, so
