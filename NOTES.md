@@ -41,7 +41,7 @@
   handles it.
 - A recall stops a running grant of its campaign, and that id can't be granted again.
 - If a recall's mark is deleted, a grant goes by its eligible players' receipts. It pays nobody if
-  the first one on its list is recalled, and otherwise pays until it meets one that is.
+  any of them is recalled. One that it can't read at the start stops it only when their turn comes.
 - A recall takes its letters first, and then from the last stacks. A shortfall is never collected
   later, and doesn't change the exit code.
 - If an item's `spent` count has gone down since the gift, a recall takes only the letters.

@@ -105,6 +105,8 @@ About one run, whatever the progress file holds:
   and has then synced the folder.
 - A grant saves only an eligible player whose file had no receipt from it. What either command
   saves is the grant or the recall of what it read from that file, under the same locks.
+- A grant pays nobody until it has looked for a recalled receipt in every eligible player's file,
+  and found none in those that it could read.
 - No file is removed or written in place, and none outside `.compensate/` is saved without being
   locked first. A dry run saves nothing, so its exit code of 0 promises none of the above.
 - A player's file is called damaged only after it was read under its lock.

@@ -55,7 +55,7 @@ pub fn grant_all(players: io.Folder, terms: Campaign, lost: Roster, wait: Durati
   _lock = campaign_files.lock(players, terms.id, 0s)
   campaign_files.fail_if_recalled(players, terms.id)
   gifts = eligible_gifts(terms, lost)
-  fail_if_first_receipt_recalled(players, terms.id, gifts.keys())
+  fail_if_any_receipt_recalled(players, terms.id, gifts.keys())
   report = grant_each(players, terms.id, gifts, wait)
 
   // A run that was killed just after a rename has left a receipt that isn't durable yet.
@@ -70,15 +70,16 @@ spec fn shows_no_recall(name: Str, id: Str) -> Bool {
   }
 }
 
-// The mark of a recall may have been deleted. A finished recall has marked every receipt too, so
-// the first one tells, and a resumed run needn't read the rest.
-fn fail_if_first_receipt_recalled(players: io.Folder, id: Str, names: [Text]) {
+// The mark of a recall may have been deleted, and the recall may have reached only some players.
+fn fail_if_any_receipt_recalled(players: io.Folder, id: Str, names: [Text]) {
+  claim if succeeds {
+    every name in names { shows_no_recall(name, id) }
+  }
+
   for name in names {
     // A file that can't be read is reported when its turn comes.
     found = player_files.load(players, name) catch _ { continue }
-    receipt = found?.receipts.get(id) else continue
-    if receipt.recalled { fail campaign_files.recalled_error(id) }
-    return
+    if found?.receipts.get(id)?.recalled == true { fail campaign_files.recalled_error(id) }
   }
 }
 

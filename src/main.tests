@@ -366,6 +366,23 @@ test "with the mark gone, a recalled receipt anywhere on the list stops every gi
   })
 }
 
+test "a recalled receipt that couldn't be read at first stops a grant at its turn" with scenarios {
+  with_tool(() => {
+    expect run_command(grant_command).exit_code == 0
+    expect run_command(recall_command).exit_code == 0
+    scenarios.remove_file("players/.compensate/jan-7.recalled")
+    write_file("lost.csv", "player,lost_minutes\nann,180\n")
+    var started: scenarios.HostProcess? = none
+    while_writing("ann", 0, () => {
+      started = start_command(grant_command)
+      _ = tasks.sleep(2s)
+    })
+
+    granting = started else panic("it was started")
+    expect granting.wait_for_exit(1m) == 2 and granting.stderr().contains("has been recalled")
+  })
+}
+
 test "a mistyped id is refused, but the receipts are enough for a real one" with scenarios {
   with_tool(() => {
     expect run_command(grant_command).exit_code == 0
