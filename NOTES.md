@@ -8,6 +8,16 @@
    a player?** We assume not. A null `campaign` and `"stet_version": 1` are read as no field, so a
    save leaves them out, even of a special stack. Any other `stet_version` makes the file count as
    damaged.
+3. **Does the game ever save under an fcntl read lock?** We assume not. That lock doesn't put a
+   player off, so such a save erases the gift and its receipt, until the grant is run again.
+4. **Can a player's file be out of the folder for over a second, as when it's archived?** We assume
+   not. A recall would exit with 0 and leave them the gift, until it's run again. It could report
+   those on the progress file whom it can't find, but then every deleted account would be a failure.
+5. **Should a grant report a paid player who's no longer eligible?** It doesn't read their file, so
+   a row that's corrected from 180 minutes to 60 is a failure, and one corrected to 0 isn't noticed.
+6. **Should a grant read the whole folder for a sign of a recall?** It reads only the eligible. So
+   if the mark is deleted and the list has none of the recalled players, it pays the mistaken gift.
+   Reading everyone would stop that, but one file brought in from another folder could block it.
 
 ## Rules that must always hold
 1. Every eligible player gets a campaign's gift exactly once, whatever happens to the progress
@@ -25,15 +35,18 @@
 ## Other rules
 - A stack that's already over its limit, or an inventory that's over its slots, is left so.
 - A player is busy if their file has an flock or an fcntl write lock on it, or is open for writing.
+  Linux tells that last only to the file's owner, or to root with CAP_LEASE.
 - One letter carries all of an item's overflow, whatever the stack limit. The mailbox has no limit.
 - If a player has two gifts of one item, what they've used since counts against both.
 - A player who's listed twice, a bad row or an unknown field in the campaign stops the run before
   anyone is paid.
-- Players can be added to the list and the campaign run again. One whose receipt is for a different
-  gift than the terms now give gets nothing more, and counts as failed.
+- Players can be added to the list and the campaign run again. An eligible one whose receipt is for
+  a different gift than the terms now give gets nothing more, and counts as failed.
 - A player whose file is restored from before the gift is paid by the next run.
 - A player's file that's missing, damaged or a symbolic link is reported, and never made or mended.
-- A saved file is indented afresh, and the game's own fields come after the tool's.
+- A saved file is indented afresh, and the game's own fields come after the tool's. A hard link to
+  it keeps the old contents.
+- In a table, a `'` is put before a name that a spreadsheet would take for a formula.
 - A count in a stack, a letter or a reward is at most 10,000,000,000.
 - A recall looks at every visible `.json` file that's in any of five listings of the folder, made
   over a second. It refuses an id that it finds no sign of.
@@ -44,4 +57,5 @@
   any of them is recalled. One that it can't read at the start stops it only when their turn comes.
 - A recall takes its letters first, and then from the last stacks. A shortfall is never collected
   later, and doesn't change the exit code.
+- A recall removes each stack that it empties, and any empty ordinary stack of that item on its way.
 - If an item's `spent` count has gone down since the gift, a recall takes only the letters.

@@ -30,8 +30,8 @@ first run over 50,000 players took 30 seconds.
 | Exit code | Meaning |
 |-|-|
 | 0 | Everyone is done, and it's on the disk |
-| 1 | Some players failed and are named, or the table couldn't be printed. The others were handled |
-| 2 | The run stopped: bad input, another run of this campaign, a recalled campaign or a disk error |
+| 1 | Some players failed and are named, or the table couldn't be printed. Others may be busy too |
+| 2 | The run stopped: bad input, another run of this campaign, a recalled campaign or a folder error |
 | 3 | Only busy players are left |
 
 ## The files
@@ -43,7 +43,8 @@ first run over 50,000 players took 30 seconds.
 - **The lost time** ([sample](demo/lost.csv)) is CSV with the columns `player` and `lost_minutes`.
 - **A player** ([sample](demo/players/bo.json)) is `NAME.json`, with `slots` and an `inventory` of
   `{"item", "count"}`. It may have a `mailbox` of the same, where the tool's letters also have a
-  `campaign`. The tool adds `receipts`, and keeps every field that it doesn't know.
+  `campaign`. The tool adds `receipts`, and `mailbox` and `spent` if they're missing. It keeps every
+  field that it doesn't know.
 - **`.compensate/`**, in the players' folder, has each campaign's lock, progress file and mark of a
   recall. Progress only makes a resumed run start with the unpaid. The receipts decide who is paid.
   Keep the mark, since it's what protects those whom a mistaken campaign hadn't reached.
@@ -67,8 +68,9 @@ up, and only letters recalled.
 ## What the game has to do
 
 - Keep `receipts`, and each letter's `campaign`, when it saves.
-- Lock a player's file from before it reads until it has written, and then check that the locked
-  file still has that name. `open_locked` in [test/live_game.py](test/live_game.py) shows how.
+- Take an exclusive lock on a player's file, check that the locked file still has that name, and
+  only then read it. Hold the lock until it has written. `open_locked` in
+  [test/live_game.py](test/live_game.py) shows how. Under an fcntl read lock, a save can undo a gift.
 - Keep a player's file under its name, or put it back within a second. A recall can't see a player
   whose file is away for longer, and doesn't report them.
 - Add to `spent`, by item, whatever leaves the inventory and the mailbox. A recall counts all
