@@ -31,7 +31,7 @@ first run over 50,000 players took 30 seconds.
 |-|-|
 | 0 | Everyone is done, and it's on the disk |
 | 1 | Some players failed and are named, or the table couldn't be printed. Others may be busy too |
-| 2 | The run stopped: bad input, another run of this campaign, a recalled campaign or a folder error |
+| 2 | The run stopped: bad input, another run of this campaign, a recalled one or a folder error |
 | 3 | Only busy players are left |
 
 ## The files
@@ -70,7 +70,7 @@ up, and only letters recalled.
 - Keep `receipts`, and each letter's `campaign`, when it saves.
 - Take an exclusive lock on a player's file, check that the locked file still has that name, and
   only then read it. Hold the lock until it has written. `open_locked` in
-  [test/live_game.py](test/live_game.py) shows how. Under an fcntl read lock, a save can undo a gift.
+  [test/live_game.py](test/live_game.py) shows how. An fcntl read lock isn't enough.
 - Keep a player's file under its name, or put it back within a second. A recall can't see a player
   whose file is away for longer, and doesn't report them.
 - Add to `spent`, by item, whatever leaves the inventory and the mailbox. A recall counts all
