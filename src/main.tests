@@ -76,6 +76,22 @@ test "a busy player is put off, and paid by a later run" with scenarios {
   })
 }
 
+test "a game that saves under a read lock doesn't erase the gift" with scenarios {
+  with_tool(() => {
+    main_host().run_function(() => {
+      file = io.open("players/ann.json")
+      expect Disk.lock(file.handle, 0, 1 << 61, :shared) is :done
+      contents = file.read_all()
+      run = run_command("{grant_command} --wait 0s")
+      io.save("players/ann.json", contents)
+      expect run.exit_code == 3 and run.stderr.contains("ann: still busy")
+    })
+
+    expect run_command(grant_command).exit_code == 0
+    expect_paid_once()
+  })
+}
+
 test "a missing or damaged file is reported, and stops nobody else" with scenarios {
   with_tool(() => {
     write_file("lost.csv", "player,lost_minutes\nzed,60\nann,180\nbo,30\n")
