@@ -576,12 +576,12 @@ test "after a kill, a power cut or a failing disk, a second recall takes the res
   })
 }
 
-// Starts a grant, pauses it at one of its file operations, and calls `other` there.
-fn during_grant(other: concurrent fn()) {
+// Starts a command, pauses it for up to 3s at one of its file operations, and calls `other` there.
+fn during(command: Str, other: concurrent fn()) {
   last = 120
   operation = each(1..=last)
   (_, interruption) =
-    sim.pause_at_file_operation(operation, 3s, () => run_command(grant_command), _ => other())
+    sim.pause_at_file_operation(operation, 3s, () => run_command(command), _ => other())
   if operation == last { expect interruption is none }  // So no operation was left out.
   if interruption is none { other() }
 }
@@ -589,7 +589,7 @@ fn during_grant(other: concurrent fn()) {
 test "two campaigns at once both pay everyone" with scenarios {
   with_tool(() => {
     write_file("jan-8.json", terms.replace("jan-7", "jan-8"))
-    during_grant(() => {
+    during(grant_command, () => {
       expect run_command("grant players jan-8.json lost.csv").exit_code == 0
     })
 
@@ -599,7 +599,7 @@ test "two campaigns at once both pay everyone" with scenarios {
 
 test "two runs of one campaign pay once, even if its lock file is deleted" with scenarios {
   with_tool(() => {
-    during_grant(() => {
+    during(grant_command, () => {
       main_host().run_function(() => io.remove("players/.compensate/jan-7.lock"))
       expect run_command(grant_command).exit_code == 0
     })
@@ -611,8 +611,46 @@ test "two runs of one campaign pay once, even if its lock file is deleted" with 
 test "a recall during a grant leaves nobody with the gift" with scenarios {
   with_tool(() => {
     write_file("players/.compensate/jan-7.lock", "")  // An earlier run was killed as it began.
-    during_grant(() => { expect run_command(recall_command).exit_code == 0 })
+    during(grant_command, () => { expect run_command(recall_command).exit_code == 0 })
     expect potions("ann") == 10 and potions("bo") == 10
+  })
+}
+
+type LockKind = flock | shared_flock | read_lock | write_lock
+
+// Locks Ann's file as the README asks. Returns none if the tool has it.
+fn open_locked(kind: LockKind) -> io.File? {
+  (players, path) = (io.Folder.open_to_edit("players"), "ann.json")
+  file = if kind is :write_lock { players.open_to_write(path) } else { players.open(path) }
+  match kind {
+    :flock | :shared_flock => file.lock(
+      wait: 0s,
+      shared: kind is :shared_flock,
+    ) catch io.Error { reason: :busy, .. } {
+      return none
+    }
+    :read_lock => if Disk.lock(file.handle, 5, 1, :shared) is not :done { return none }
+    :write_lock => if Disk.lock(file.handle, 5, 1, :exclusive) is not :done { return none }
+  }
+
+  current = try players.stat(path)
+  if current.is_same_file(file.stat()) { file } else { none }
+}
+
+test "whenever the game takes a lock of any kind, the file stays as it read it" with scenarios {
+  kind = each(LockKind.all)
+  (command, potions_after) = each((grant_command, 40), (recall_command, 10))
+  with_tool(() => {
+    write_file("lost.csv", "player,lost_minutes\nann,180\n")
+    if command == recall_command { expect run_command(grant_command).exit_code == 0 }
+    during(command, () => main_host().run_function(() => {
+      file = open_locked(kind) else return
+      contents = file.read_all()
+      _ = tasks.sleep(6s)  // The tool goes on meanwhile.
+      expect io.read("players/ann.json") == contents
+    }))
+
+    expect potions("ann") == potions_after
   })
 }
 

@@ -106,6 +106,13 @@ pub fn update(players: io.Folder, name: Str, change: fn(edit Player) -> Bool) ->
   claim if succeeds { (result is :changed(_)) == (io.Folder.save returned _) }
   claim never uses files except [files.read, io.File.lock, Disk.lock, io.Folder.save]
 
+  // Only an exclusive fcntl lock shuts out all others, so one is taken before the file is read.
+  claim before LockedFile.load(_) {
+    any Disk.lock(_, at, count, mode) returned :done {
+      at == 0 and count == 1 << 61 and mode is :exclusive
+    }
+  }
+
   // It's read and saved under the same locks.
   claim lock.calls.size <= 1
   claim before LockedFile.save(locked, _, _) {

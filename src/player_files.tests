@@ -47,6 +47,21 @@ test "a file that's in use is left alone until it's free" {
   expect add_slot() is :changed(_)
 }
 
+// `Disk.lock` takes no larger offset or count.
+type Offset = Int where 0 <= it <= 1 << 62
+type Length = Int where 1 <= it <= 1 << 61
+
+test "a read lock on any part of a file makes it busy" (at: Offset, count: Length) {
+  game = players().open("ann.json")
+  expect Disk.lock(game.handle, at, count, :shared) is :done
+  expect add_slot() is :busy
+  expect update(players(), "ann", _ => false) is :unchanged(_)
+  expect io.read_text("players/ann.json") == ann
+
+  expect Disk.lock(game.handle, at, count, :unlock) is :done
+  expect add_slot() is :changed(_)
+}
+
 test "what the game saves between the first look and the lock is kept" {
   var is_first_look = true
   outcome = update(players(), "ann", (edit found) => {

@@ -12,6 +12,9 @@ WAYS = {
     "flock": ("r", lambda file: fcntl.flock(file, fcntl.LOCK_EX)),
     "shared-flock": ("r", lambda file: fcntl.flock(file, fcntl.LOCK_SH)),
     "fcntl": ("r+", lambda file: fcntl.lockf(file, fcntl.LOCK_EX, 1)),
+    "fcntl-read": ("r", lambda file: fcntl.lockf(file, fcntl.LOCK_SH)),
+    "fcntl-read-part": ("r", lambda file: fcntl.lockf(file, fcntl.LOCK_SH, 1, 5)),
+    "fcntl-read-far": ("r", lambda file: fcntl.lockf(file, fcntl.LOCK_SH, 1, 1 << 62)),
     "open-for-writing": ("r+", lambda file: None),
 }
 
