@@ -8,8 +8,8 @@
    a player?** We assume not. A null `campaign` and `"stet_version": 1` are read as no field, so a
    save leaves them out, even of a special stack. Any other `stet_version` makes the file count as
    damaged.
-3. **Does the game ever save under an fcntl read lock?** We assume not. That lock doesn't put a
-   player off, so such a save erases the gift and its receipt, until the grant is run again.
+3. **Does the game lock only bytes far past a file's end?** We assume not. Stet's fcntl calls stop
+   at offset 3 × 2^61, so a lock that begins there or later isn't seen.
 4. **Can a player's file be out of the folder for over a second, as when it's archived?** We assume
    not. A recall would exit with 0 and leave them the gift, until it's run again. It could report
    those on the progress file whom it can't find, but then every deleted account would be a failure.
@@ -26,7 +26,8 @@
 3. Nothing of a gift is lost: what doesn't fit is in the mailbox.
 4. A recall takes back only what remains of that gift, and only once. The rest is reported as a
    shortfall.
-5. A busy player's file is left alone, and no file is ever half written.
+5. No grant or recall changes a file that another program has locked, by any kind of lock, and no
+   file is ever half written.
 6. Nothing else that a player has is changed.
 7. No grant or recall changes or removes a special stack.
 8. A grant that's recalled with no play in between leaves the player as many ordinary items of each
@@ -34,8 +35,8 @@
 
 ## Other rules
 - A stack that's already over its limit, or an inventory that's over its slots, is left so.
-- A player is busy if their file has an flock or an fcntl write lock on it, or is open for writing.
-  Linux tells that last only to the file's owner, or to root with CAP_LEASE.
+- A player is busy if their file has any lock on it, or is open for writing. Linux tells that last
+  only to the file's owner, or to root with CAP_LEASE. One who needs no change isn't waited for.
 - One letter carries all of an item's overflow, whatever the stack limit. The mailbox has no limit.
 - If a player has two gifts of one item, what they've used since counts against both.
 - A player who's listed twice, a bad row or an unknown field in the campaign stops the run before

@@ -68,9 +68,9 @@ up, and only letters recalled.
 ## What the game has to do
 
 - Keep `receipts`, and each letter's `campaign`, when it saves.
-- Take an exclusive lock on a player's file, check that the locked file still has that name, and
-  only then read it. Hold the lock until it has written. `open_locked` in
-  [test/live_game.py](test/live_game.py) shows how. An fcntl read lock isn't enough.
+- Lock a player's file, check that the locked file still has that name, and only then read it. Hold
+  the lock until it has written. `open_locked` in [test/live_game.py](test/live_game.py) shows how.
+  Any lock will do: flock or fcntl, read or write, on all of the file or on a part.
 - Keep a player's file under its name, or put it back within a second. A recall can't see a player
   whose file is away for longer, and doesn't report them.
 - Add to `spent`, by item, whatever leaves the inventory and the mailbox. A recall counts all

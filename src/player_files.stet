@@ -1,6 +1,6 @@
 // Changes players' files while the game is running. No other module writes to them.
 import io
-import system { Disk }
+import system { Disk, Lock }
 import tasks
 import ./player { Player }
 import ./roster
@@ -60,7 +60,10 @@ fn list_once(players: io.Folder) -> List<Text> {
 
 // The game may be halfway through a write, so a file isn't called damaged until it's been locked.
 spec fn failed_with_lock() -> Bool {
-  lock failed _ or LockedFile.load failed _ or LockedFile.save failed _
+  lock failed _
+    or LockedFile.shut_out_readers failed _
+    or LockedFile.load failed _
+    or LockedFile.save failed _
 }
 
 // Returns none if the player is busy and can't be read. Only a file that can't be read is locked.
@@ -104,7 +107,16 @@ pub fn update(players: io.Folder, name: Str, change: fn(edit Player) -> Bool) ->
   claim io.Folder.save.calls.size <= 1
   claim before io.Folder.save(_, saved, _, _, _) { try_lock(file_name: saved) returned true }
   claim if succeeds { (result is :changed(_)) == (io.Folder.save returned _) }
-  claim never uses files except [files.read, io.File.lock, Disk.lock, io.Folder.save]
+  claim never uses files except [
+    files.read,
+    io.File.lock,
+    Disk.lock,
+    io.Folder.open_to_write,
+    io.Folder.save,
+  ]
+
+  // It's opened to write only for a lock's sake, and is never made.
+  claim before io.Folder.open_to_write(_, _, create, _, _) { not create }
 
   // Only an exclusive fcntl lock shuts out all others, so one is taken before the file is read.
   claim before LockedFile.load(_) {
@@ -128,6 +140,7 @@ pub fn update(players: io.Folder, name: Str, change: fn(edit Player) -> Bool) ->
   if edit first_look is some(seen) and not change(edit seen) { return :unchanged(seen) }
 
   locked = lock(players, name) else return :busy
+  _exclusive = locked.shut_out_readers(players) else return :busy
   var found = locked.load()
   if not change(edit found) { return :unchanged(found) }
   locked.save(players, found)
@@ -162,6 +175,25 @@ fn lock(players: io.Folder, name: Str) -> LockedFile? {
   file = players.open(file_name)
   if not try_lock(players, file_name, file) { return none }
   LockedFile { name, file }
+}
+
+// Trades the shared fcntl lock for an exclusive one, which lasts until the result is closed. That
+// takes a descriptor that's open for writing, so it can't come before `try_lock` has looked for
+// those. Returns none if the player is busy.
+fn LockedFile.shut_out_readers(self, players: io.Folder) -> io.File? {
+  file_name = "{@name}.json"
+  writable = players.open_to_write(file_name, create: false) catch e {
+    if e.reason is :busy | :missing { return none }
+    fail e
+  }
+
+  _ = try_fcntl(@file, :unlock)
+  if not try_fcntl(writable, :exclusive) { return none }
+  if has_name(players, file_name, writable) and writable.stat().is_same_file(@file.stat()) {
+    writable
+  } else {
+    none
+  }
 }
 
 fn LockedFile.load(self) -> Player {
@@ -201,15 +233,40 @@ fn try_lock(players: io.Folder, file_name: Str, file: io.File) -> Bool {
   file.lock(wait: 0s) catch io.Error { reason: :busy, .. } { return false }
 
   // On Linux, flock and fcntl locks don't see each other, so this takes one of each.
-  match Disk.lock(file.handle, 0, 1 << 61, :shared) {
-    :done => {}
-    :failed(:busy) => return false
-    :failed(reason) => fail file.error(reason)
-  }
+  if not try_fcntl(file, :shared) { return false }
 
   // What a program writes through an open descriptor after the save would go to the old file.
   if players.is_open_for_writing(file_name) == true { return false }
 
-  // If someone saved between the open and the lock, this has locked a file that's been replaced.
+  has_name(players, file_name, file)
+}
+
+// A lock can be past a file's end. These ranges are as far as `Disk.lock` reaches.
+const range_size = 1 << 61
+const range_starts = [0, range_size, 2 * range_size]
+
+// Sets an fcntl lock on all of the file. Returns false if anyone else has one, even to read.
+fn try_fcntl(file: io.File, mode: Lock) -> Bool {
+  for at in range_starts {
+    match Disk.lock(file.handle, at, range_size, mode) {
+      :done => {}
+      :failed(:busy) => return false
+      :failed(reason) => fail file.error(reason)
+    }
+
+    if mode is :shared {
+      match Disk.is_locked(file.handle, at, range_size) {
+        :unlocked => {}
+        :locked => return false
+        :failed(reason) => fail file.error(reason)
+      }
+    }
+  }
+
+  true
+}
+
+// If someone saved between the open and the lock, the locked file has been replaced.
+fn has_name(players: io.Folder, file_name: Str, file: io.File) -> Bool {
   players.stat(file_name) is some(current) and current.is_same_file(file.stat())
 }
