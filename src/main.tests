@@ -493,6 +493,48 @@ test "a receipt that's already saved stops a second gift, and is recalled" with 
   })
 }
 
+test "messages and null lists stop neither a gift nor its recall" with scenarios {
+  with_tool(() => {
+    write_file("lost.csv", "player,lost_minutes\nann,180\nbo,60\n")
+    write_file(
+      "players/ann.json",
+      `{"slots": 1, "inventory": [{"item": "potion", "count": 15}], "mailbox": [{"from": "bo", "text": "Raid at nine?"}, {"item": null, "count": 0, "text": "Welcome"}]}`,
+    )
+    write_file("players/bo.json", `{"slots": 0, "inventory": [], "mailbox": null, "spent": null}`)
+    granted = run_command(grant_command)
+    expect granted.exit_code == 0
+    expect granted.stdout == "{gift_header}ann,potion,30,25\nbo,potion,10,10\n"
+
+    recalled = run_command(recall_command)
+    expect recalled.exit_code == 0 and recalled.stdout == shortfall_header
+  })
+}
+
+test "a message with a count and a campaign isn't taken for the gift" with scenarios {
+  with_tool(() => {
+    write_file(
+      "players/di.json",
+      `{"slots": 2, "inventory": [{"item": "potion", "count": 4}], "mailbox": [{"campaign": "jan-7", "count": 10, "text": "Sorry for the outage"}], "spent": {"potion": 6}, "receipts": {"jan-7": {"items": {"potion": {"given": 10, "mailed": 10, "own_before": 0, "spent_before": 0, "taken_back": 0}}, "recalled": false}}}`,
+    )
+    run = run_command(recall_command)
+    expect run.exit_code == 0 and run.stdout == "{shortfall_header}di,potion,10,4,6\n"
+  })
+}
+
+test "a letter with an item and no count is damage, and an empty one isn't" with scenarios {
+  with_tool(() => {
+    write_file("lost.csv", "player,lost_minutes\ncyril,60\ned,60\n")
+    write_file(
+      "players/cyril.json",
+      `{"slots": 2, "inventory": [], "mailbox": [{"item": "potion", "text": "For you"}]}`,
+    )
+    write_file("players/ed.json", `{"slots": 2, "inventory": [], "mailbox": [{}]}`)
+    run = run_command(grant_command)
+    expect run.exit_code == 1 and run.stdout == "{gift_header}ed,potion,10,0\n"
+    expect run.stderr.contains(`compensate: cyril: "mailbox[0].count": is needed`)
+  })
+}
+
 fn every_file() -> Map<Text, List<u8>> { main_host().edit_disk(disk => copy disk.files) }
 
 test "a dry run prints what the real one will, and changes no file" with scenarios {
