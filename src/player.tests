@@ -27,6 +27,26 @@ test "a stack or a letter is written back as it was, less a null campaign" (valu
   }
 }
 
+test "a message is written back as it was, whatever is in it" {
+  message = each(
+    `{}`,
+    `null`,
+    `{"text":"Hi","campaign":null,"item":null,"stet_version":1}`,
+    `{"count":-1.50,"campaign":7,"stet_version":2}`,
+    `{"text":"\ud83d","to":"a","to":"b"}`,
+    `{"quote":{"item":"potion","count":3}}`,
+    "\{\"thread\":{"[".repeat(300)}{"]".repeat(300)}}",
+  )
+  written = parse("\{\"slots\": 1, \"inventory\": [], \"mailbox\": [{message}]}").file_text()
+  expect written.words().list().join("").contains("\"mailbox\":[{message}]")
+}
+
+test "a null mailbox or spent is read as a missing one" {
+  field = each("mailbox", "spent")
+  expect parse("\{\"slots\": 1, \"inventory\": [], \"{field}\": null}")
+    == Player { slots: 1, inventory: [] }
+}
+
 test "a player's own items leave out what campaigns gave, and special stacks" {
   expect parse(sample.replace(`"slot": 7, `, "")).own("potion") == 10
   expect parse(sample).own("potion") == -2
@@ -37,6 +57,17 @@ test "a damaged file is refused, and never read as one with no receipts" {
   (right, wrong) = each(
     (`"count": 12`, `"count": -1`),
     (`"count": 12`, `"count": 10000000001`),
+    (`"count": 3, `, ""),
+    (`"count": 3`, `"count": null`),
+    (`"count": 3`, `"count": -1`),
+    (`"item": "potion", "count": 3`, `"item": false, "count": 3`),
+    (`"from": "bo"`, `"item": null`),
+    (`"mailbox": [`, `"mailbox": ["Hi", `),
+    (`"inventory": [`, `"inventory": [null, `),
+    (`"inventory": [`, `"inventory": [{"count": 1}, `),
+    (`"inventory": [`, `"inventory": [{"item": null, "count": 1}, `),
+    (`"inventory"`, `"inventory": null, "bag"`),
+    (`"potion": 4`, `"potion": null`),
     (`"inventory"`, `"bag"`),
     (`"taken_back": 0`, `"taken_back": 6`),
     (`"recalled"`, `"recaled"`),

@@ -92,12 +92,12 @@ type Item = potion | gem
 type Amount = Int where 0 <= it <= 30
 data Sample { item: Item, count: Amount, fields: Fields }
 
+fn Sample.json_text(self) -> Text {
+  "\{\"item\":\"{@item.name}\",\"count\":{@count}{@fields.text}}"
+}
+
 fn lots(samples: [Sample]) -> List<Lot> {
-  samples.map(
-    sample => json.decode<Lot>(
-      "\{\"item\":\"{sample.item.name}\",\"count\":{sample.count}{sample.fields.text}}"
-    )
-  )
+  samples.map(sample => json.decode<Lot>(sample.json_text()))
 }
 
 fn special_lots(samples: [Sample]) -> List<Lot> {
@@ -158,6 +158,76 @@ test "a letter counts toward what a player holds, whatever fields it has" {
   player.give("a", 5)
   player.mailbox.clear()
   expect player.take_back("a") == 2
+}
+
+type FieldName = count | campaign | stet_version | text
+type FieldValue = amount(Amount) | this_campaign | other(json.Sample)
+data Note { has_null_item: Bool, fields: Map<FieldName, FieldValue> }
+type Mail = goods(Sample) | note(Note)
+
+fn Note.json_text(self) -> Text {
+  var members = @fields.map(
+    (name, value) => "\"{name.name}\":" + match value {
+      :amount(count) => "{count}"
+      :this_campaign => Text(`"a"`)
+      :other(sample) => json.encode(sample.tree())
+    }
+  )
+
+  if @has_null_item { members.push(`"item":null`) }
+  "\{{members.join(",")}}"
+}
+
+fn Mail.json_text(self) -> Text {
+  match self {
+    :goods(sample) => sample.json_text()
+    :note(note) => note.json_text()
+  }
+}
+
+fn letters_in(file: Str) -> List<Text> {
+  json.parse(file).at("mailbox").list(f: letter => json.normalize(letter.json()))
+}
+
+fn with_letters(file: Str, letters: [Text]) -> Text {
+  var tree = json.parse(file).tree()
+  expect tree.put("mailbox", json.parse("[{letters.join(",")}]").tree())
+  json.encode(tree)
+}
+
+fn resaved(file: Str, change: fn(edit Player) -> Bool) -> Text {
+  var found = player.parse(file)
+  expect change(edit found)
+  found.file_text()
+}
+
+test "whatever messages a player has or gets, they're kept, and a twin with none fares the same" (
+  mail: List<Mail>,
+  later: List<Note>,
+  portion: (Few, Few),
+  drunk: Amount,
+) {
+  gift: Gift = Map.of_pairs([("potion", Portion { count: portion.0, stack_limit: portion.1 })])
+  before = mail.map(letter => json.normalize(letter.json_text()))
+  goods = mail.filter(letter => letter is :goods(_)).map(letter => letter.json_text())
+  granted = [before, goods].map(letters => {
+    resaved(with_letters(ann().file_text(), letters), (edit found) => {
+      grant.grant(edit found, "a", gift)
+    })
+  })
+
+  expect letters_in(granted[0]) == before + letters_in(granted[1])[goods.size..]
+  expect with_letters(granted[0], []) == with_letters(granted[1], [])
+
+  arrived = later.map(note => json.normalize(note.json_text()))
+  played = [with_letters(granted[0], letters_in(granted[0]) + arrived), granted[1]]
+  taken = played.map(file => resaved(file, (edit found) => {
+    found.drink(min(drunk, 10))
+    recall(edit found, "a")
+  }))
+
+  expect letters_in(taken[0]) == before + arrived
+  expect with_letters(taken[0], []) == with_letters(taken[1], [])
 }
 
 // The model knows what a player's file can't: where each potion came from.
