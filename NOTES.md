@@ -32,6 +32,7 @@
 7. No grant or recall changes or removes a special stack.
 8. A grant that's recalled with no play in between leaves the player as many ordinary items of each
    kind as before.
+9. A message is never changed or lost, and makes no difference to what's given or taken back.
 
 ## Other rules
 - A stack that's already over its limit, or an inventory that's over its slots, is left so.
@@ -45,6 +46,7 @@
   a different gift than the terms now give gets nothing more, and counts as failed.
 - A player whose file is restored from before the gift is paid by the next run.
 - A player's file that's missing, damaged or a symbolic link is reported, and never made or mended.
+- A letter that has an item and no valid count is damage, as is a stack that's null or has no item.
 - A saved file is indented afresh, and the game's own fields come after the tool's. A hard link to
   it keeps the old contents.
 - In a table, a `'` is put before a name that a spreadsheet would take for a formula.

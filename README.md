@@ -43,8 +43,9 @@ first run over 50,000 players took 30 seconds.
 - **The lost time** ([sample](demo/lost.csv)) is CSV with the columns `player` and `lost_minutes`.
 - **A player** ([sample](demo/players/bo.json)) is `NAME.json`, with `slots` and an `inventory` of
   `{"item", "count"}`. It may have a `mailbox` of the same, where the tool's letters also have a
-  `campaign`. The tool adds `receipts`, and `mailbox` and `spent` if they're missing. It keeps every
-  field that it doesn't know.
+  `campaign`. A letter whose `item` is missing or null is a message: it holds nothing, whatever its
+  other fields, and is kept as it is. The tool adds `receipts`, and `mailbox` and `spent` if they're
+  missing or null. It keeps every field that it doesn't know.
 - **`.compensate/`**, in the players' folder, has each campaign's lock, progress file and mark of a
   recall. Progress only makes a resumed run start with the unpaid. The receipts decide who is paid.
   Keep the mark, since it's what protects those whom a mistaken campaign hadn't reached.
@@ -58,7 +59,7 @@ its value, as in `"quality": "rare"` or `"bound": false`. The other stacks are o
 - Special stacks don't count toward what a player holds, so gift items that have become special are
   a shortfall. Ordinary ones that were earned since can hide that, and be taken in their place,
   unless the game added the change to `spent`.
-- Letters count whatever other fields they have, and so does all that's in `spent`.
+- Letters with an item count whatever other fields they have, and so does all that's in `spent`.
 - A receipt from before this rule still stops a second gift, and can be recalled. If the player had
   special stacks at the time, that recall may err in their favor.
 

@@ -1,7 +1,8 @@
 // Adds a gift and its receipt to a player.
 import ./campaign { Gift, Portion }
+import ./letters { Letter, count_from, count_mailed, messages }
 import ./player { Entry, Player, Receipt, held, own_count, spent_count }
-import ./stacks { Lot, are_full, count_matching, count_of, only_topped_up, special_stacks }
+import ./stacks { Lot, are_full, only_topped_up, special_stacks }
 
 // Returns false if the player has had this campaign's gift, even if it was recalled.
 pub fn grant(edit player: Player, id: Str, gift: Gift) -> Bool {
@@ -40,11 +41,12 @@ pub fn grant(edit player: Player, id: Str, gift: Gift) -> Bool {
   // The player keeps each stack and each letter, with all of its fields.
   claim only_topped_up(old player.inventory, player.inventory)
   claim only_adds_letters(old player.mailbox, player.mailbox, id)
+  claim identical(messages(player.mailbox), messages(old player.mailbox))
 
   // An item takes a free slot only if its old stacks are full, and is mailed only for lack of room.
   claim fills_old_stacks_first(old player.inventory, player.inventory, gift)
   claim every item: Text {
-    count_of(player.mailbox, item) == count_of(old player.mailbox, item)
+    count_mailed(player.mailbox, item) == count_mailed(old player.mailbox, item)
       or has_no_room(player, item, gift)
   }
 
@@ -73,9 +75,8 @@ pub fn grant(edit player: Player, id: Str, gift: Gift) -> Bool {
       if items.get(any_item) is some(entry) {
         not _rest.has(any_item) and is_accurate(entry, old player, player, id, any_item)
       } else {
-        count_matching(player.mailbox, any_item, id)
-            == count_matching(old player.mailbox, any_item, id)
-          and count_of(player.mailbox, any_item) == count_of(old player.mailbox, any_item)
+        count_from(player.mailbox, any_item, id) == count_from(old player.mailbox, any_item, id)
+          and count_mailed(player.mailbox, any_item) == count_mailed(old player.mailbox, any_item)
       }
     }
 
@@ -110,9 +111,8 @@ spec fn is_accurate(entry: Entry, before: Player, after: Player, id: Str, item: 
   entry.own_before == own_count(before, item)
     and entry.spent_before == spent_count(before, item)
     and entry.taken_back == 0
-    and entry.mailed == count_of(after.mailbox, item) - count_of(before.mailbox, item)
-    and entry.mailed
-      == count_matching(after.mailbox, item, id) - count_matching(before.mailbox, item, id)
+    and entry.mailed == count_mailed(after.mailbox, item) - count_mailed(before.mailbox, item)
+    and entry.mailed == count_from(after.mailbox, item, id) - count_from(before.mailbox, item, id)
 }
 
 // Each stack is either untouched, or holds one of the gift's items and is within its limit.
@@ -124,12 +124,12 @@ spec fn keeps_limits(before: [Lot], after: [Lot], gift: Gift) -> Bool {
 }
 
 // The old letters are as they were. Each new one is the campaign's, and isn't empty.
-spec fn only_adds_letters(before: [Lot], after: [Lot], id: Str) -> Bool {
+spec fn only_adds_letters(before: [Letter], after: [Letter], id: Str) -> Bool {
   before.size <= after.size and every at, letter in after {
     if at < before.size {
       identical(letter, before[at])
     } else {
-      letter.campaign == id and letter.count > 0
+      letter is :parcel(lot) and lot.campaign == id and lot.count > 0
     }
   }
 }
@@ -151,7 +151,7 @@ fn deliver(edit player: Player, id: Str, item: Str, portion: Portion) -> Entry {
   mailed =
     stacks.fill(edit player.inventory, player.slots, item, portion.count, portion.stack_limit)
   if mailed > 0 {
-    player.mailbox.push(Lot { item, count: mailed, campaign: id })
+    player.mailbox.push(:parcel(Lot { item, count: mailed, campaign: id }))
   }
 
   Entry { given: portion.count, mailed, own_before, spent_before: player.spent_of(item) }

@@ -12,8 +12,8 @@ test "a gift fills the stacks and the free slots, and the rest is mailed" {
   expect grant(edit player, "jan-7", gift)
   expect player.inventory == [Lot { item: "potion", count: 20 }, Lot { item: "potion", count: 20 }]
   expect player.mailbox == [
-    Lot { item: "potion", count: 5, campaign: "jan-7" },
-    Lot { item: "gem", count: 7, campaign: "jan-7" },
+    :parcel(Lot { item: "potion", count: 5, campaign: "jan-7" }),
+    :parcel(Lot { item: "gem", count: 7, campaign: "jan-7" }),
   ]
   expect player.receipts["jan-7"].items["potion"]
     == Entry { given: 30, mailed: 5, own_before: 15, spent_before: 0 }

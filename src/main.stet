@@ -6,6 +6,7 @@ import system { Disk }
 import ./campaign
 import ./campaign_files
 import ./commands { say }
+import ./letters { messages }
 import ./player { Player }
 import ./player_files
 import ./progress
@@ -44,13 +45,15 @@ claim before io.Folder.save(_, path, _, _, _) {
   path.starts_with(".compensate/") or player_files.try_lock(file_name: path) returned true
 }
 
-// Whatever the command, a save keeps every receipt, every special stack and the game's own fields.
+// Whatever the command, a save keeps every receipt, special stack and message, and the game's
+// fields.
 claim before player_files.LockedFile.save(_, _, saved) {
   last player_files.LockedFile.load returned found and does_no_harm(found, saved)
 }
 
 spec fn does_no_harm(before: Player, after: Player) -> Bool {
   identical(special_stacks(after.inventory), special_stacks(before.inventory))
+    and identical(messages(after.mailbox), messages(before.mailbox))
     and identical((after.slots, after.spent, after.rest), (before.slots, before.spent, before.rest))
     and every id, receipt in before.receipts {
       after.receipts.get(id) is some(kept) and (kept.recalled or not receipt.recalled)

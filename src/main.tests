@@ -32,7 +32,9 @@ fn saved(name: Str) -> Player {
 }
 
 fn potions(name: Str) -> Int {
-  stacks.total(saved(name).inventory + saved(name).mailbox, "potion")
+  found = saved(name)
+  carried = found.inventory.sum(stack => if stack.item == "potion" { stack.count } else { 0 })
+  carried + letters.total(found.mailbox, "potion")
 }
 
 fn expect_paid_once() {
@@ -531,7 +533,9 @@ test "a letter with an item and no count is damage, and an empty one isn't" with
     write_file("players/ed.json", `{"slots": 2, "inventory": [], "mailbox": [{}]}`)
     run = run_command(grant_command)
     expect run.exit_code == 1 and run.stdout == "{gift_header}ed,potion,10,0\n"
-    expect run.stderr.contains(`compensate: cyril: "mailbox[0].count": is needed`)
+    expect run.stderr.contains(
+      `compensate: cyril: "mailbox[0]": must be a message, or have a valid item and count`
+    )
   })
 }
 
@@ -813,7 +817,7 @@ test "the files, the tables and the exit codes agree with a plain model" (
       for name, one in model.players {
         found = saved(name.name)
         expect found.inventory.sum(stack => stack.count) == one.carried
-        expect found.mailbox.sum(letter => letter.count) == one.mailed
+        expect letters.total(found.mailbox, "potion") == one.mailed
       }
     }
   })

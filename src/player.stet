@@ -1,6 +1,7 @@
 // A player's file. Each `rest` keeps the fields that only the game knows.
 import json { Json }
-import ./stacks { Count, Lot, count_of, count_ordinary }
+import ./letters { Letter, count_mailed }
+import ./stacks { Count, Lot, count_ordinary }
 
 pub type Spent = Int where it >= 0
 pub type Balance = Int where -1_000_000_000_000_000_000 <= it <= 1_000_000_000_000_000_000
@@ -19,21 +20,38 @@ pub data Receipt { items: Map<Text, Entry>, recalled: Bool = false }
 pub data Player {
   slots: Count,
   inventory: List<Lot>,
-  mailbox: List<Lot> = [],
+  mailbox: List<Letter> = [],
   spent: Map<Text, Spent> = Map(),       // the game's count of all that has ever left, by item
   receipts: Map<Text, Receipt> = Map(),  // by campaign
   rest: json.Unknown = json.Unknown.empty(),
 }
 
-pub Player is Json { is_saved = true }
+// A player as the game writes one. `mailbox` and `spent` may be null, but `receipts` mustn't be.
+data PlayerFile {
+  slots: Count,
+  inventory: List<Lot>,
+  mailbox: List<Letter>? = [],
+  spent: Map<Text, Spent>? = Map(),
+  receipts: Map<Text, Receipt> = Map(),
+  rest: json.Unknown = json.Unknown.empty(),
+}
 
-pub fn parse(contents: [u8]) -> Player { json.decode_saved<Player>(contents) }
+PlayerFile is Json { is_saved = true }
 
-pub fn Player.file_text(self) -> Text { json.pretty(json.encode(self)) + "\n" }
+pub fn parse(contents: [u8]) -> Player {
+  PlayerFile { slots, inventory, mailbox, spent, receipts, rest } =
+    json.decode_saved<PlayerFile>(contents)
+  Player { slots, inventory, mailbox: mailbox else [], spent: spent else Map(), receipts, rest }
+}
+
+pub fn Player.file_text(self) -> Text {
+  Player { slots, inventory, mailbox, spent, receipts, rest } = self
+  json.pretty(json.encode(PlayerFile { slots, inventory, mailbox, spent, receipts, rest })) + "\n"
+}
 
 // How many of the item the player has, in ordinary stacks and letters together.
 pub spec fn held(player: Player, item: Str) -> Int {
-  count_ordinary(player.inventory, item) + count_of(player.mailbox, item)
+  count_ordinary(player.inventory, item) + count_mailed(player.mailbox, item)
 }
 
 pub spec fn spent_count(player: Player, item: Str) -> Int { player.spent.get(item) else 0 }
@@ -54,7 +72,7 @@ pub fn Player.own(self, item: Str) -> Balance {
   claim result == own_count(self, item)
 
   from_campaigns = @receipts.values().sum(receipt => receipt.net_gift(item))
-  stacks.total_ordinary(@inventory, item) + stacks.total(@mailbox, item) - from_campaigns
+  stacks.total_ordinary(@inventory, item) + letters.total(@mailbox, item) - from_campaigns
 }
 
 fn Receipt.net_gift(self, item: Str) -> Count {

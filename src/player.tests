@@ -86,7 +86,8 @@ test "a saved player reads back the same" (
   receipts: Map<Text, Receipt>,
 ) {
   inventory = lots.map(((item, count, campaign)) => Lot { item, count, campaign })
-  before = Player { slots, inventory, mailbox: inventory.reversed(), spent, receipts }
+  mailbox = inventory.reversed().map(lot => Letter.parcel(lot))
+  before = Player { slots, inventory, mailbox, spent, receipts }
   expect parse(before.file_text()) == before
 }
 

@@ -1,17 +1,15 @@
 // Takes back what remains of a gift.
 import ./campaign { Gift }
 import ./grant
+import ./letters { Letter, count_from, count_mailed, messages, other_letters }
 import ./player { Entry, Player, Receipt, held, own_count, spent_count }
-import ./stacks {
-  Count, Lot, count_matching, count_of, count_ordinary, has_same_lots, only_reduced, other_letters,
-  special_stacks,
-}
+import ./stacks { Count, count_ordinary, has_same_lots, special_stacks }
 
 // How much of a gift's item must still be there. The campaign's letters are plainly the gift. In a
 // stack, nothing tells its items from the player's own, so all that has gone or become special
 // since is counted against the gift.
 spec fn remaining(player: Player, id: Str, item: Str, entry: Entry) -> Int {
-  unopened = min(entry.mailed, count_matching(player.mailbox, item, id))
+  unopened = min(entry.mailed, count_from(player.mailbox, item, id))
   spent_since = spent_count(player, item) - entry.spent_before
   if spent_since < 0 { return unopened }
   gone = max(spent_since, entry.own_before - own_count(player, item))
@@ -22,7 +20,7 @@ data Remains { in_mailbox: Count, in_inventory: Count }
 
 fn remains(player: Player, id: Str, item: Str, entry: Entry) -> Remains {
   claim result.in_mailbox + result.in_inventory == remaining(player, id, item, entry)
-  claim result.in_mailbox == min(entry.mailed, count_matching(player.mailbox, item, id))
+  claim result.in_mailbox == min(entry.mailed, count_from(player.mailbox, item, id))
   claim result.in_inventory <= count_ordinary(player.inventory, item)
 
   // A player never makes up for used gift items with their own: not by the game's count, and not
@@ -32,7 +30,7 @@ fn remains(player: Player, id: Str, item: Str, entry: Entry) -> Remains {
   claim result.in_inventory == 0 or shortfall >= spent_count(player, item) - entry.spent_before
   claim result.in_inventory == 0 or own_count(player, item) + shortfall >= entry.own_before
 
-  in_mailbox = min(entry.mailed, stacks.total_from(player.mailbox, item, id))
+  in_mailbox = min(entry.mailed, letters.total_from(player.mailbox, item, id))
   spent_since = player.spent_of(item) - entry.spent_before
 
   // The game has reset its count, so any amount may have been used.
@@ -72,8 +70,8 @@ pub fn recall(edit player: Player, id: Str) -> Bool {
   // The mailbox loses just the campaign's unopened letters.
   claim if result {
     every item: Text {
-      count_of(player.mailbox, item)
-        == count_of(old player.mailbox, item) - still_mailed(old player, id, item)
+      count_mailed(player.mailbox, item)
+        == count_mailed(old player.mailbox, item) - still_mailed(old player, id, item)
     }
   }
 
@@ -81,8 +79,8 @@ pub fn recall(edit player: Player, id: Str) -> Bool {
   claim identical(special_stacks(player.inventory), special_stacks(old player.inventory))
 
   // No stack or letter grows or has its fields changed, and no more slots are used.
-  claim only_reduced(old player.inventory, player.inventory)
-  claim only_reduced(old player.mailbox, player.mailbox)
+  claim stacks.only_reduced(old player.inventory, player.inventory)
+  claim letters.only_reduced(old player.mailbox, player.mailbox)
 
   // The stacks of an item that wasn't in the gift are left exactly as they were.
   claim if result {
@@ -92,7 +90,8 @@ pub fn recall(edit player: Player, id: Str) -> Bool {
     }
   }
 
-  // A letter that the campaign didn't send is left exactly as it was.
+  // A message, or a letter that the campaign didn't send, is left exactly as it was.
+  claim identical(messages(player.mailbox), messages(old player.mailbox))
   claim identical(other_letters(player.mailbox, id), other_letters(old player.mailbox, id))
 
   // Other campaigns keep their letters and their receipts.
@@ -114,7 +113,7 @@ pub fn recall(edit player: Player, id: Str) -> Bool {
   var inventory = player.inventory, mailbox = player.mailbox, items = Map<Text, Entry>()
   for item, entry in receipt.items {
     invariant every any_item: Text {
-      count_ordinary(inventory, any_item) + count_of(mailbox, any_item)
+      count_ordinary(inventory, any_item) + count_mailed(mailbox, any_item)
         == held(player, any_item) - taken_back(items, any_item)
     }
 
@@ -122,21 +121,21 @@ pub fn recall(edit player: Player, id: Str) -> Bool {
       if _rest.has(any_item) {
         not items.has(any_item)
           and count_ordinary(inventory, any_item) == count_ordinary(player.inventory, any_item)
-          and count_matching(mailbox, any_item, id) == count_matching(player.mailbox, any_item, id)
+          and count_from(mailbox, any_item, id) == count_from(player.mailbox, any_item, id)
       } else {
         is_settled(player, id, receipt.items, items, any_item)
       }
     }
 
     invariant every any_item: Text {
-      count_of(mailbox, any_item)
-        == count_of(player.mailbox, any_item)
+      count_mailed(mailbox, any_item)
+        == count_mailed(player.mailbox, any_item)
           - if _rest.has(any_item) { 0 } else { still_mailed(player, id, any_item) }
     }
 
     found = remains(player, id, item, entry)
-    from_mailbox = stacks.drain(edit mailbox, item, id, found.in_mailbox)
-    from_inventory = stacks.drain(edit inventory, item, none, found.in_inventory)
+    from_mailbox = letters.drain(edit mailbox, item, id, found.in_mailbox)
+    from_inventory = stacks.drain(edit inventory, item, found.in_inventory)
     items[item] = Entry { ..entry, taken_back: from_mailbox + from_inventory }
   }
 
@@ -166,7 +165,7 @@ pub fn recall_undoes_grant(before: Player, id: Str, gift: Gift, item: Str) -> Pr
   _ = recall(edit after, id)
   proof_only(
     count_ordinary(after.inventory, item) == count_ordinary(before.inventory, item)
-      and count_of(after.mailbox, item) == count_of(before.mailbox, item),
+      and count_mailed(after.mailbox, item) == count_mailed(before.mailbox, item),
   )
 }
 
@@ -175,7 +174,7 @@ spec fn taken_back(items: Map<Text, Entry>, item: Str) -> Int { items.get(item)?
 spec fn still_mailed(player: Player, id: Str, item: Str) -> Int {
   receipt = player.receipts.get(id) else return 0
   entry = receipt.items.get(item) else return 0
-  min(entry.mailed, count_matching(player.mailbox, item, id))
+  min(entry.mailed, count_from(player.mailbox, item, id))
 }
 
 spec fn is_settled(
@@ -191,8 +190,8 @@ spec fn is_settled(
     and settled.taken_back == remaining(player, id, item, entry)
 }
 
-spec fn keeps_other_letters(before: [Lot], after: [Lot], id: Str) -> Bool {
+spec fn keeps_other_letters(before: [Letter], after: [Letter], id: Str) -> Bool {
   every item: Text, other: Text {
-    other == id or count_matching(after, item, other) == count_matching(before, item, other)
+    other == id or count_from(after, item, other) == count_from(before, item, other)
   }
 }

@@ -100,13 +100,15 @@ fn lots(samples: [Sample]) -> List<Lot> {
   samples.map(sample => json.decode<Lot>(sample.json_text()))
 }
 
+fn parcels(samples: [Sample]) -> List<Letter> { lots(samples).map(lot => Letter.parcel(lot)) }
+
 fn special_lots(samples: [Sample]) -> List<Lot> {
   lots(samples.filter(sample => sample.fields.is_special))
 }
 
 test "whatever special stacks come and go, a recall keeps them and undoes the grant" (
   carried: List<Sample>,
-  letters: List<Sample>,
+  mailed: List<Sample>,
   free_slots: Amount,
   portions: List<(Item, Few, Few)>,
   later: List<Sample>?,
@@ -118,7 +120,7 @@ test "whatever special stacks come and go, a recall keeps them and undoes the gr
   var player = Player {
     slots: carried.size + free_slots,
     inventory: lots(carried),
-    mailbox: lots(letters),
+    mailbox: parcels(mailed),
   }
 
   var special = special_lots(carried)
@@ -133,7 +135,7 @@ test "whatever special stacks come and go, a recall keeps them and undoes the gr
 
   expect recall(edit player, "a")
   expect player.inventory.filter(stack => special.has(stack)) == special
-  expect player.mailbox == lots(letters)
+  expect player.mailbox == parcels(mailed)
   for item in Item.all {
     before = carried.filter(sample => sample.item == item and not sample.fields.is_special)
     after = player.inventory.filter(stack => stack.item == item.name and not special.has(stack))
@@ -153,8 +155,8 @@ test "what has become special isn't made up from the player's own items" {
 }
 
 test "a letter counts toward what a player holds, whatever fields it has" {
-  letters = lots([Sample { item: :potion, count: 3, fields: each(Fields.all) }])
-  var player = Player { ..ann(), mailbox: letters }
+  mailbox = parcels([Sample { item: :potion, count: 3, fields: each(Fields.all) }])
+  var player = Player { ..ann(), mailbox }
   player.give("a", 5)
   player.mailbox.clear()
   expect player.take_back("a") == 2
@@ -279,8 +281,13 @@ fn Player.pick_up(edit self) -> Bool {
   true
 }
 
-fn sender_of(letter: Lot) -> Source {
-  Source.from_name(letter.campaign else "own") else panic("only sources send letters")
+fn lot_in(letter: Letter) -> Lot {
+  :parcel(lot) = letter else panic("this model has no messages")
+  lot
+}
+
+fn sender_of(letter: Letter) -> Source {
+  Source.from_name(lot_in(letter).campaign else "own") else panic("only sources send letters")
 }
 
 fn remove_one(edit potions: List<Source>, source: Source) -> Bool {
@@ -324,20 +331,21 @@ fn play(steps: [Step], slots: Slots, counts_enchanted: Bool) {
       }
       :earn => if player.pick_up() { model.carried.push(:own) }
       :get_letter(count) => {
-        player.mailbox.push(Lot { item: "potion", count })
+        player.mailbox.push(:parcel(Lot { item: "potion", count }))
         model.letters.grow_by(count, :own)
       }
       :draw_from_letter => if not player.mailbox.is_empty() and player.pick_up() {
         sender = sender_of(player.mailbox[0])
-        player.mailbox[0].count -= 1
-        player.mailbox.retain(letter => letter.count > 0)
+        if edit player.mailbox[0] is :parcel(lot) { lot.count -= 1 }
+        player.mailbox.retain(letter => lot_in(letter).count > 0)
         expect remove_one(edit model.letters, sender)
         model.carried.push(sender)
       }
       :lose_letter => if player.mailbox.pop() is some(letter) {
-        player.add_spent(letter.count)
-        for _ in 0..letter.count { expect remove_one(edit model.letters, sender_of(letter)) }
-        gone += letter.count
+        count = lot_in(letter).count
+        player.add_spent(count)
+        for _ in 0..count { expect remove_one(edit model.letters, sender_of(letter)) }
+        gone += count
       }
       :enchant(source) => if player.inventory.size < slots
           and remove_one(edit model.carried, source) {
@@ -370,7 +378,8 @@ fn play(steps: [Step], slots: Slots, counts_enchanted: Bool) {
       == List.filled(model.special, rare_potion())
     for source in Source.all {
       mailed = player.mailbox.filter(letter => sender_of(letter) == source)
-      expect mailed.sum(letter => letter.count) == model.letters.count(each => each == source)
+      expect mailed.sum(letter => lot_in(letter).count)
+        == model.letters.count(each => each == source)
     }
   }
 }

@@ -7,7 +7,7 @@ const max_count = 10_000_000_000
 pub type Count = Int where 0 <= it <= max_count
 pub type PositiveCount = Int where 1 <= it <= max_count
 
-// Some of one item: a stack in an inventory, or a letter in a mailbox.
+// Some of one item: a stack in an inventory, or a parcel in a mailbox.
 pub data Lot {
   item: Text,
   count: Count,
@@ -17,13 +17,7 @@ pub data Lot {
 
 pub Lot is Json
 
-pub spec fn count_of(lots: [Lot], item: Str) -> Int {
-  lots.sum(lot => if lot.item == item { lot.count } else { 0 })
-}
-
-pub fn total(lots: [Lot], item: Str) -> Int {
-  claim result == count_of(lots, item)
-
+spec fn count_of(lots: [Lot], item: Str) -> Int {
   lots.sum(lot => if lot.item == item { lot.count } else { 0 })
 }
 
@@ -111,61 +105,34 @@ pub spec fn are_full(stacks: [Lot], item: Str, limit: Int) -> Bool {
   every stack in stacks { not is_ordinary_stack(stack, item) or stack.count >= limit }
 }
 
-// With a campaign, its letters of the item match. With none, the item's ordinary stacks do.
-fn Lot.matches(self, item: Str, campaign: Str?) -> Bool {
-  if campaign is none { @is_ordinary(item) } else { @item == item and @campaign == campaign }
-}
-
-spec fn is_match(lot: Lot, item: Str, campaign: Str?) -> Bool {
-  id = campaign else return is_ordinary_stack(lot, item)
-  lot.item == item and lot.campaign == id
-}
-
-pub spec fn count_matching(lots: [Lot], item: Str, campaign: Str?) -> Int {
-  lots.sum(lot => if is_match(lot, item, campaign) { lot.count } else { 0 })
-}
-
-pub fn total_from(letters: [Lot], item: Str, campaign: Str) -> Int {
-  claim result == count_matching(letters, item, campaign)
-
-  letters.sum(lot => if lot.matches(item, campaign) { lot.count } else { 0 })
-}
-
-// Takes up to `count` from the lots that match, starting at the end, and removes those that it
-// empties. Returns how many it took.
-pub fn drain(edit lots: List<Lot>, item: Str, campaign: Str?, count: Count) -> Count {
-  claim result == min(count, count_matching(old lots, item, campaign))
+// Takes up to `count` from the item's ordinary stacks, starting at the end, and removes those that
+// it empties. Returns how many it took.
+pub fn drain(edit stacks: List<Lot>, item: Str, count: Count) -> Count {
+  claim result == min(count, count_ordinary(old stacks, item))
   claim every any_item: Text {
-    count_of(lots, any_item)
-      == count_of(old lots, any_item) - if any_item == item { result } else { 0 }
+    count_of(stacks, any_item)
+      == count_of(old stacks, any_item) - if any_item == item { result } else { 0 }
   }
 
-  claim only_matching_changed(old lots, lots, item, campaign)
-  claim only_reduced(old lots, lots)
-  claim every other: Text { other == item or has_same_lots(old lots, lots, other) }
-  claim if campaign is some(id) {
-    identical(other_letters(lots, id), other_letters(old lots, id))
-  }
-
-  claim if campaign is none { identical(special_stacks(lots), special_stacks(old lots)) }
-  claim if campaign is none {
-    every any_item: Text {
-      count_ordinary(lots, any_item)
-        == count_ordinary(old lots, any_item) - if any_item == item { result } else { 0 }
-    }
+  claim only_reduced(old stacks, stacks)
+  claim every other: Text { other == item or has_same_lots(old stacks, stacks, other) }
+  claim identical(special_stacks(stacks), special_stacks(old stacks))
+  claim every any_item: Text {
+    count_ordinary(stacks, any_item)
+      == count_ordinary(old stacks, any_item) - if any_item == item { result } else { 0 }
   }
 
   var left = count
-  for at in reverse 0..lots.size {
-    invariant at <= lots.size and lots[..at] == (old lots)[..at]
+  for at in reverse 0..stacks.size {
+    invariant at <= stacks.size and stacks[..at] == (old stacks)[..at]
 
-    // The lots from `at` on have given all that they could.
-    invariant count - left == min(count, count_matching((old lots)[at..], item, campaign))
+    // The stacks from `at` on have given all that they could.
+    invariant count - left == min(count, count_ordinary((old stacks)[at..], item))
 
-    if left > 0 and lots[at].matches(item, campaign) {
-      taken = min(left, lots[at].count)
+    if left > 0 and stacks[at].is_ordinary(item) {
+      taken = min(left, stacks[at].count)
       left -= taken
-      if taken == lots[at].count { _ = lots.remove(at) } else { lots[at].count -= taken }
+      if taken == stacks[at].count { _ = stacks.remove(at) } else { stacks[at].count -= taken }
     }
   }
 
@@ -182,18 +149,4 @@ pub spec fn only_reduced(before: [Lot], after: [Lot]) -> Bool {
 
 pub spec fn has_same_lots(before: [Lot], after: [Lot], item: Str) -> Bool {
   identical(after.filter(lot => lot.item == item), before.filter(lot => lot.item == item))
-}
-
-// The letters that the campaign didn't send, with those that have no campaign.
-pub spec fn other_letters(letters: [Lot], id: Str) -> [Lot] {
-  letters.filter(letter => letter.campaign != id)
-}
-
-// Other items' letters, and other campaigns', hold as much as before.
-spec fn only_matching_changed(before: [Lot], after: [Lot], item: Str, campaign: Str?) -> Bool {
-  every other_item: Text, sender: Text {
-    if other_item != item or (campaign is some(id) and id != sender) {
-      count_matching(after, other_item, sender) == count_matching(before, other_item, sender)
-    }
-  }
 }

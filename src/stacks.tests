@@ -22,18 +22,8 @@ test "a stack or an inventory that's already over its limit is left as it is" {
 
 test "items are taken from the last stacks, and an emptied one frees its slot" {
   var stacks = lots([("potion", 20), ("potion", 20), ("sword", 1), ("potion", 3)])
-  expect drain(edit stacks, "potion", none, 10) == 10
+  expect drain(edit stacks, "potion", 10) == 10
   expect stacks == lots([("potion", 20), ("potion", 13), ("sword", 1)])
-  expect drain(edit stacks, "potion", none, 99) == 33
+  expect drain(edit stacks, "potion", 99) == 33
   expect stacks == lots([("sword", 1)])
-}
-
-test "only the named campaign's letters are taken" {
-  others: List<Lot> = [
-    Lot { item: "gem", count: 2, campaign: "jan-8" },
-    Lot { item: "gem", count: 3 },
-  ]
-  var letters = [Lot { item: "gem", count: 5, campaign: "jan-7" }] + others
-  expect drain(edit letters, "gem", "jan-7", 9) == 5
-  expect letters == others
 }
