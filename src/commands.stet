@@ -115,6 +115,12 @@ fn grant_each(players: io.Folder, id: Str, gifts: Map<Text, Gift>, wait: Duratio
 fn grant_one(edit report: Report, players: io.Folder, name: Str, id: Str, gift: Gift) -> Bool {
   claim report.failed == old report.failed + add_failure.calls.size
   claim if succeeds and result { add_failure(name: name) called or is_paid(name, id, gift) }
+  claim before player_files.LockedFile.save(locked, _, saved) {
+    last player_files.LockedFile.load returned found
+      and not found.receipts.has(id)
+      and locked.name == name
+      and identical(grant.granted(found, id, gift), saved)
+  }
 
   campaign_files.fail_if_recalled(players, id)
   record_grant(edit report, name, id, gift, () => {
