@@ -262,6 +262,37 @@ test "a recall reports a damaged file, and takes that gift once it's mended" wit
   })
 }
 
+fn away_line(name: Str) -> Text { "compensate: {name}: was paid, but has no file\n" }
+
+test "a recall's dry run names a paid player who has no file" with scenarios {
+  with_tool(() => {
+    write_file(progress_file, "ann\nwendell\n")
+    write_file(
+      "players/ann.json",
+      `{"slots": 2, "inventory": [{"item": "potion", "count": 7}], "spent": {"potion": 3}, "receipts": {"jan-7": {"items": {"potion": {"given": 10, "mailed": 0, "own_before": 0, "spent_before": 0, "taken_back": 0}}, "recalled": false}}}`,
+    )
+    expect run_command("{recall_command} --dry-run") == CommandResult {
+      stdout: "{shortfall_header}ann,potion,10,7,3\n",
+      stderr: away_line("wendell")
+        + "compensate: 1 would be recalled, 0 done earlier, 0 busy, 0 failed\n",
+    }
+  })
+}
+
+test "a recall names a paid player who has no file, even after a shorter list" with scenarios {
+  with_tool(() => {
+    write_file(progress_file, "ann\nwendell\n")
+    write_file("lost.csv", "player,lost_minutes\nann,60\n")
+    write_file("players/ann.json", `{"slots": 2, "inventory": []}`)
+    granted = run_command(grant_command)
+    expect granted.exit_code == 0 and granted.stdout == "{gift_header}ann,potion,10,0\n"
+    expect run_command(recall_command) == CommandResult {
+      stdout: shortfall_header,
+      stderr: away_line("wendell") + "compensate: 1 recalled, 0 done earlier, 0 busy, 0 failed\n",
+    }
+  })
+}
+
 // A game that keeps a backup saves in two steps, and in between the player has no file.
 fn begin_backup_save(name: Str) {
   main_host().run_function(() => io.rename("players/{name}.json", "players/{name}.old"))
