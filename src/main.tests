@@ -164,6 +164,19 @@ const progress_file = "players/.compensate/jan-7.progress"
 
 type Mishap = deleted | lists_everyone | overwritten(List<u8>) | is_a_folder | links_to_a_player
 
+fn Mishap.befall_progress(self) {
+  scenarios.remove_file(progress_file)
+  match self {
+    :deleted => {}
+    :lists_everyone => write_file(progress_file, "ann\nbo\ncy\n")
+    :overwritten(contents) => write_file(progress_file, contents)
+    :is_a_folder => write_file("{progress_file}/x", "")
+    :links_to_a_player => main_host().run_function(() => {
+      file_details.make_symlink("../cy.json", "players/.compensate/jan-7.progress")
+    })
+  }
+}
+
 test "everyone is paid once, whatever happens to the progress file" (mishap: Mishap)
     with scenarios {
   with_tool(() => {
@@ -172,16 +185,7 @@ test "everyone is paid once, whatever happens to the progress file" (mishap: Mis
     })
 
     expect read_file(progress_file) == "bo\n"
-    scenarios.remove_file(progress_file)
-    match mishap {
-      :deleted => {}
-      :lists_everyone => write_file(progress_file, "ann\nbo\ncy\n")
-      :overwritten(contents) => write_file(progress_file, contents)
-      :is_a_folder => write_file("{progress_file}/x", "")
-      :links_to_a_player => main_host().run_function(() => {
-        file_details.make_symlink("../cy.json", "players/.compensate/jan-7.progress")
-      })
-    }
+    mishap.befall_progress()
 
     run = run_command(grant_command)
     expect run.exit_code == 0 and run.stdout == gift_table
@@ -262,7 +266,9 @@ test "a recall reports a damaged file, and takes that gift once it's mended" wit
   })
 }
 
-fn away_line(name: Str) -> Text { "compensate: {name}: was paid, but has no file\n" }
+fn away_line(name: Str) -> Text {
+  "compensate: {system.unquoted_line(name)}: was paid, but has no file\n"
+}
 
 test "a recall's dry run names a paid player who has no file" with scenarios {
   with_tool(() => {
@@ -290,6 +296,84 @@ test "a recall names a paid player who has no file, even after a shorter list" w
       stdout: shortfall_header,
       stderr: away_line("wendell") + "compensate: 1 recalled, 0 done earlier, 0 busy, 0 failed\n",
     }
+  })
+}
+
+table Guest | player: Str {
+  plain     | "wendell"
+  longer    | "wendell-2"
+  accented  | "Åsa Lind"
+  two_lines | "x\ny"
+  with_cr   | "z\r"
+}
+
+type Lists = List<Set<Guest>> where 1 <= it.size <= 3
+
+test "whatever lists were granted, a recall names just the paid who are away, in order" (
+  lists: Lists,
+  away: Set<Guest>,
+) with scenarios {
+  with_tool(() => {
+    for guest in Guest.all { write_file("players/{guest.player}.json", newcomer) }
+    for list in lists {
+      rows = list.map(guest => "\"{guest.player}\",60\n").join("")
+      write_file("lost.csv", "player,lost_minutes\n{rows}")
+      expect run_command(grant_command).exit_code == 0
+    }
+
+    for guest in away { scenarios.remove_file("players/{guest.player}.json") }
+    paid = Guest.all.filter(guest => lists.any(list => list.has(guest)))
+    named = paid.filter(guest => away.has(guest)).map(guest => guest.player).sorted()
+    for (option, verb) in [(" --dry-run", "would be recalled"), ("", "recalled")] {
+      summary = "compensate: {paid.size - named.size} {verb}, 0 done earlier, 0 busy, 0 failed\n"
+      expect run_command(recall_command + option) == CommandResult {
+        stdout: shortfall_header,
+        stderr: named.map(away_line).join("") + summary,
+      }
+    }
+  })
+}
+
+test "no kill, power cut or failing disk makes a later grant forget who was paid" with scenarios {
+  with_tool(() => {
+    expect run_command(grant_command).exit_code == 0
+    write_file("lost.csv", "player,lost_minutes\ncy,60\n")
+    _ = simulate(() => run_command(grant_command))
+    scenarios.power_loss()
+    scenarios.remove_file("players/ann.json")
+    expect run_command(recall_command).stderr.contains(away_line("ann"))
+  })
+}
+
+test "a recall names a player who was paid by the grant that it stops" with scenarios {
+  with_tool(() => while_playing("ann", () => {
+    granting = start_command("{grant_command} --wait 1h")
+    _ = tasks.sleep(2s)
+    scenarios.remove_file("players/bo.json")
+    expect run_command(recall_command).stderr.contains(away_line("bo"))
+    expect granting.wait_for_exit(1s) == 2
+  }))
+}
+
+test "a recall that finds no other sign of its campaign still names who was paid" with scenarios {
+  with_tool(() => {
+    write_file(progress_file, "wendell\n")
+    run = run_command(recall_command)
+    expect run.exit_code == 2 and run.stderr.starts_with(away_line("wendell"))
+  })
+}
+
+test "a recall takes back the same, whatever happens to the progress file" (mishap: Mishap)
+    with scenarios {
+  with_tool(() => {
+    expect run_command(grant_command).exit_code == 0
+    drink("bo", 3)
+    mishap.befall_progress()
+    run = run_command(recall_command)
+    expect run.exit_code == 0 and run.stdout == "{shortfall_header}bo,potion,5,2,3\n"
+    expect run.stderr.ends_with("compensate: 2 recalled, 0 done earlier, 0 busy, 0 failed\n")
+    expect potions("ann") == 10 and potions("bo") == 10
+    expect read_file("players/cy.json") == newcomer
   })
 }
 
