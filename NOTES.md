@@ -10,9 +10,6 @@
    damaged.
 3. **Does the game lock only bytes far past a file's end?** We assume not. Stet's fcntl calls stop
    at offset 3 × 2^61, so a lock that begins there or later isn't seen.
-4. **Can a player's file be out of the folder for over a second, as when it's archived?** We assume
-   not. A recall would exit with 0 and leave them the gift, until it's run again. It could report
-   those on the progress file whom it can't find, but then every deleted account would be a failure.
 5. **Should a grant report a paid player who's no longer eligible?** It doesn't read their file, so
    a row that's corrected from 180 minutes to 60 is a failure, and one corrected to 0 isn't noticed.
 6. **Should a grant read the whole folder for a sign of a recall?** It reads only the eligible. So
@@ -21,7 +18,8 @@
 
 ## Rules that must always hold
 1. Every eligible player gets a campaign's gift exactly once, whatever happens to the progress
-   file, and however often the campaign is killed or run.
+   file, and however often the campaign is killed or run. Nor does that file change what a recall
+   takes back.
 2. No gift takes a stack over its limit, or an inventory over its slots.
 3. Nothing of a gift is lost: what doesn't fit is in the mailbox.
 4. A recall takes back only what remains of that gift, and only once. The rest is reported as a
@@ -54,7 +52,11 @@
 - A recall looks at every visible `.json` file that's in any of five listings of the folder, made
   over a second. It refuses an id that it finds no sign of.
 - A file that the game has moved aside just as its turn comes is reported as missing. The next run
-  handles it.
+  handles it. That's a failure, and is in place of the line that says they have no file.
+- The progress file keeps everyone who was ever paid, whatever later lists say. So a recall names,
+  in order of name, even an absent player whom an earlier recall reached.
+- A progress file that isn't text is ignored, and a grant replaces it. If it can't be read for
+  another reason, a grant leaves it as it is, and records nobody until it's run again.
 - A recall stops a running grant of its campaign, and that id can't be granted again.
 - If a recall's mark is deleted, a grant goes by its eligible players' receipts. It pays nobody if
   any of them is recalled. One that it can't read at the start stops it only when their turn comes.

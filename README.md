@@ -47,8 +47,18 @@ first run over 50,000 players took 30 seconds.
   other fields, and is kept as it is. The tool adds `receipts`, and `mailbox` and `spent` if they're
   missing or null. It keeps every field that it doesn't know.
 - **`.compensate/`**, in the players' folder, has each campaign's lock, progress file and mark of a
-  recall. Progress only makes a resumed run start with the unpaid. The receipts decide who is paid.
-  Keep the mark, since it's what protects those whom a mistaken campaign hadn't reached.
+  recall. Progress makes a resumed run start with the unpaid, and lets a recall name those who are
+  away. The receipts decide who is paid. Keep the mark, since it's what protects those whom a
+  mistaken campaign hadn't reached.
+
+## Players who are away
+
+A recall, and its dry run, names each player whom the progress file has as paid and whose file it
+didn't find, as in `compensate: wendell: was paid, but has no file`. That changes neither the table,
+the summary nor the exit code. Run the recall again if they come back.
+
+**The limit:** a player whom the progress file lacks can't be named. It may have been lost or
+damaged, and a grant that's killed leaves out those whom it paid in its last second of paying.
 
 ## Special stacks
 
@@ -72,8 +82,8 @@ up, and only letters recalled.
 - Lock a player's file, check that the locked file still has that name, and only then read it. Hold
   the lock until it has written. `open_locked` in [test/live_game.py](test/live_game.py) shows how.
   Any lock will do: flock or fcntl, read or write, on all of the file or on a part.
-- Keep a player's file under its name, or put it back within a second. A recall can't see a player
-  whose file is away for longer, and doesn't report them.
+- Keep a player's file under its name, or put it back within a second. A recall takes nothing from
+  a player whose file is away for longer.
 - Add to `spent`, by item, whatever leaves the inventory and the mailbox. A recall counts all
   that's been spent since the gift against the gift. Without `spent`, it can only see a drop in what
   the player holds, and may take items that they earned after using the gift.

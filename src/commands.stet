@@ -100,12 +100,15 @@ fn grant_each(players: io.Folder, id: Str, gifts: Map<Text, Gift>, wait: Duratio
   }
 
   names = gifts.keys()
-  var report = Report {}, so_far = progress.load(players, id, names)
+  var report = Report {}, so_far = progress.load(players, id)
   busy = rounds.visit_all(so_far.unpaid_first(names), wait, name => {
     is_finished = grant_one(edit report, players, name, id, gifts[name])
     if report.receipts.has(name) { so_far.add(players, name) }
     is_finished
-  })
+  }) catch e {
+    so_far.save(players)  // The recall that has stopped this run is about to read it.
+    fail e
+  }
 
   so_far.save(players)
   Report { ..report, busy }
@@ -205,7 +208,9 @@ pub fn recall_all(players: io.Folder, id: Str, wait: Duration) -> Report {
   _lock = campaign_files.lock(players, id, grant_stop_time)
 
   // The lost-time list may have changed since the grant, so this goes by the receipts.
-  report = recall_each(players, id, player_files.names(players), wait)
+  names = player_files.names(players)
+  report = recall_each(players, id, names, wait)
+  say_who_is_away(players, id, names)
   players.sync()
   report
 }
@@ -250,20 +255,30 @@ pub fn preview_recall(players: io.Folder, id: Str, wait: Duration) -> Report {
   claim never uses files except [files.read, io.File.lock, Disk.lock]
 
   fail_if_unknown(players, id)
+  names = player_files.names(players)
   var report = Report {}
-  busy = rounds.visit_all(player_files.names(players), wait, name => {
+  busy = rounds.visit_all(names, wait, name => {
     record(edit report, name, id, () => {
       player_files.preview(players, name, (edit found) => recall.recall(edit found, id))
     })
   })
 
+  say_who_is_away(players, id, names)
   Report { ..report, busy }
+}
+
+// An archived player can't be told from a deleted one, so this isn't a failure.
+fn say_who_is_away(players: io.Folder, id: Str, found: [Text]) {
+  for name in progress.load(players, id).paid_except(found) {
+    say("{name}: was paid, but has no file")
+  }
 }
 
 // A mistyped id mustn't look like a recall that succeeded.
 fn fail_if_unknown(players: io.Folder, id: Str) {
   if campaign_files.has_begun(players, id) { return }
-  for name in player_files.names(players) {
+  names = player_files.names(players)
+  for name in names {
     loaded = player_files.load(players, name) catch e {
       say("{name}: {e}")
       continue
@@ -275,6 +290,7 @@ fn fail_if_unknown(players: io.Folder, id: Str) {
     }
   }
 
+  say_who_is_away(players, id, names)
   fail error.other("found no sign of campaign {id} in this folder")
 }
 

@@ -1,29 +1,47 @@
-// The progress file lists who has been paid, so that a resumed run goes straight to the others.
-// It only sets the order. It may be lost, damaged, or newer than a player's restored file, so
-// nobody is ever skipped on its word, and no failure here stops a run.
+// The progress file lists who has been paid, so that a resumed run goes straight to the others, and
+// a recall can name those who have no file. It may be lost, damaged, or newer than a player's
+// restored file, so nobody is ever skipped on its word, and no failure here stops a run.
 import io
 import ./campaign_files
+import ./roster
 
 const save_interval = 1s
 
 // This is room for millions of names. A larger file is ignored, rather than fill the memory.
 const max_bytes = 1 << 27
 
-pub type Progress { path: Text, paid: Set<Text>, saved_at: MonotonicTime, can_save: Bool = true }
+pub type Progress { path: Text, paid: Set<Text>, saved_at: MonotonicTime, can_save: Bool }
   claim @path.starts_with(".compensate/")
 
-pub fn load(players: io.Folder, id: Str, names: [Text]) -> Progress {
+pub fn load(players: io.Folder, id: Str) -> Progress {
   path = campaign_files.path(id, "progress")
+  var can_save = true
   text = players.read_text(path, max_bytes) catch e {
     if e.reason is not :missing {
       Log.line("compensate: going on without the progress file: {e}")
     }
 
+    // A damaged file is replaced, but not one that may be readable next time.
+    can_save = e.reason is :missing | :not_utf8 | :too_large | :link
     ""
   }
 
-  listed = Set.of(text.lines().map(line => Text(line)))
-  Progress { path, paid: Set.of(names).intersection(listed), saved_at: Clock.monotonic() }
+  names = text.lines().map(name_on).filter(name => roster.is_player_name(name))
+  Progress { path, paid: Set.of(names), saved_at: Clock.monotonic(), can_save }
+}
+
+// A name can have a line break in it, but no slash.
+fn line_for(name: Str) -> Text { name.replace("\n", "/0a").replace("\r", "/0d") + "\n" }
+fn name_on(line: Str) -> Text { line.replace("/0a", "\n").replace("/0d", "\r") }
+
+pub fn Progress.paid_except(self, names: [Text]) -> List<Text> {
+  claim every name: Text {
+    result.has(name) == (@paid.has(name) and not names.has(name))
+  }
+
+  claim result.is_sorted()
+
+  @paid.difference(Set.of(names)).keys().sorted()
 }
 
 pub fn Progress.unpaid_first(self, names: [Text]) -> List<Text> {
@@ -40,7 +58,7 @@ pub fn Progress.add(edit self, players: io.Folder, name: Str) {
 
 pub fn Progress.save(edit self, players: io.Folder) {
   if not @can_save { return }
-  players.save(@path, @paid.map(name => "{name}\n").join(""), durable: false) catch e {
+  players.save(@path, @paid.map(name => line_for(name)).join("")) catch e {
     Log.line("compensate: going on without saving progress: {e}")
     @can_save = false
   }
