@@ -1,20 +1,11 @@
 # Notes
 
 ## Open questions
-1. **Can the game add to `spent` when an item becomes special?** If it doesn't, a player who
-   enchants a gift sword and then earns an ordinary one has the same file as one who kept the gift
-   and earned an enchanted sword. A recall takes the ordinary sword from both.
-2. **Does the game put `"campaign": null` on a stack or a letter, or `stet_version` on those or on
-   a player?** We assume not. A null `campaign` and `"stet_version": 1` are read as no field, so a
-   save leaves them out, even of a special stack. Any other `stet_version` makes the file count as
-   damaged.
-3. **Does the game lock only bytes far past a file's end?** We assume not. Stet's fcntl calls stop
-   at offset 3 × 2^61, so a lock that begins there or later isn't seen.
-5. **Should a grant report a paid player who's no longer eligible?** It doesn't read their file, so
-   a row that's corrected from 180 minutes to 60 is a failure, and one corrected to 0 isn't noticed.
-6. **Should a grant read the whole folder for a sign of a recall?** It reads only the eligible. So
-   if the mark is deleted and the list has none of the recalled players, it pays the mistaken gift.
-   Reading everyone would stop that, but one file brought in from another folder could block it.
+1. **Is a `null` in a mailbox a message?** The ticket's "a letter with no `item`, or a null one" can
+   be read either way. We keep it as a message, since that loses nothing and holds up no gift. Any
+   other entry that isn't an object is damage.
+2. **Does the game ever lock only bytes far past a file's end?** We assume not. Stet's fcntl calls
+   stop at offset 3 × 2^61, so a lock that begins there or later isn't seen.
 
 ## Rules that must always hold
 1. Every eligible player gets a campaign's gift exactly once, whatever happens to the progress
@@ -42,6 +33,8 @@
   anyone is paid.
 - Players can be added to the list and the campaign run again. An eligible one whose receipt is for
   a different gift than the terms now give gets nothing more, and counts as failed.
+- A grant reads only the eligible players. So it doesn't notice a paid one whose row is corrected to
+  0 minutes, or a recalled receipt of one who isn't on its list.
 - A player whose file is restored from before the gift is paid by the next run.
 - A player's file that's missing, damaged or a symbolic link is reported, and never made or mended.
 - A letter that has an item and no valid count is damage, as is a stack that's null or has no item.

@@ -46,6 +46,8 @@ first run over 50,000 players took 30 seconds.
   `campaign`. A letter whose `item` is missing or null is a message: it holds nothing, whatever its
   other fields, and is kept as it is. The tool adds `receipts`, and `mailbox` and `spent` if they're
   missing or null. It keeps every field that it doesn't know.
+  **The limit:** a save drops a null `campaign` from a stack or a letter with an item, and
+  `"stet_version": 1` from those or a player. Any other `stet_version` there counts as damage.
 - **`.compensate/`**, in the players' folder, has each campaign's lock, progress file and mark of a
   recall. Progress makes a resumed run start with the unpaid, and lets a recall name those who are
   away. The receipts decide who is paid. Keep the mark, since it's what protects those whom a
@@ -87,6 +89,8 @@ up, and only letters recalled.
 - Add to `spent`, by item, whatever leaves the inventory and the mailbox. A recall counts all
   that's been spent since the gift against the gift. Without `spent`, it can only see a drop in what
   the player holds, and may take items that they earned after using the gift.
+- Add to `spent` when an item becomes special, too. Otherwise a recall may take an ordinary one that
+  was earned later in its place.
 
 ## What's proved
 
@@ -104,7 +108,7 @@ About one player:
 - A recall never adds a stack or a letter, raises one's count or changes its other fields. Letters
   that the campaign didn't send, and stacks of other items, stay exactly as they were.
 - Neither changes the count of any other item, another campaign's receipt, or the game's own fields.
-- Neither changes, removes or adds a special stack.
+- Neither changes, removes or adds a special stack or a message, or reorders the messages.
 - A grant that's recalled straight away leaves as many ordinary items of each kind in the inventory
   as before, and as many items in the mailbox.
 
@@ -130,11 +134,14 @@ These are only tested:
 
 - **The files' text.** The proofs begin once the command line, the JSON and the CSV are parsed, and
   end where a player becomes JSON. So tests show that receipts and the game's fields survive a save,
-  and which fields make a stack special. Two fields don't survive: see [NOTES.md](NOTES.md).
+  which fields make a stack special, and which letters are messages. They also show that a player
+  with messages fares the same as one without.
 - **The disk and other programs:** that the right folder is opened, a save is whole and durable, a
   lock keeps others out, a replaced file is noticed, and a recalled id stays refused. So "exactly
   once" across runs rests on tests too: simulated kills, power cuts, disk failures and overlapping
-  runs, real locks of each kind, and real killed runs over 3,000 players beside a live game.
+  runs, each kind of lock at each moment, real locks, and real killed runs over 3,000 players beside
+  a live game.
+- **That a recall names the paid players who are away,** and that the progress file keeps them.
 - **That a run gets anywhere.** The proofs would let it count every player as busy or failed. Whole
   runs are compared with a plain model, which also checks the tables. Retries have their own tests.
 - **That what "remains" really came from the gift.** A model tracks every item, with special stacks.
