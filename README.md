@@ -43,9 +43,9 @@ first run over 50,000 players took 30 seconds.
 - **The lost time** ([sample](demo/lost.csv)) is CSV with the columns `player` and `lost_minutes`.
 - **A player** ([sample](demo/players/bo.json)) is `NAME.json`, with `slots` and an `inventory` of
   `{"item", "count"}`. It may have a `mailbox` of the same, where the tool's letters also have a
-  `campaign`. A letter whose `item` is missing or null is a message: it holds nothing, whatever its
-  other fields, and is kept as it is. The tool adds `receipts`, and `mailbox` and `spent` if they're
-  missing or null. It keeps every field that it doesn't know.
+  `campaign`. A letter that's null, or whose `item` is missing or null, is a message: it holds
+  nothing, whatever its other fields, and is kept as it is. The tool adds `receipts`, and `mailbox`
+  and `spent` if they're missing or null. It keeps every field that it doesn't know.
   **The limit:** a save drops a null `campaign` from a stack or a letter with an item, and
   `"stet_version": 1` from those or a player. Any other `stet_version` there counts as damage.
 - **`.compensate/`**, in the players' folder, has each campaign's lock, progress file and mark of a
@@ -84,6 +84,7 @@ up, and only letters recalled.
 - Lock a player's file, check that the locked file still has that name, and only then read it. Hold
   the lock until it has written. `open_locked` in [test/live_game.py](test/live_game.py) shows how.
   Any lock will do: flock or fcntl, read or write, on all of the file or on a part.
+  **The limit:** an fcntl lock that begins at offset 3 × 2^61 or later isn't seen.
 - Keep a player's file under its name, or put it back within a second. A recall takes nothing from
   a player whose file is away for longer.
 - Add to `spent`, by item, whatever leaves the inventory and the mailbox. A recall counts all
