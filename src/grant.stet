@@ -111,6 +111,7 @@ spec fn is_accurate(entry: Entry, before: Player, after: Player, id: Str, item: 
   entry.own_before == own_count(before, item)
     and entry.spent_before == spent_count(before, item)
     and entry.taken_back == 0
+    and entry.amended is none
     and entry.mailed == count_mailed(after.mailbox, item) - count_mailed(before.mailbox, item)
     and entry.mailed == count_from(after.mailbox, item, id) - count_from(before.mailbox, item, id)
 }
@@ -157,21 +158,14 @@ fn deliver(edit player: Player, id: Str, item: Str, portion: Portion) -> Entry {
   Entry { given: portion.count, mailed, own_before, spent_before: player.spent_of(item) }
 }
 
-// The receipt has the gift's items and counts, and no others.
+// The receipt's latest dues are the gift's counts, and it's due nothing else.
 pub spec fn lists_gift(receipt: Receipt, gift: Gift) -> Bool {
-  every item: Text { receipt.items.get(item)?.given == gift.get(item)?.count }
+  every item: Text { receipt.due(item) == count_in(gift, item) }
 }
 
 pub fn is_receipt_for(receipt: Receipt, gift: Gift) -> Bool {
   claim result == lists_gift(receipt, gift)
 
-  // Of two maps, one whose keys are all in the other has the same keys only if it's the same size.
-  proof {
-    (given, due) = (receipt.items.keys(), gift.keys())
-    if every item in due { given.has(item) } { pigeonhole(due, item => item, given) }
-    if every item in given { due.has(item) } { pigeonhole(given, item => item, due) }
-  }
-
-  receipt.items.size == gift.size
-    and gift.all((item, portion) => receipt.items.get(item)?.given == portion.count)
+  gift.all((item, portion) => receipt.due(item) == portion.count)
+    and receipt.items.all((item, entry) => gift.has(item) or entry.due() == 0)
 }

@@ -1,3 +1,5 @@
+import ./player { Amended }
+
 const gift: Gift = Map.of_pairs([
   ("potion", Portion { count: 30, stack_limit: 20 }),
   ("gem", Portion { count: 7, stack_limit: 5 }),
@@ -45,4 +47,14 @@ test "a receipt shows whether it's for the same gift" {
   expect not is_receipt_for(receipt, other)
   _ = other.swap_remove("gem")
   expect not is_receipt_for(receipt, other)
+}
+
+test "an amended receipt is for its latest dues, and not for all that was given" {
+  var player = ann()
+  _ = grant(edit player, "jan-7", gift)
+  edit receipt = player.receipts["jan-7"]
+  receipt.items["gem"].taken_back = 5
+  receipt.items["gem"].amended = Amended { gone: 2, shortfall: 2, unopened: 0 }
+  expect not is_receipt_for(receipt, gift)
+  expect is_receipt_for(receipt, Map.of_pairs([("potion", gift["potion"])]))
 }

@@ -6,14 +6,39 @@ import ./stacks { Count, Lot, count_ordinary }
 pub type Spent = Int where it >= 0
 pub type Balance = Int where -1_000_000_000_000_000_000 <= it <= 1_000_000_000_000_000_000
 
-// What a campaign gave of one item, and what a recall needs to tell how much of it remains.
+// A sum over a campaign's life. Amends that go up and down can take it past any Count.
+pub type Total = Int where it >= 0
+
+// What a campaign gave of one item, and what it takes to tell how much of it remains. That count
+// starts at the gift, and afresh at each amend that changes the item's due.
 pub data Entry {
-  given: Count,
-  mailed: Count,
-  own_before: Balance,  // `Player.own` at the time of the gift
+  given: Total,
+  mailed: Total,
+  own_before: Balance,  // `Player.own` when the count started
   spent_before: Spent,
-  taken_back: Count = 0,
-} where mailed <= given and taken_back <= given
+  taken_back: Total = 0,
+  amended: Amended? = none,
+}
+  where mailed <= given
+    and Count.of(given - taken_back) is some(had)
+    and (amended?.gone else 0) <= had
+
+// How an item stood just after the last amend that changed its due.
+pub data Amended {
+  gone: Count,       // how much of what the player has had no longer remained
+  shortfall: Count,  // how much of that they weren't due
+  unopened: Count,   // how much remained in the campaign's letters
+} where shortfall <= gone
+
+pub fn Entry.had(self) -> Count { @given - @taken_back }
+pub fn Entry.shortfall(self) -> Count { @amended?.shortfall else 0 }
+
+// This means nothing once the receipt is recalled.
+pub fn Entry.due(self) -> Count { @had() - @shortfall() }
+
+// How much remained when the count started, in all and in letters.
+pub fn Entry.counted(self) -> Count { @had() - (@amended?.gone else 0) }
+pub fn Entry.counted_in_letters(self) -> Count { min(@amended?.unopened else @mailed, @counted()) }
 
 pub data Receipt { items: Map<Text, Entry>, recalled: Bool = false }
 
@@ -64,18 +89,16 @@ pub spec fn own_count(player: Player, item: Str) -> Int {
   held(player, item) - player.receipts.values().sum(receipt => not_taken_back(receipt, item))
 }
 
-spec fn not_taken_back(receipt: Receipt, item: Str) -> Int {
+pub spec fn not_taken_back(receipt: Receipt, item: Str) -> Int {
   if receipt.items.get(item) is some(entry) { entry.given - entry.taken_back } else { 0 }
 }
 
 pub fn Player.own(self, item: Str) -> Balance {
   claim result == own_count(self, item)
 
-  from_campaigns = @receipts.values().sum(receipt => receipt.net_gift(item))
+  from_campaigns = @receipts.values().sum(receipt => receipt.had(item))
   stacks.total_ordinary(@inventory, item) + letters.total(@mailbox, item) - from_campaigns
 }
 
-fn Receipt.net_gift(self, item: Str) -> Count {
-  entry = @items.get(item) else return 0
-  entry.given - entry.taken_back
-}
+pub fn Receipt.had(self, item: Str) -> Count { @items.get(item)?.had() else 0 }
+pub fn Receipt.due(self, item: Str) -> Count { @items.get(item)?.due() else 0 }

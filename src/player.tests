@@ -70,6 +70,10 @@ test "a damaged file is refused, and never read as one with no receipts" {
     (`"potion": 4`, `"potion": null`),
     (`"inventory"`, `"bag"`),
     (`"taken_back": 0`, `"taken_back": 6`),
+    (`"given": 5`, `"given": 10000000001`),
+    (`"given": 5`, `"given": 5, "amended": {"gone": 6, "shortfall": 0, "unopened": 0}`),
+    (`"given": 5`, `"given": 5, "amended": {"gone": 1, "shortfall": 2, "unopened": 0}`),
+    (`"given": 5`, `"given": 5, "amended": {}`),
     (`"recalled"`, `"recaled"`),
     (`"receipts": {`, `"receipts": {}, "receipts": {`),
     (`"receipts": {`, `"receipts": null, "other": {`),

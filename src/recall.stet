@@ -7,37 +7,37 @@ import ./stacks { Count, count_ordinary, has_same_lots, special_stacks }
 
 // How much of a gift's item must still be there. The campaign's letters are plainly the gift. In a
 // stack, nothing tells its items from the player's own, so all that has gone or become special
-// since is counted against the gift.
+// since the count started is counted against the gift.
 spec fn remaining(player: Player, id: Str, item: Str, entry: Entry) -> Int {
-  unopened = min(entry.mailed, count_from(player.mailbox, item, id))
+  unopened = min(entry.counted_in_letters(), count_from(player.mailbox, item, id))
   spent_since = spent_count(player, item) - entry.spent_before
   if spent_since < 0 { return unopened }
   gone = max(spent_since, entry.own_before - own_count(player, item))
-  min(max(entry.given - gone, unopened), unopened + count_ordinary(player.inventory, item))
+  min(max(entry.counted() - gone, unopened), unopened + count_ordinary(player.inventory, item))
 }
 
 data Remains { in_mailbox: Count, in_inventory: Count }
 
 fn remains(player: Player, id: Str, item: Str, entry: Entry) -> Remains {
   claim result.in_mailbox + result.in_inventory == remaining(player, id, item, entry)
-  claim result.in_mailbox == min(entry.mailed, count_from(player.mailbox, item, id))
+  claim result.in_mailbox == min(entry.counted_in_letters(), count_from(player.mailbox, item, id))
   claim result.in_inventory <= count_ordinary(player.inventory, item)
 
   // A player never makes up for used gift items with their own: not by the game's count, and not
   // by what they hold.
-  spec shortfall = entry.given - result.in_mailbox - result.in_inventory
+  spec shortfall = entry.counted() - result.in_mailbox - result.in_inventory
   claim shortfall >= 0
   claim result.in_inventory == 0 or shortfall >= spent_count(player, item) - entry.spent_before
   claim result.in_inventory == 0 or own_count(player, item) + shortfall >= entry.own_before
 
-  in_mailbox = min(entry.mailed, letters.total_from(player.mailbox, item, id))
+  in_mailbox = min(entry.counted_in_letters(), letters.total_from(player.mailbox, item, id))
   spent_since = player.spent_of(item) - entry.spent_before
 
   // The game has reset its count, so any amount may have been used.
   if spent_since < 0 { return Remains { in_mailbox, in_inventory: 0 } }
 
   gone = max(spent_since, entry.own_before - player.own(item))
-  unpacked = entry.given - in_mailbox
+  unpacked = entry.counted() - in_mailbox
   Remains {
     in_mailbox,
     in_inventory: min(max(unpacked - gone, 0), stacks.total_ordinary(player.inventory, item)),
@@ -57,7 +57,9 @@ pub fn recall(edit player: Player, id: Str) -> Bool {
   // The player loses exactly what remained, and the receipt says how much that was.
   claim if result {
     every item: Text {
-      held(player, item) == held(old player, item) - taken_back(player.receipts[id].items, item)
+      held(player, item)
+        == held(old player, item)
+          - taken_since((old player).receipts[id].items, player.receipts[id].items, item)
     }
   }
 
@@ -114,7 +116,7 @@ pub fn recall(edit player: Player, id: Str) -> Bool {
   for item, entry in receipt.items {
     invariant every any_item: Text {
       count_ordinary(inventory, any_item) + count_mailed(mailbox, any_item)
-        == held(player, any_item) - taken_back(items, any_item)
+        == held(player, any_item) - taken_since(receipt.items, items, any_item)
     }
 
     invariant every any_item: Text {
@@ -136,7 +138,7 @@ pub fn recall(edit player: Player, id: Str) -> Bool {
     found = remains(player, id, item, entry)
     from_mailbox = letters.drain(edit mailbox, item, id, found.in_mailbox)
     from_inventory = stacks.drain(edit inventory, item, found.in_inventory)
-    items[item] = Entry { ..entry, taken_back: from_mailbox + from_inventory }
+    items[item] = Entry { ..entry, taken_back: entry.taken_back + from_mailbox + from_inventory }
   }
 
   player.inventory = inventory
@@ -169,12 +171,15 @@ pub fn recall_undoes_grant(before: Player, id: Str, gift: Gift, item: Str) -> Pr
   )
 }
 
-spec fn taken_back(items: Map<Text, Entry>, item: Str) -> Int { items.get(item)?.taken_back else 0 }
+spec fn taken_since(before: Map<Text, Entry>, after: Map<Text, Entry>, item: Str) -> Int {
+  entry = after.get(item) else return 0
+  entry.taken_back - (before.get(item)?.taken_back else 0)
+}
 
 spec fn still_mailed(player: Player, id: Str, item: Str) -> Int {
   receipt = player.receipts.get(id) else return 0
   entry = receipt.items.get(item) else return 0
-  min(entry.mailed, count_from(player.mailbox, item, id))
+  min(entry.counted_in_letters(), count_from(player.mailbox, item, id))
 }
 
 spec fn is_settled(
@@ -187,7 +192,7 @@ spec fn is_settled(
   entry = before.get(item) else return not after.has(item)
   after.get(item) is some(settled)
     and settled.given == entry.given
-    and settled.taken_back == remaining(player, id, item, entry)
+    and settled.taken_back == entry.taken_back + remaining(player, id, item, entry)
 }
 
 spec fn keeps_other_letters(before: [Letter], after: [Letter], id: Str) -> Bool {

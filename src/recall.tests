@@ -1,6 +1,7 @@
 import json
 import ./campaign { Portion }
 import ./grant
+import ./player { Amended }
 import ./stacks { Lot }
 
 // Ann has ten potions of her own, and room for ten more.
@@ -78,6 +79,16 @@ test "after the game resets its count, only the letter is taken" {
   player.give("a", 30)
   player.spent = Map()
   expect player.take_back("a") == 19
+}
+
+test "a recall counts from the last amend, and adds to what was taken back" {
+  // Of the 30 that she has had, 22 were gone by then. The other 8 were in her stack.
+  amended = Amended { gone: 22, shortfall: 0, unopened: 0 }
+  entry = Entry { given: 70, mailed: 9, own_before: -20, spent_before: 0, taken_back: 40, amended }
+  var player = ann()
+  player.receipts["a"] = Receipt { items: Map.of_pairs([("potion", entry)]) }
+  player.drink(3)
+  expect player.take_back("a") == 45 and player.inventory[0].count == 2
 }
 
 table Fields         | text: Str                          | is_special: Bool {
