@@ -55,7 +55,7 @@
   it keeps the old contents.
 - In a table, a `'` is put before a name that a spreadsheet would take for a formula.
 - A count in a stack, a letter or a reward is at most 10,000,000,000. A receipt's totals may be
-  larger. If one is that close to 2^63, an amend that would change the player fails them instead.
+  larger. If one is over 9 × 10^18, an amend that would change the player fails them instead.
 - A recall looks at every visible `.json` file that's in any of five listings of the folder, made
   over a second. It refuses an id that it finds no sign of.
 - A file that the game has moved aside just as its turn comes is reported as missing. The next run

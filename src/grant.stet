@@ -63,6 +63,13 @@ pub fn grant(edit player: Player, id: Str, gift: Gift) -> Bool {
 
   if player.receipts.has(id) { return false }
 
+  items = deliver_all(edit player, id, gift)
+  player.receipts[id] = Receipt { items }
+  true
+}
+
+// Gives the items, and returns their entries. It leaves the receipts to its caller.
+pub fn deliver_all(edit player: Player, id: Str, gift: Gift) -> Map<Text, Entry> {
   var items = Map<Text, Entry>()
   for item, portion in gift {
     invariant every any_item: Text {
@@ -94,8 +101,7 @@ pub fn grant(edit player: Player, id: Str, gift: Gift) -> Bool {
     items[item] = deliver(edit player, id, item, portion)
   }
 
-  player.receipts[id] = Receipt { items }
-  true
+  items
 }
 
 // `grant` as a value, for claims. To a proof, it's none only if the call doesn't return.

@@ -16,9 +16,9 @@ spec fn remaining(player: Player, id: Str, item: Str, entry: Entry) -> Int {
   min(max(entry.counted() - gone, unopened), unopened + count_ordinary(player.inventory, item))
 }
 
-data Remains { in_mailbox: Count, in_inventory: Count }
+pub data Remains { in_mailbox: Count, in_inventory: Count }
 
-fn remains(player: Player, id: Str, item: Str, entry: Entry) -> Remains {
+pub fn remains(player: Player, id: Str, item: Str, entry: Entry) -> Remains {
   claim result.in_mailbox + result.in_inventory == remaining(player, id, item, entry)
   claim result.in_mailbox == min(entry.counted_in_letters(), count_from(player.mailbox, item, id))
   claim result.in_inventory <= count_ordinary(player.inventory, item)
