@@ -28,7 +28,7 @@ fn can_amend(receipt: Receipt) -> Bool {
 
 // It also starts the count afresh for each item whose due changes, even if that's upward.
 fn take_back_excess(edit player: Player, id: Str, gift: Gift) {
-  var inventory = player.inventory, mailbox = player.mailbox, items = player.receipts[id].items
+  var inventory = player.inventory, mailbox = player.mailbox, items = copy player.receipts[id].items
   for item, entry in player.receipts[id].items {
     due = gift.get(item)?.count else 0
     if due == entry.due() { continue }

@@ -1,7 +1,8 @@
-// Runs a campaign, or its recall, over a folder of players.
+// Grants, amends or recalls a campaign, over a folder of players.
 import error
 import io
 import system { Disk }
+import ./amend
 import ./campaign { Campaign, Gift }
 import ./campaign_files
 import ./grant
@@ -12,7 +13,8 @@ import ./report { Report }
 import ./roster { Roster }
 import ./rounds
 
-// A grant notices a recall before its next player, so this is ample time for it to stop.
+// A grant or an amend notices a recall before its next player, so this is ample time for it to
+// stop.
 const grant_stop_time = 10s
 
 pub fn say(message: Str) { Log.line("compensate: {system.unquoted_line(message)}") }
@@ -182,6 +184,68 @@ fn eligible_gifts(terms: Campaign, lost: Roster) -> Map<Text, Gift> {
   gifts
 }
 
+pub fn amend_all(players: io.Folder, terms: Campaign, lost: Roster, wait: Duration) -> Report {
+  // This comes before the lock, whose file would be a sign of the campaign.
+  fail_if_unknown_or_recalled(players, terms.id)
+  _lock = campaign_files.lock(players, terms.id, 0s)
+  campaign_files.fail_if_recalled(players, terms.id)
+  dues = listed_dues(terms, lost)
+  fail_if_any_receipt_recalled(players, terms.id, dues.keys())
+  report = amend_each(players, terms.id, dues, wait)
+  players.sync()
+  report
+}
+
+fn amend_each(players: io.Folder, id: Str, dues: Map<Text, Gift>, wait: Duration) -> Report {
+  names = dues.keys()
+  var report = Report {}, so_far = progress.load(players, id)
+  busy = rounds.visit_all(so_far.unpaid_first(names), wait, name => {
+    is_finished = amend_one(edit report, players, name, id, dues[name])
+    if report.receipts.has(name) { so_far.add(players, name) }
+    is_finished
+  }) catch e {
+    so_far.save(players)  // The recall that has stopped this run is about to read it.
+    fail e
+  }
+
+  so_far.save(players)
+  Report { ..report, busy }
+}
+
+// Returns false if the player is busy.
+fn amend_one(edit report: Report, players: io.Folder, name: Str, id: Str, gift: Gift) -> Bool {
+  campaign_files.fail_if_recalled(players, id)
+  record_grant(edit report, name, id, gift, () => {
+    player_files.update(players, name, (edit found) => amend.amend(edit found, id, gift))
+  })
+}
+
+pub fn preview_amend(players: io.Folder, terms: Campaign, lost: Roster, wait: Duration) -> Report {
+  claim never uses files except [files.read, io.File.lock, Disk.lock]
+
+  fail_if_unknown_or_recalled(players, terms.id)
+  dues = listed_dues(terms, lost)
+  var report = Report {}
+  busy = rounds.visit_all(dues.keys(), wait, name => {
+    gift = dues[name]
+    record_grant(edit report, name, terms.id, gift, () => {
+      player_files.preview(players, name, (edit found) => amend.amend(edit found, terms.id, gift))
+    })
+  })
+
+  Report { ..report, busy }
+}
+
+// One who isn't eligible is due an empty gift.
+fn listed_dues(terms: Campaign, lost: Roster) -> Map<Text, Gift> {
+  var dues = eligible_gifts(terms, lost)
+  for name, _ in lost {
+    if not dues.has(name) { dues[name] = Map() }
+  }
+
+  dues
+}
+
 pub fn recall_all(players: io.Folder, id: Str, wait: Duration) -> Report {
   // Every player in the folder is left without the gift, or else reported as busy or as failed.
   claim if succeeds {
@@ -277,7 +341,19 @@ fn say_who_is_away(players: io.Folder, id: Str, found: [Text]) {
 // A mistyped id mustn't look like a recall that succeeded.
 fn fail_if_unknown(players: io.Folder, id: Str) {
   if campaign_files.has_begun(players, id) { return }
+  fail_if_no_receipt(players, id, player_files.names(players))
+}
+
+// Nor may it pay everyone again, and a recalled receipt mustn't pass for a sign of a live campaign.
+fn fail_if_unknown_or_recalled(players: io.Folder, id: Str) {
+  campaign_files.fail_if_recalled(players, id)
+  if campaign_files.has_begun(players, id) { return }
   names = player_files.names(players)
+  fail_if_no_receipt(players, id, names)
+  fail_if_any_receipt_recalled(players, id, names)
+}
+
+fn fail_if_no_receipt(players: io.Folder, id: Str, names: [Text]) {
   for name in names {
     loaded = player_files.load(players, name) catch e {
       say("{name}: {e}")

@@ -63,6 +63,7 @@ spec fn does_no_harm(before: Player, after: Player) -> Bool {
 // Gives each player their compensation for an outage, exactly once.
 type Command =
   | grant(players: cli.File, campaign: cli.File, lost_time: cli.File, Options)  // give the gifts
+  | amend(players: cli.File, campaign: cli.File, lost_time: cli.File, Options)  // correct them
   | recall(players: cli.File, id: campaign.CampaignId, Options)  // take back what remains of them
 
 data Options {
@@ -80,6 +81,7 @@ spec fn is_done(command: Command) -> Bool {
   match command {
     :grant(_, campaign_file, lost_time_file, options) =>
       options.dry_run or is_everyone_paid(campaign_file, lost_time_file)
+    :amend(_, _, _, _) => true
     :recall(_, id, options) => options.dry_run or is_everyone_recalled(id)
   }
 }
@@ -104,7 +106,8 @@ fn run(command: Command) -> u8 {
   claim if succeeds and result == 0 { is_done(command) }
 
   // A dry run opens the folder to edit, as a lock needs, but makes no call that changes the disk.
-  claim if command is (:grant(_, _, _, options) | :recall(_, _, options)) and options.dry_run {
+  claim if command is (:grant(_, _, _, options) | :amend(_, _, _, options) | :recall(_, _, options))
+      and options.dry_run {
     io.Folder.save never called
       and io.Folder.make_folders never called
       and io.Folder.open_to_write never called
@@ -125,6 +128,18 @@ fn run(command: Command) -> u8 {
         if options.dry_run { "would be granted" } else { "granted" },
         report.gift_table(),
       )
+    }
+    :amend(folder, campaign_file, lost_time_file, options) => {
+      (terms, lost) = (read_campaign(campaign_file), read_roster(lost_time_file))
+      players = io.Folder.open_to_edit(folder.path())
+      report = if options.dry_run {
+        commands.preview_amend(players, terms, lost, options.wait)
+      } else {
+        commands.amend_all(players, terms, lost, options.wait)
+      }
+
+      verb = if options.dry_run { "would be amended" } else { "amended" }
+      finish(report, verb, report.due_table())
     }
     :recall(folder, id, options) => {
       players = io.Folder.open_to_edit(folder.path())

@@ -777,6 +777,195 @@ test "a recall during a grant leaves nobody with the gift" with scenarios {
   })
 }
 
+const amend_command = "amend players jan-7.json lost.csv"
+const due_header = "player,item,due,given,mailed,taken_back,shortfall\n"
+
+fn lines(rows: [Str]) -> Text { rows.map(row => "{row}\n").join("") }
+
+test "an overpaid campaign is amended down and up, granted again and recalled" with scenarios {
+  with_tool(() => {
+    write_file(
+      "jan-7.json",
+      `{"id": "jan-7", "minimum_minutes": 10, "rewards": {"potion": {"per_hour": 10, "max": 50, "stack_limit": 20}}}`,
+    )
+    write_file("lost.csv", "player,lost_minutes\ned,30\nann,60\nbo,60\ncy,0\nflo,5\n")
+    write_file(
+      "players/ann.json",
+      `{"slots": 2, "inventory": [{"item": "potion", "count": 20}, {"item": "potion", "count": 20}], "mailbox": [{"item": "potion", "count": 60, "campaign": "jan-7"}], "receipts": {"jan-7": {"items": {"potion": {"given": 100, "mailed": 60, "own_before": 0, "spent_before": 0, "taken_back": 0}}, "recalled": false}}}`,
+    )
+    write_file(
+      "players/bo.json",
+      `{"slots": 8, "inventory": [{"item": "potion", "count": 20}], "spent": {"potion": 130}, "receipts": {"jan-7": {"items": {"potion": {"given": 100, "mailed": 0, "own_before": 50, "spent_before": 0, "taken_back": 0}}, "recalled": false}}}`,
+    )
+    write_file(
+      "players/cy.json",
+      `{"slots": 5, "inventory": [{"item": "potion", "count": 20}, {"item": "potion", "count": 20}, {"item": "potion", "count": 20}, {"item": "potion", "count": 10}], "spent": {"potion": 30}, "receipts": {"jan-7": {"items": {"potion": {"given": 100, "mailed": 0, "own_before": 0, "spent_before": 0, "taken_back": 0}}, "recalled": false}}}`,
+    )
+    write_file(
+      "players/di.json",
+      `{"slots": 5, "inventory": [{"item": "potion", "count": 20}, {"item": "potion", "count": 20}, {"item": "potion", "count": 20}, {"item": "potion", "count": 20}, {"item": "potion", "count": 16}], "spent": {"potion": 4}, "receipts": {"jan-7": {"items": {"potion": {"given": 100, "mailed": 0, "own_before": 0, "spent_before": 0, "taken_back": 0}}, "recalled": false}}}`,
+    )
+    write_file("players/ed.json", `{"slots": 0, "inventory": []}`)
+    write_file("players/flo.json", `{"slots": 2, "inventory": []}`)
+    untouched = ["players/di.json", "players/flo.json"].map(path => read_file(path))
+    lowered = due_header + lines([
+      "ann,potion,10,100,60,90,0", "bo,potion,10,100,0,0,90", "cy,potion,0,100,0,70,30",
+      "ed,potion,5,5,5,0,0",
+    ])
+    expect run_command(amend_command) == CommandResult {
+      stdout: lowered,
+      stderr: lines([
+        "compensate: 3 of 5 listed players eligible",
+        "compensate: 4 amended, 0 done earlier, 0 busy, 0 failed",
+      ]),
+    }
+
+    write_file("players/.compensate/jan-7.progress", "flo\nnobody\n")
+    again = run_command(amend_command)
+    expect again.exit_code == 0 and again.stdout == lowered
+    expect again.stderr.contains("0 amended, 4 done earlier")
+
+    write_file(
+      "jan-7.json",
+      `{"id": "jan-7", "minimum_minutes": 10, "rewards": {"potion": {"per_hour": 120, "max": 500, "stack_limit": 20}, "gem": {"per_hour": 1, "max": 3, "stack_limit": 99}}}`,
+    )
+    expect_run(
+      amend_command,
+      none,
+      (
+        0,
+        due_header + lines([
+          "ann,potion,120,210,140,90,0", "ann,gem,1,1,1,0,0", "bo,potion,120,120,0,0,0",
+          "bo,gem,1,1,0,0,0", "cy,potion,0,100,0,70,30", "ed,potion,60,60,60,0,0",
+          "ed,gem,1,1,1,0,0",
+        ]),
+      ),
+    )
+    expect_run(
+      grant_command,
+      none,
+      (
+        0,
+        gift_header + lines([
+          "ann,potion,210,140", "ann,gem,1,1", "bo,potion,120,0", "bo,gem,1,0", "ed,potion,60,60",
+          "ed,gem,1,1",
+        ]),
+      ),
+    )
+    expect ["players/di.json", "players/flo.json"].map(path => read_file(path)) == untouched
+    expect_run(
+      recall_command,
+      none,
+      (
+        0,
+        shortfall_header
+          + lines(["bo,potion,120,20,100", "cy,potion,100,70,30", "di,potion,100,96,4"]),
+      ),
+    )
+    expect_refused(amend_command, "has been recalled")
+  })
+}
+
+// The command and its dry run both exit with 2, and change no file.
+fn expect_refused(command: Str, reason: Str) {
+  before = every_file()
+  for option in ["", " --dry-run"] {
+    run = run_command("{command}{option}")
+    expect run.exit_code == 2 and run.stdout == "" and run.stderr.contains(reason)
+    expect every_file() == before
+  }
+}
+
+test "an amend swaps a wrong item, fails a missing player and refuses a mistyped id"
+    with scenarios {
+  with_tool(() => {
+    write_file(
+      "jan-7.json",
+      `{"id": "jan-7", "minimum_minutes": 10, "rewards": {"elixir": {"per_hour": 4, "max": 40, "stack_limit": 5}}}`,
+    )
+    write_file("lost.csv", "player,lost_minutes\ngus,60\nhal,180\nwendell,0\n")
+    write_file(
+      "players/gus.json",
+      `{"slots": 2, "inventory": [{"item": "potion", "count": 3, "quality": "rare"}, {"item": "potion", "count": 10}], "mailbox": [{"text": "Raid at nine?"}], "receipts": {"jan-7": {"items": {"potion": {"given": 10, "mailed": 0, "own_before": 0, "spent_before": 0, "taken_back": 0}}, "recalled": false}}}`,
+    )
+    write_file(
+      "players/hal.json",
+      `{"slots": 2, "inventory": [{"item": "potion", "count": 4, "enchant": "fire"}, {"item": "potion", "count": 6}], "receipts": {"jan-7": {"items": {"potion": {"given": 10, "mailed": 0, "own_before": 0, "spent_before": 0, "taken_back": 0}}, "recalled": false}}}`,
+    )
+    write_file(
+      "typo.json",
+      `{"id": "jan7", "minimum_minutes": 10, "rewards": {"elixir": {"per_hour": 4, "max": 40, "stack_limit": 5}}}`,
+    )
+    before = every_file()
+    dry = run_command("{amend_command} --dry-run")
+    expect dry.exit_code == 1 and dry.stderr.contains("compensate: wendell: ")
+    expect dry.stderr.contains("2 would be amended, 0 done earlier, 0 busy, 1 failed")
+    expect dry.stdout
+      == due_header + lines([
+        "gus,potion,0,10,0,10,0", "gus,elixir,4,4,0,0,0", "hal,potion,0,10,0,6,4",
+        "hal,elixir,12,12,7,0,0",
+      ])
+    expect every_file() == before
+
+    expect_refused("amend players typo.json lost.csv", "no sign of campaign jan7")
+    expect_run(amend_command, none, (1, dry.stdout))
+  })
+}
+
+test "an amend fails a damaged player, even one who's due nothing" with scenarios {
+  with_tool(() => {
+    expect run_command(grant_command).exit_code == 0
+    write_file("players/cy.json", `{"slots": 1`)
+    run = run_command(amend_command)
+    expect run.exit_code == 1 and run.stderr.contains("compensate: cy: ")
+  })
+}
+
+test "with the tool's files gone, a recalled receipt off the list stops an amend" with scenarios {
+  with_tool(() => {
+    expect run_command(grant_command).exit_code == 0
+    while_playing("ann", () => {
+      expect run_command("{recall_command} --wait 0s").exit_code == 3
+    })
+
+    main_host().run_function(() => io.remove_tree("players/.compensate"))
+    write_file("lost.csv", "player,lost_minutes\ncy,60\n")
+    expect_refused(amend_command, "has been recalled")
+  })
+}
+
+test "with the mark gone, any listed player's recalled receipt stops an amend" with scenarios {
+  with_tool(() => {
+    expect run_command(grant_command).exit_code == 0
+    expect run_command(recall_command).exit_code == 0
+    scenarios.remove_file("players/.compensate/jan-7.recalled")
+    write_file("lost.csv", "player,lost_minutes\ncy,60\nbo,0\n")
+    expect_refused(amend_command, "has been recalled")
+  })
+}
+
+test "a recall stops a running amend, and names a player whom only that paid" with scenarios {
+  with_tool(() => {
+    expect run_command(grant_command).exit_code == 0
+    write_file("lost.csv", "player,lost_minutes\nann,60\ncy,60\n")
+    var started: scenarios.HostProcess? = none
+    while_playing("ann", () => {
+      started = start_command("{amend_command} --wait 1h")
+      _ = tasks.sleep(2s)
+      for command in [amend_command, grant_command] {
+        second = run_command(command)
+        expect second.exit_code == 2 and second.stderr.contains("another run")
+      }
+
+      scenarios.remove_file("players/cy.json")
+      expect run_command("{recall_command} --wait 0s").stderr.contains(away_line("cy"))
+    })
+
+    amending = started else panic("it was started")
+    expect amending.wait_for_exit(1s) == 2 and potions("ann") == 40
+  })
+}
+
 type LockKind = flock | shared_flock | read_lock | write_lock
 
 // Locks Ann's file as the README asks. Returns none if the tool has it.

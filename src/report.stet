@@ -37,6 +37,16 @@ pub fn Report.gift_table(self) -> Text {
   writer.take_text()
 }
 
+pub fn Report.due_table(self) -> Text {
+  var writer = new_table(["player", "item", "due", "given", "mailed", "taken_back", "shortfall"])
+  for Line { player, item, entry } in @lines() {
+    counts = [entry.due(), entry.given, entry.mailed, entry.taken_back, entry.shortfall()]
+    writer.write_row([player, item] + counts.map(count => "{count}"))
+  }
+
+  writer.take_text()
+}
+
 pub fn Report.shortfall_table(self) -> Text {
   var writer = new_table(["player", "item", "given", "taken_back", "shortfall"])
   for line in @lines() {
