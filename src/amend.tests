@@ -112,3 +112,45 @@ test "totals can pass the limit on a count, and never overflow" {
   entry = Entry { ..entry, given: Int.max_value(), taken_back: Int.max_value() }
   expect not amend(edit found, "a", gift_of([("potion", 1)]))
 }
+
+type Item = potion | gem | elixir
+type Few = Int where 1 <= it <= 30
+type Figures = Map<Item, (Few, Few)>
+
+fn gift_by(figures: Figures) -> Gift {
+  Map.of(
+    figures.entry_list(),
+    row => ("{row.key.name}", Portion { count: row.value.0, stack_limit: row.value.1 }),
+  )
+}
+
+fn Player.holdings(self) -> List<Int> {
+  Item.all.map(item => {
+    stacks.total_ordinary(@inventory, item.name) + letters.total(@mailbox, item.name)
+  })
+}
+
+test "with no play, any amends come to one grant of the last, beside another campaign's" (
+  carried: List<(Item, Few)>,
+  slots: Few,
+  first: Figures,
+  other: Figures,
+  later: List<Figures>,
+) {
+  inventory = carried.map(((item, count)) => Lot { item: item.name, count })
+  var amended = Player { slots, inventory }, once = Player { slots, inventory }
+  expect grant.grant(edit amended, "a", gift_by(first))
+  expect grant.grant(edit amended, "b", gift_by(other))
+  for figures in later {
+    _ = amend(edit amended, "a", gift_by(figures))
+    amended = player.parse(amended.file_text())
+    expect not amend(edit amended, "a", gift_by(figures))
+  }
+
+  expect grant.grant(edit once, "a", gift_by(later.last() else first))
+  expect grant.grant(edit once, "b", gift_by(other))
+  expect amended.holdings() == once.holdings()
+
+  expect recall.recall(edit amended, "b") and recall.recall(edit amended, "a")
+  expect amended.holdings() == Player { slots, inventory }.holdings()
+}

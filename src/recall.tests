@@ -1,4 +1,5 @@
 import json
+import ./amend
 import ./campaign { Portion }
 import ./grant
 import ./player { Amended }
@@ -19,8 +20,9 @@ fn Player.drink(edit self, count: Count) {
 }
 
 fn Player.take_back(edit self, id: Str) -> Int {
+  earlier = @receipts[id].items["potion"].taken_back
   expect recall(edit self, id)
-  @receipts[id].items["potion"].taken_back
+  @receipts[id].items["potion"].taken_back - earlier
 }
 
 test "an untouched gift is all taken back, once" {
@@ -88,7 +90,8 @@ test "a recall counts from the last amend, and adds to what was taken back" {
   var player = ann()
   player.receipts["a"] = Receipt { items: Map.of_pairs([("potion", entry)]) }
   player.drink(3)
-  expect player.take_back("a") == 45 and player.inventory[0].count == 2
+  expect player.take_back("a") == 5 and player.inventory[0].count == 2
+  expect player.receipts["a"].items["potion"].taken_back == 45
 }
 
 table Fields         | text: Str                          | is_special: Bool {
@@ -250,6 +253,7 @@ type Few = Int where 1 <= it <= 30
 
 type Step =
   | give(Sender, Few)
+  | amend(Sender, Amount)
   | recall(Sender)
   | drink(Source)
   | earn
@@ -306,13 +310,33 @@ fn remove_one(edit potions: List<Source>, source: Source) -> Bool {
   true
 }
 
+fn Potions.add(edit self, sender: Source, count: Int, slots: Int) {
+  fitted = min(count, 20 * (slots - @special) - @carried.size)
+  @carried.grow_by(fitted, sender)
+  @letters.grow_by(count - fitted, sender)
+}
+
+fn Potions.remove(edit self, sender: Source, count: Int) {
+  for _ in 0..count {
+    _ = remove_one(edit @letters, sender) or remove_one(edit @carried, sender)
+  }
+}
+
+fn potion_gift(count: Count) -> Gift {
+  if count == 0 {
+    Map()
+  } else {
+    Map.of_pairs([("potion", Portion { count, stack_limit: 20 })])
+  }
+}
+
 type Slots = Int where 2 <= it <= 4
 
 // `counts_enchanted` says whether the game adds to `spent` when a potion becomes special.
 fn play(steps: [Step], slots: Slots, counts_enchanted: Bool) {
   var player = Player { ..ann(), slots }
   var model = Potions { carried: List.filled(10, Source.own) }
-  var given = Map<Source, Int>()
+  var given = Map<Source, Int>()  // or after an amend, the least that then remained
   var recalled = Set<Source>()
   var gone = 0
   var gone_before = Map<Source, Int>()
@@ -320,10 +344,24 @@ fn play(steps: [Step], slots: Slots, counts_enchanted: Bool) {
     match step {
       :give(sender, count) => if not given.has(sender) {
         player.give(sender.name, count)
-        fitted = min(count, 20 * (slots - model.special) - model.carried.size)
-        model.carried.grow_by(fitted, sender)
-        model.letters.grow_by(count - fitted, sender)
+        model.add(sender, count, slots)
         given[sender] = count
+        gone_before[sender] = gone
+      }
+      :amend(sender, due) => if given.has(sender) and not recalled.has(sender) {
+        had = player.receipts[sender.name].had("potion")
+        _ = amend.amend(edit player, sender.name, potion_gift(due))
+        change = player.receipts[sender.name].had("potion") - had
+        least = max(given[sender] - (gone - gone_before[sender]), 0)
+        if due >= had {
+          expect change == due - had
+          model.add(sender, change, slots)
+        } else {
+          expect min(had - due, least) <= -change <= min(had - due, model.from(sender))
+          model.remove(sender, -change)
+        }
+
+        given[sender] = max(least + change, 0)
         gone_before[sender] = gone
       }
       :recall(sender) => if given.has(sender) and not recalled.has(sender) {
@@ -331,9 +369,7 @@ fn play(steps: [Step], slots: Slots, counts_enchanted: Bool) {
         taken = player.take_back(sender.name)
         expect taken <= model.from(sender)
         expect taken >= given[sender] - (gone - gone_before[sender])
-        for _ in 0..taken {
-          _ = remove_one(edit model.letters, sender) or remove_one(edit model.carried, sender)
-        }
+        model.remove(sender, taken)
       }
       :drink(source) => if remove_one(edit model.carried, source) {
         player.take_out()
@@ -395,7 +431,7 @@ fn play(steps: [Step], slots: Slots, counts_enchanted: Bool) {
   }
 }
 
-test "however a player plays, a recall takes only potions from that gift" (
+test "however a player plays, an amend or a recall takes only potions from that gift" (
   steps: List<Step>,
   slots: Slots,
 ) {
@@ -405,6 +441,9 @@ test "however a player plays, a recall takes only potions from that gift" (
 test "that holds after any three steps that follow a gift" {
   choices: List<Step> = [
     :give(:second, 1),
+    :amend(:first, 0),
+    :amend(:first, 5),
+    :amend(:first, 12),
     :recall(:first),
     :recall(:second),
     :drink(:first),
