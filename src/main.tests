@@ -738,8 +738,7 @@ test "after a kill, a power cut or a failing disk, a second recall takes the res
 }
 
 // Starts a command, pauses it for up to 3s at one of its file operations, and calls `other` there.
-fn during(command: Str, other: concurrent fn()) {
-  last = 120
+fn during(command: Str, other: concurrent fn(), last: Int = 120) {
   operation = each(1..=last)
   (_, interruption) =
     sim.pause_at_file_operation(operation, 3s, () => run_command(command), _ => other())
@@ -966,6 +965,68 @@ test "a recall stops a running amend, and names a player whom only that paid" wi
   })
 }
 
+// After the grant, Ann goes down from 30 to 10, Bo up from 5 to 20, and Cy gets his first 10.
+const corrected_list = "player,lost_minutes\nann,60\nbo,120\ncy,60\n"
+
+const amended_table = due_header
+  + lines(["ann,potion,10,30,20,20,0", "bo,potion,20,20,10,0,0", "cy,potion,10,10,0,0,0"])
+
+fn with_mistaken_grant(scene: fn()) {
+  with_tool(() => {
+    expect run_command(grant_command).exit_code == 0
+    write_file("lost.csv", corrected_list)
+    scene()
+  })
+}
+
+fn all_potions() -> [Int; 3] { [potions("ann"), potions("bo"), potions("cy")] }
+
+test "after a kill, a power cut or a failing disk, a second amend does the rest" with scenarios {
+  with_mistaken_grant(() => {
+    first = simulate(() => run_command(amend_command))
+    for name in ["ann", "bo", "cy"] {
+      expect potions(name) == 10 + (saved(name).receipts.get("jan-7")?.due("potion") else 0)
+    }
+
+    if first.exit_code == 0 { expect all_potions() == [20, 30, 20] }
+
+    expect_run(amend_command, none, (0, amended_table))
+    scenarios.power_loss()
+    expect all_potions() == [20, 30, 20]
+  })
+}
+
+test "an amend resumes, whatever happens to the progress file" (mishap: Mishap) with scenarios {
+  with_mistaken_grant(() => {
+    while_playing("bo", () => {
+      expect run_command("{amend_command} --wait 0s").exit_code == 3
+    })
+
+    drink("ann", 15)
+    mishap.befall_progress()
+    expect_run(amend_command, none, (0, amended_table))
+    expect all_potions() == [5, 30, 20]
+  })
+}
+
+test "a recall during an amend leaves nobody with a gift or a top-up" with scenarios {
+  with_mistaken_grant(() => {
+    during(amend_command, () => { expect run_command(recall_command).exit_code == 0 }, last: 160)
+    expect all_potions() == [10, 10, 10]
+  })
+}
+
+test "two amends at once correct once, even if the lock file is deleted" with scenarios {
+  with_mistaken_grant(() => {
+    during(amend_command, () => {
+      main_host().run_function(() => io.remove("players/.compensate/jan-7.lock"))
+      expect run_command(amend_command).stdout == amended_table
+    }, last: 160)
+
+    expect all_potions() == [20, 30, 20]
+  })
+}
+
 type LockKind = flock | shared_flock | read_lock | write_lock
 
 // Locks Ann's file as the README asks. Returns none if the tool has it.
@@ -989,10 +1050,11 @@ fn open_locked(kind: LockKind) -> io.File? {
 
 test "whenever the game takes a lock of any kind, the file stays as it read it" with scenarios {
   kind = each(LockKind.all)
-  (command, potions_after) = each((grant_command, 40), (recall_command, 10))
+  (command, potions_after) = each((grant_command, 40), (amend_command, 20), (recall_command, 10))
   with_tool(() => {
     write_file("lost.csv", "player,lost_minutes\nann,180\n")
-    if command == recall_command { expect run_command(grant_command).exit_code == 0 }
+    if command != grant_command { expect run_command(grant_command).exit_code == 0 }
+    if command == amend_command { write_file("lost.csv", "player,lost_minutes\nann,60\n") }
     during(command, () => main_host().run_function(() => {
       file = open_locked(kind) else return
       contents = file.read_all()

@@ -1,5 +1,5 @@
 #!/usr/bin/env python3
-"""Checks on the real kernel that each way of using a player's file puts off a grant and a recall."""
+"""Checks on the real kernel that each way of using a player's file puts off each command."""
 import fcntl
 import os
 import shutil
@@ -7,7 +7,11 @@ import subprocess
 from pathlib import Path
 
 DEMO = Path(__file__).resolve().parent.parent / "demo"
-COMMANDS = [["grant", "players", "jan-7.json", "lost.csv"], ["recall", "players", "jan-7"]]
+COMMANDS = [
+    ["grant", "players", "jan-7.json", "lost.csv"],
+    ["amend", "players", "jan-7.json", "less.csv"],
+    ["recall", "players", "jan-7"],
+]
 WAYS = {
     "flock": ("r", lambda file: fcntl.flock(file, fcntl.LOCK_EX)),
     "shared-flock": ("r", lambda file: fcntl.flock(file, fcntl.LOCK_SH)),
@@ -26,6 +30,7 @@ def exit_code(folder, command):
 
 for way, (mode, lock) in WAYS.items():
     shutil.copytree(DEMO, way)
+    Path(way, "less.csv").write_text("player,lost_minutes\nann,60\n")
     ann = Path(way, "players/ann.json")
     for command in COMMANDS:
         before = ann.read_bytes()
@@ -38,7 +43,7 @@ for way, (mode, lock) in WAYS.items():
         assert ann.read_bytes() != before, (way, command)
 
     # A dry run can't read a file that's cut short. That's damage only if nobody is using the file.
-    dry_run = [*COMMANDS[1], "--dry-run"]
+    dry_run = [*COMMANDS[-1], "--dry-run"]
     ann.write_bytes(before[:9])
     with open(ann, mode) as file:
         lock(file)

@@ -1,5 +1,5 @@
 #!/usr/bin/env python3
-"""Runs two campaigns and a recall over thousands of players, while a game changes their files.
+"""Runs two campaigns, amends and a recall over thousands of players, beside a live game.
 
 The first runs are killed partway, and their progress files are spoiled. PLAYERS sets the size.
 """
@@ -59,13 +59,19 @@ def kill_once_changed(name, *arguments):
     run.wait()
 
 
-def check(gift_count):
+def write_terms(campaign, per_hour):
+    rewards = {"potion": {"per_hour": per_hour, "max": 50, "stack_limit": 20}}
+    terms = {"id": campaign, "minimum_minutes": 10, "rewards": rewards}
+    Path(f"{campaign}.json").write_text(json.dumps(terms))
+
+
+def check(rates):
     for name in NAMES:
         with open_locked(f"players/{name}.json") as file:
             player = json.load(file)
-        gift = min(50, (LOST[name] + 5) // 6) if LOST[name] >= 10 else 0
+        gifts = [min(50, (rate * LOST[name] + 59) // 60) for rate in rates if LOST[name] >= 10]
         held = sum(lot["count"] for lot in player["inventory"] + player.get("mailbox", []))
-        assert held == 7 + gift * gift_count, (name, player)
+        assert held == 7 + sum(gifts), (name, player)
         assert len(player["inventory"]) <= 2, (name, player)
         assert all(stack["count"] <= 20 for stack in player["inventory"]), (name, player)
         if game_over.is_set():
@@ -78,9 +84,7 @@ for name in NAMES:
 rows = "".join(f"{name},{minutes}\n" for name, minutes in LOST.items())
 Path("lost.csv").write_text("player,lost_minutes\n" + rows)
 for campaign in "ab":
-    rewards = {"potion": {"per_hour": 10, "max": 50, "stack_limit": 20}}
-    terms = {"id": campaign, "minimum_minutes": 10, "rewards": rewards}
-    Path(f"{campaign}.json").write_text(json.dumps(terms))
+    write_terms(campaign, per_hour=10)
 
 servers = [threading.Thread(target=play, args=[NAMES[n:400:4]], daemon=True) for n in range(4)]
 for server in servers:
@@ -92,7 +96,16 @@ for name, progress in [("p100", b"\xff\0"), ("p450", b""), ("p700", "\n".join(NA
 
 runs = [start("grant", "players", f"{campaign}.json", "lost.csv") for campaign in "ab"]
 assert [run.wait() for run in runs] == [0, 0]
-check(gift_count=2)
+check(rates=[10, 10])
+
+# The amend down is never finished, so the one up finds players at both of the earlier rates.
+for name, rate in [("p900", 2), ("p450", 15)]:
+    write_terms("a", per_hour=rate)
+    kill_once_changed(name, "amend", "players", "a.json", "lost.csv")
+    Path("players/.compensate/a.progress").write_bytes(b"\xff\0")
+
+assert start("amend", "players", "a.json", "lost.csv").wait() == 0
+check(rates=[15, 10])
 
 kill_once_changed("p1234", "recall", "players", "a")
 report = subprocess.check_output([PROGRAM, "recall", "players", "a"], text=True)
@@ -102,4 +115,4 @@ game_over.set()
 for server in servers:
     server.join()
 assert logins
-check(gift_count=1)
+check(rates=[10])
