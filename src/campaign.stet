@@ -59,3 +59,6 @@ pub fn Campaign.gift_for(self, lost: Minutes) -> Gift? {
 
   gift
 }
+
+// A player who isn't eligible is due an empty gift.
+pub fn Campaign.due_for(self, lost: Minutes) -> Gift { @gift_for(lost) else Map() }

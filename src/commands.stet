@@ -185,7 +185,37 @@ fn eligible_gifts(terms: Campaign, lost: Roster) -> Map<Text, Gift> {
 }
 
 pub fn amend_all(players: io.Folder, terms: Campaign, lost: Roster, wait: Duration) -> Report {
-  // This comes before the lock, whose file would be a sign of the campaign.
+  // Every listed player has their dues, or else is reported as busy or as failed.
+  claim if succeeds {
+    every name, minutes in lost {
+      is_amended(name, terms.id, terms.due_for(minutes)) or is_reported(name, result)
+    }
+  }
+
+  claim if succeeds { result.failed == add_failure.calls.size }
+  claim if succeeds { is_synced(players) }
+
+  // Only a listed player is saved, with just their own amend applied.
+  claim before player_files.LockedFile.save(locked, _, saved) {
+    last player_files.LockedFile.load returned found
+      and lost.get(locked.name) is some(minutes)
+      and identical(amend.amended(found, terms.id, terms.due_for(minutes)), saved)
+  }
+
+  // A refused id leaves no lock file, which the next run would take for a sign of the campaign.
+  claim before campaign_files.lock(_, _, _) { fail_if_unknown_or_recalled(id: terms.id) returned _ }
+
+  // No player has a turn until the campaign is locked, and neither its mark nor any listed player's
+  // receipt shows a recall.
+  claim before player_files.update(_, _, _) {
+    campaign_files.lock(id: terms.id) returned _
+      and last campaign_files.fail_if_recalled(id: terms.id) returned _
+  }
+
+  claim before player_files.update(_, _, _) {
+    every name, _ in lost { shows_no_recall(name, terms.id) }
+  }
+
   fail_if_unknown_or_recalled(players, terms.id)
   _lock = campaign_files.lock(players, terms.id, 0s)
   campaign_files.fail_if_recalled(players, terms.id)
@@ -197,6 +227,21 @@ pub fn amend_all(players: io.Folder, terms: Campaign, lost: Roster, wait: Durati
 }
 
 fn amend_each(players: io.Folder, id: Str, dues: Map<Text, Gift>, wait: Duration) -> Report {
+  claim if succeeds { result.failed == add_failure.calls.size }
+
+  // The next claim rests on this: a visit finishes only with the amend or a reported failure.
+  claim if succeeds {
+    every name, gift in dues {
+      not rounds.visit_one(name) returned true
+        or add_failure(name: name) called
+        or is_amended(name, id, gift)
+    }
+  }
+
+  claim if succeeds {
+    every name, gift in dues { is_amended(name, id, gift) or is_reported(name, result) }
+  }
+
   names = dues.keys()
   var report = Report {}, so_far = progress.load(players, id)
   busy = rounds.visit_all(so_far.unpaid_first(names), wait, name => {
@@ -214,10 +259,32 @@ fn amend_each(players: io.Folder, id: Str, dues: Map<Text, Gift>, wait: Duration
 
 // Returns false if the player is busy.
 fn amend_one(edit report: Report, players: io.Folder, name: Str, id: Str, gift: Gift) -> Bool {
+  claim report.failed == old report.failed + add_failure.calls.size
+  claim if succeeds and result { add_failure(name: name) called or is_amended(name, id, gift) }
+  claim before player_files.LockedFile.save(locked, _, saved) {
+    last player_files.LockedFile.load returned found
+      and locked.name == name
+      and identical(amend.amended(found, id, gift), saved)
+  }
+
   campaign_files.fail_if_recalled(players, id)
   record_grant(edit report, name, id, gift, () => {
     player_files.update(players, name, (edit found) => amend.amend(edit found, id, gift))
   })
+}
+
+// The player's file was read or saved with a receipt for just these dues, which isn't recalled, or
+// with no receipt if nothing is due.
+pub spec fn is_amended(name: Str, id: Str, gift: Gift) -> Bool {
+  any player_files.update(_, updated, _) returned outcome {
+    updated == name
+      and outcome is (:changed(found) | :unchanged(found))
+      and if found.receipts.get(id) is some(receipt) {
+        not receipt.recalled and grant.lists_gift(receipt, gift)
+      } else {
+        gift.is_empty()
+      }
+  }
 }
 
 pub fn preview_amend(players: io.Folder, terms: Campaign, lost: Roster, wait: Duration) -> Report {
@@ -236,11 +303,13 @@ pub fn preview_amend(players: io.Folder, terms: Campaign, lost: Roster, wait: Du
   Report { ..report, busy }
 }
 
-// One who isn't eligible is due an empty gift.
 fn listed_dues(terms: Campaign, lost: Roster) -> Map<Text, Gift> {
+  claim every name, minutes in lost { identical(result.get(name), terms.due_for(minutes)) }
+  claim every name, _ in result { lost.has(name) }
+
   var dues = eligible_gifts(terms, lost)
-  for name, _ in lost {
-    if not dues.has(name) { dues[name] = Map() }
+  for name, minutes in lost {
+    if not dues.has(name) { dues[name] = terms.due_for(minutes) }
   }
 
   dues

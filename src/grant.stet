@@ -1,6 +1,6 @@
 // Adds a gift and its receipt to a player.
 import ./campaign { Gift, Portion }
-import ./letters { Letter, count_from, count_mailed, messages }
+import ./letters { Letter, count_from, count_mailed, messages, other_letters }
 import ./player { Entry, Player, Receipt, held, own_count, spent_count }
 import ./stacks { Lot, are_full, only_topped_up, special_stacks }
 
@@ -70,6 +70,35 @@ pub fn grant(edit player: Player, id: Str, gift: Gift) -> Bool {
 
 // Gives the items, and returns their entries. It leaves the receipts to its caller.
 pub fn deliver_all(edit player: Player, id: Str, gift: Gift) -> Map<Text, Entry> {
+  claim every item: Text {
+    held(player, item) == held(old player, item) + count_in(gift, item)
+  }
+
+  claim every item: Text { result.get(item)?.given == gift.get(item)?.count }
+  claim every item: Text {
+    if result.get(item) is some(entry) {
+      is_accurate(entry, old player, player, id, item)
+    } else {
+      count_from(player.mailbox, item, id) == count_from(old player.mailbox, item, id)
+        and count_mailed(player.mailbox, item) == count_mailed(old player.mailbox, item)
+    }
+  }
+
+  claim identical(special_stacks(player.inventory), special_stacks(old player.inventory))
+  claim keeps_limits(old player.inventory, player.inventory, gift)
+  claim player.inventory.size <= max(player.slots, (old player).inventory.size)
+  claim only_topped_up(old player.inventory, player.inventory)
+  claim only_adds_letters(old player.mailbox, player.mailbox, id)
+  claim identical(messages(player.mailbox), messages(old player.mailbox))
+  claim identical(other_letters(player.mailbox, id), other_letters(old player.mailbox, id))
+  claim fills_old_stacks_first(old player.inventory, player.inventory, gift)
+  claim every item, entry in result { entry.mailed == 0 or has_no_room(player, item, gift) }
+  claim identical(player, Player {
+    ..old player,
+    inventory: player.inventory,
+    mailbox: player.mailbox,
+  })
+
   var items = Map<Text, Entry>()
   for item, portion in gift {
     invariant every any_item: Text {
@@ -111,7 +140,7 @@ pub fn granted(before: Player, id: Str, gift: Gift) -> Player? {
   after
 }
 
-spec fn count_in(gift: Gift, item: Str) -> Int { gift.get(item)?.count else 0 }
+pub spec fn count_in(gift: Gift, item: Str) -> Int { gift.get(item)?.count else 0 }
 
 spec fn is_accurate(entry: Entry, before: Player, after: Player, id: Str, item: Str) -> Bool {
   entry.own_before == own_count(before, item)
@@ -123,7 +152,7 @@ spec fn is_accurate(entry: Entry, before: Player, after: Player, id: Str, item: 
 }
 
 // Each stack is either untouched, or holds one of the gift's items and is within its limit.
-spec fn keeps_limits(before: [Lot], after: [Lot], gift: Gift) -> Bool {
+pub spec fn keeps_limits(before: [Lot], after: [Lot], gift: Gift) -> Bool {
   every at, stack in after {
     (at < before.size and stack == before[at])
       or (gift.get(stack.item) is some(portion) and stack.count <= portion.stack_limit)
@@ -148,7 +177,7 @@ spec fn fills_old_stacks_first(before: [Lot], after: [Lot], gift: Gift) -> Bool 
   }
 }
 
-spec fn has_no_room(player: Player, item: Str, gift: Gift) -> Bool {
+pub spec fn has_no_room(player: Player, item: Str, gift: Gift) -> Bool {
   portion = gift.get(item) else return false
   player.inventory.size >= player.slots and are_full(player.inventory, item, portion.stack_limit)
 }

@@ -75,6 +75,8 @@ pub fn drain(edit letters: List<Letter>, item: Str, id: Str, count: Count) -> Co
       == count_mailed(old letters, any_item) - if any_item == item { result } else { 0 }
   }
 
+  claim count_from(letters, item, id) == count_from(old letters, item, id) - result
+
   // Other items' letters, and other campaigns', hold as much as before.
   claim every any_item: Text, sender: Text {
     (any_item == item and sender == id)

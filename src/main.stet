@@ -81,7 +81,8 @@ spec fn is_done(command: Command) -> Bool {
   match command {
     :grant(_, campaign_file, lost_time_file, options) =>
       options.dry_run or is_everyone_paid(campaign_file, lost_time_file)
-    :amend(_, _, _, _) => true
+    :amend(_, campaign_file, lost_time_file, options) =>
+      options.dry_run or is_everyone_amended(campaign_file, lost_time_file)
     :recall(_, id, options) => options.dry_run or is_everyone_recalled(id)
   }
 }
@@ -93,6 +94,18 @@ spec fn is_everyone_paid(campaign_file: cli.File, lost_time_file: cli.File) -> B
         and identical(lost_from, lost_time_file)
         and every name, minutes in lost {
           if terms.gift_for(minutes) is some(gift) { commands.is_paid(name, terms.id, gift) }
+        }
+    }
+  }
+}
+
+spec fn is_everyone_amended(campaign_file: cli.File, lost_time_file: cli.File) -> Bool {
+  any read_campaign(terms_from) returned terms {
+    any read_roster(lost_from) returned lost {
+      identical(terms_from, campaign_file)
+        and identical(lost_from, lost_time_file)
+        and every name, minutes in lost {
+          commands.is_amended(name, terms.id, terms.due_for(minutes))
         }
     }
   }

@@ -89,7 +89,7 @@ pub spec fn own_count(player: Player, item: Str) -> Int {
   held(player, item) - player.receipts.values().sum(receipt => not_taken_back(receipt, item))
 }
 
-pub spec fn not_taken_back(receipt: Receipt, item: Str) -> Int {
+spec fn not_taken_back(receipt: Receipt, item: Str) -> Int {
   if receipt.items.get(item) is some(entry) { entry.given - entry.taken_back } else { 0 }
 }
 

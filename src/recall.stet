@@ -8,7 +8,7 @@ import ./stacks { Count, count_ordinary, has_same_lots, special_stacks }
 // How much of a gift's item must still be there. The campaign's letters are plainly the gift. In a
 // stack, nothing tells its items from the player's own, so all that has gone or become special
 // since the count started is counted against the gift.
-spec fn remaining(player: Player, id: Str, item: Str, entry: Entry) -> Int {
+pub spec fn remaining(player: Player, id: Str, item: Str, entry: Entry) -> Int {
   unopened = min(entry.counted_in_letters(), count_from(player.mailbox, item, id))
   spent_since = spent_count(player, item) - entry.spent_before
   if spent_since < 0 { return unopened }
@@ -176,7 +176,7 @@ spec fn taken_since(before: Map<Text, Entry>, after: Map<Text, Entry>, item: Str
   entry.taken_back - (before.get(item)?.taken_back else 0)
 }
 
-spec fn still_mailed(player: Player, id: Str, item: Str) -> Int {
+pub spec fn still_mailed(player: Player, id: Str, item: Str) -> Int {
   receipt = player.receipts.get(id) else return 0
   entry = receipt.items.get(item) else return 0
   min(entry.counted_in_letters(), count_from(player.mailbox, item, id))

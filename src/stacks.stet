@@ -147,6 +147,16 @@ pub spec fn only_reduced(before: [Lot], after: [Lot]) -> Bool {
   }
 }
 
+pub proof fn each_is_covered(before: [Lot], after: [Lot]) {
+  require only_reduced(before, after)
+
+  claim every lot in after {
+    any earlier in before { covers(earlier, lot) }
+  }
+
+  prove every least in after { after.count(lot => covers(lot, least)) > 0 }
+}
+
 pub spec fn has_same_lots(before: [Lot], after: [Lot], item: Str) -> Bool {
   identical(after.filter(lot => lot.item == item), before.filter(lot => lot.item == item))
 }
