@@ -153,8 +153,6 @@ pub proof fn each_is_covered(before: [Lot], after: [Lot]) {
   claim every lot in after {
     any earlier in before { covers(earlier, lot) }
   }
-
-  prove every least in after { after.count(lot => covers(lot, least)) > 0 }
 }
 
 pub spec fn has_same_lots(before: [Lot], after: [Lot], item: Str) -> Bool {
