@@ -1,8 +1,8 @@
 # compensate
 
 Adds outage compensation to a folder of player files, once for each player, while the game is
-running. It can recall a mistaken campaign, and report what it couldn't take back. It's for Linux,
-on a local disk. Run it as the game's user or as root, so that the files keep their owner.
+running. It can amend or recall a mistaken campaign, and report what it couldn't take back. It's for
+Linux, on a local disk. Run it as the game's user or as root, so that the files keep their owner.
 
 ## Try it
 
@@ -11,16 +11,24 @@ on a local disk. Run it as the game's user or as root, so that the files keep th
     ../compensate grant players jan-7.json lost.csv --dry-run
     ../compensate grant players jan-7.json lost.csv
     sed -i 's/"count": 7/"count": 4/' players/bo.json   # Bo drinks three potions.
+    printf 'player,lost_minutes\nann,60\n' > ann.csv    # Ann lost only an hour.
+    ../compensate amend players jan-7.json ann.csv
     ../compensate recall players jan-7
 
-Each prints CSV, with messages on standard error. The grant lists the gifts, and the recall lists
-the shortfalls:
+Each prints CSV, with messages on standard error. The grant lists the gifts, the recall lists the
+shortfalls, and the amend lists where each item stands:
 
     player,item,given,mailed        player,item,given,taken_back,shortfall
     ann,potion,30,25                bo,potion,5,2,3
     ann,gem,3,3
     bo,potion,5,0
     bo,gem,1,0
+
+    player,item,due,given,mailed,taken_back,shortfall
+    ann,potion,10,30,25,20,0
+    ann,gem,1,3,3,2,0
+
+In every table, `given`, `mailed` and `taken_back` are totals over the campaign's life.
 
 **To resume, run the same command again.** That's always safe, and the table covers the earlier
 runs too. Busy players are put off, and tried each second for `--wait` (30s by default) after the
@@ -31,7 +39,7 @@ first run over 50,000 players took 30 seconds.
 |-|-|
 | 0 | Everyone is done, and it's on the disk |
 | 1 | Some players failed and are named, or the table couldn't be printed. Others may be busy too |
-| 2 | The run stopped: bad input, another run of this campaign, a recalled one or a folder error |
+| 2 | The run stopped: bad input, a folder error, or a campaign that's running, recalled or unknown |
 | 3 | Only busy players are left |
 
 ## The files
@@ -53,6 +61,26 @@ first run over 50,000 players took 30 seconds.
   away. The receipts decide who is paid. Keep the mark, since it's what protects those whom a
   mistaken campaign hadn't reached.
 
+## Amending a campaign
+
+`amend` takes a grant's inputs, corrected, under the same id. It can be run any number of times, up
+or down, and leaves alone the players who aren't listed. A listed player's *due* is what a grant
+would give by these figures, or 0. What they've *had* is all that was given, less all that was taken
+back, so it includes what they've used.
+
+- An excess is taken back as a recall would take it, letters first. What no longer remains is a
+  shortfall. That's never collected, but it counts as had if the due rises.
+- Then whatever is lacking is topped up as a grant would give it, by the corrected stack limits.
+- A player with no receipt gets an ordinary grant if they're eligible. One whose dues are as before
+  isn't saved or waited for. One whose file is missing or damaged fails, even if nothing is due.
+- When an item's due changes, its count starts afresh from what remains just after the amend. So
+  earlier use never counts against a top-up. A recall takes back what remains, top-ups included.
+- A grant never corrects a gift. It counts a player as done if its figures match their latest dues,
+  and otherwise fails them.
+- An amend refuses an id that it finds no sign of, as a recall does, and a recall stops an amend.
+
+**The limit:** a build from before `amend` takes an amended player's file for a damaged one.
+
 ## Players who are away
 
 A recall, and its dry run, names each player whom the progress file has as paid and whose file it
@@ -60,14 +88,14 @@ didn't find, as in `compensate: wendell: was paid, but has no file`. That change
 the summary nor the exit code. Run the recall again if they come back.
 
 **The limit:** a player whom the progress file lacks can't be named. It may have been lost or
-damaged, and a grant that's killed leaves out those whom it paid in its last second of paying.
+damaged, and a grant or an amend that's killed leaves out those whom it paid in its last second.
 
 ## Special stacks
 
 An inventory stack is special if it has any field besides `item`, `count` and `campaign`, whatever
 its value, as in `"quality": "rare"` or `"bound": false`. The other stacks are ordinary.
 
-- A grant never adds to a special stack, and a recall never takes from one. It still takes a slot.
+- No command adds to a special stack, or takes from one. It still takes a slot.
 - Special stacks don't count toward what a player holds, so gift items that have become special are
   a shortfall. Ordinary ones that were earned since can hide that, and be taken in their place,
   unless the game added the change to `spent`.
@@ -87,9 +115,10 @@ up, and only letters recalled.
   **The limit:** an fcntl lock that begins at offset 3 × 2^61 or later isn't seen.
 - Keep a player's file under its name, or put it back within a second. A recall takes nothing from
   a player whose file is away for longer.
-- Add to `spent`, by item, whatever leaves the inventory and the mailbox. A recall counts all
-  that's been spent since the gift against the gift. Without `spent`, it can only see a drop in what
-  the player holds, and may take items that they earned after using the gift.
+- Add to `spent`, by item, whatever leaves the inventory and the mailbox. A recall or an amend
+  counts all that's been spent since the gift, or since its due last changed, against the gift.
+  Without `spent`, it can only see a drop in what the player holds, and may take items that they
+  earned after using the gift.
 - Add to `spent` when an item becomes special, too. Otherwise a recall may take an ordinary one that
   was earned later in its place.
 
@@ -98,14 +127,14 @@ up, and only letters recalled.
 About one player:
 
 - A gift follows the campaign's terms, and losing more time never pays less.
-- A player with a campaign's receipt is left unchanged. One without gains exactly the gift, between
+- A grant leaves a player with its receipt unchanged. One without gains exactly the gift, between
   inventory and mailbox, and a receipt that says so.
 - Every stack that a gift touches is within its limit, and no gift takes a slot that isn't there.
   An item takes a free slot only if its old stacks are full, and is mailed only if there's no room.
 - A grant leaves the old letters as they were, and each stack in its place, with its fields.
 - A recall acts once, keeps the receipt, and removes exactly what remains: the campaign's unopened
-  letters, and the rest of the gift less all that has gone since, by `spent` or by the drop in
-  ordinary stacks and letters. That's never more than was given.
+  letters, and the rest of what remained when the count started, less all that has gone since, by
+  `spent` or by the drop in ordinary stacks and letters. That's never more than they've had.
 - A recall never adds a stack or a letter, raises one's count or changes its other fields. Letters
   that the campaign didn't send, and stacks of other items, stay exactly as they were.
 - Neither changes the count of any other item, another campaign's receipt, or the game's own fields.
@@ -113,18 +142,35 @@ About one player:
 - A grant that's recalled straight away leaves as many ordinary items of each kind in the inventory
   as before, and as many items in the mailbox.
 
+About one player's amend, unless their receipt is recalled or has a total over 9 × 10^18:
+
+- It leaves a receipt with the new dues, and changes nothing if those were the dues already. With no
+  receipt it's a grant, or changes nothing if nothing is due.
+- Where a due changes, they end up having had just the due, or else as little as a recall would
+  leave them. Where it doesn't, what they've had stays the same.
+- What they hold changes by just as much as what they've had. So does what a recall would take, so
+  earlier use never counts against a top-up.
+- It takes from a stack only after the campaign's letters, and mails only if there's no room left.
+- No stack is raised over its corrected limit, and no slot is taken that isn't there.
+- It keeps special stacks, messages, others' letters and receipts, and the game's own fields.
+- With no play in between, a grant and any amends leave as many of each item as one grant of the
+  last figures.
+
 About one run, whatever the progress file holds:
 
-- If a grant exits with 0, each eligible player's file was read or saved with a receipt for just
-  their gift, which isn't recalled.
+- If a grant exits with 0, each eligible player's file was read or saved with a receipt whose latest
+  dues are just their gift, and which isn't recalled.
+- If an amend exits with 0, the same holds of each listed player and their corrected dues, except
+  that one who's due nothing may have no receipt.
 - If a recall exits with 0, each player's file that it found in the folder was read or saved with a
   recalled receipt, or with none from that campaign. That it finds them all is only tested.
 - A run that reaches its end has done the same for everyone whom it doesn't count as busy or failed,
   and has then synced the folder.
-- A grant saves only an eligible player whose file had no receipt from it. What either command
-  saves is the grant or the recall of what it read from that file, under the same locks.
+- A grant saves only an eligible player whose file had no receipt from it. An amend saves only a
+  listed player. What's saved is the grant, the amend or the recall of what was read from that file,
+  under the same locks.
 - A grant pays nobody until it has looked for a recalled receipt in every eligible player's file,
-  and found none in those that it could read.
+  and found none in those that it could read. An amend does the same for every listed player.
 - No file is removed or written in place, and none outside `.compensate/` is saved without being
   locked first. A dry run saves nothing, so its exit code of 0 promises none of the above.
 - A player's file is called damaged only after it was read under its lock.
@@ -138,10 +184,12 @@ These are only tested:
   which fields make a stack special, and which letters are messages. They also show that a player
   with messages fares the same as one without.
 - **The disk and other programs:** that the right folder is opened, a save is whole and durable, a
-  lock keeps others out, a replaced file is noticed, and a recalled id stays refused. So "exactly
-  once" across runs rests on tests too: simulated kills, power cuts, disk failures and overlapping
-  runs, each kind of lock at each moment, real locks, and real killed runs over 3,000 players beside
-  a live game.
+  lock keeps others out, a replaced file is noticed, and a recalled or mistyped id is refused. So
+  "exactly once" across runs rests on tests too: simulated kills, power cuts, disk failures and
+  overlapping runs, each kind of lock at each moment, real locks, and real killed runs over 3,000
+  players beside a live game.
+- **That a player whose dues are as before isn't saved or waited for,** that a shortfall is never
+  collected after more play, and the order of an amend's top-ups and rows.
 - **That a recall names the paid players who are away,** and that the progress file keeps them.
 - **That a run gets anywhere.** The proofs would let it count every player as busy or failed. Whole
   runs are compared with a plain model, which also checks the tables. Retries have their own tests.

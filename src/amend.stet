@@ -80,7 +80,7 @@ pub fn amended(before: Player, id: Str, gift: Gift) -> Player? {
 }
 
 // With no play in between, a grant and any amends leave as many of each item as one grant of the
-// last figures, and no shortfall. This is only here to be proved.
+// last figures. This is only here to be proved.
 pub fn amends_equal_one_grant(
   before: Player,
   id: Str,
