@@ -61,4 +61,12 @@ pub fn Campaign.gift_for(self, lost: Minutes) -> Gift? {
 }
 
 // A player who isn't eligible is due an empty gift.
-pub fn Campaign.due_for(self, lost: Minutes) -> Gift { @gift_for(lost) else Map() }
+pub fn Campaign.due_for(self, lost: Minutes) -> Gift {
+  claim if lost > 0 and lost >= @minimum_minutes {
+    identical(@gift_for(lost), result)
+  } else {
+    result.is_empty()
+  }
+
+  @gift_for(lost) else Map()
+}
