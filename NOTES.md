@@ -1,10 +1,13 @@
 # Notes
 
 ## Open questions
-1. **Should every amend read the whole folder, in case a recall's mark was deleted?** We assume not,
-   so that a list of one stays quick. It always reads the listed players' receipts, and everyone's
-   if the campaign's lock file is gone too. So it misses a recall only if the mark is gone, the
-   lock file is there, and no listed player has a recalled receipt.
+1. **What should happen when two rows mean one player, as `Ann` and `ANN` do?** We assume that the
+   player is listed twice, which stops the run before anyone is paid, even if a row isn't eligible.
+   The second row could be a correction, an addition or a repeat. A list from the login log may
+   have many such pairs, so say if their minutes should be added up instead.
+2. **Should a row for an archived player mean their namesake?** If `Ann.json` is away and `ann.json`
+   is there, the row `Ann` pays or amends `ann`. We follow the ticket, which goes by the files. Only
+   the progress file could know of `Ann`, and it never decides who is paid.
 
 ## Rules that must always hold
 1. Every eligible player gets a campaign's gift exactly once, whatever happens to the progress
@@ -27,6 +30,8 @@
     of their last figures would.
 12. What a player used before a top-up never counts against the top-up.
 13. An amend changes nobody if its campaign is recalled, is being run, or has left no sign.
+14. A row never pays or amends a player whose name differs from it in more than capitals.
+15. A list in which every name matches a file exactly is taken just as it's written.
 
 ## Other rules
 - A stack that's already over its limit, or an inventory that's over its slots, is left so.
@@ -34,8 +39,11 @@
   only to the file's owner, or to root with CAP_LEASE. One who needs no change isn't waited for.
 - One letter carries all of an item's overflow, whatever the stack limit. The mailbox has no limit.
 - If a player has two gifts of one item, what they've used since counts against both.
-- A player who's listed twice, a bad row or an unknown field in the campaign stops the run before
-  anyone is paid.
+- A player who's listed twice, in any capitals, a bad row or an unknown field in the campaign stops
+  the run before anyone is paid. Rows that mean no player, or several, each fail by themselves.
+- Names are matched once, as a run starts. If any has no file, the players are those in any of five
+  listings of the folder, made over a second. A damaged file or a symbolic link counts as a player.
+- A row that fits more than one player still counts as listed, and as eligible if its time is.
 - Players can be added to the list and the campaign run again. An eligible one whose latest dues
   aren't what the terms now give gets nothing more from a grant, and counts as failed.
 - A grant's table has a row for each item that a player was ever given, even if it's no longer due.
