@@ -6,6 +6,7 @@ import ./amend
 import ./campaign { Campaign, Gift }
 import ./campaign_files
 import ./grant
+import ./matching { Matched }
 import ./player_files { Outcome }
 import ./progress
 import ./recall
@@ -19,10 +20,10 @@ const grant_stop_time = 10s
 
 pub fn say(message: Str) { Log.line("compensate: {system.unquoted_line(message)}") }
 
-pub fn grant_all(players: io.Folder, terms: Campaign, lost: Roster, wait: Duration) -> Report {
+pub fn grant_all(players: io.Folder, terms: Campaign, rows: Matched, wait: Duration) -> Report {
   // Every eligible player is paid, or else reported as busy or as failed.
   claim if succeeds {
-    every name, minutes in lost {
+    every name, minutes in rows.lost {
       if terms.gift_for(minutes) is some(gift) {
         is_paid(name, terms.id, gift) or is_reported(name, result)
       }
@@ -36,7 +37,7 @@ pub fn grant_all(players: io.Folder, terms: Campaign, lost: Roster, wait: Durati
   claim before player_files.LockedFile.save(locked, _, saved) {
     last player_files.LockedFile.load returned found
       and not found.receipts.has(terms.id)
-      and lost.get(locked.name) is some(minutes)
+      and rows.lost.get(locked.name) is some(minutes)
       and terms.gift_for(minutes) is some(gift)
       and identical(grant.granted(found, terms.id, gift), saved)
   }
@@ -49,16 +50,16 @@ pub fn grant_all(players: io.Folder, terms: Campaign, lost: Roster, wait: Durati
 
   // Nor until every eligible player has been looked at, and none found with a recalled receipt.
   claim before player_files.update(_, _, _) {
-    every name, minutes in lost {
+    every name, minutes in rows.lost {
       if terms.gift_for(minutes) is not none { shows_no_recall(name, terms.id) }
     }
   }
 
   _lock = campaign_files.lock(players, terms.id, 0s)
   campaign_files.fail_if_recalled(players, terms.id)
-  gifts = eligible_gifts(terms, lost)
+  gifts = eligible_gifts(terms, rows.lost)
   fail_if_any_receipt_recalled(players, terms.id, gifts.keys())
-  report = grant_each(players, terms.id, gifts, wait)
+  report = grant_each(players, rows, terms.id, gifts, wait)
 
   // A run that was killed just after a rename has left a receipt that isn't durable yet.
   players.sync()
@@ -85,7 +86,13 @@ fn fail_if_any_receipt_recalled(players: io.Folder, id: Str, names: [Text]) {
   }
 }
 
-fn grant_each(players: io.Folder, id: Str, gifts: Map<Text, Gift>, wait: Duration) -> Report {
+fn grant_each(
+  players: io.Folder,
+  rows: Matched,
+  id: Str,
+  gifts: Map<Text, Gift>,
+  wait: Duration,
+) -> Report {
   claim if succeeds { result.failed == add_failure.calls.size }
 
   // The next claim rests on this: a visit finishes only with the gift or a reported failure.
@@ -104,7 +111,7 @@ fn grant_each(players: io.Folder, id: Str, gifts: Map<Text, Gift>, wait: Duratio
   names = gifts.keys()
   var report = Report {}, so_far = progress.load(players, id)
   busy = rounds.visit_all(so_far.unpaid_first(names), wait, name => {
-    is_finished = grant_one(edit report, players, name, id, gifts[name])
+    is_finished = grant_one(edit report, players, rows, name, id, gifts[name])
     if report.receipts.has(name) { so_far.add(players, name) }
     is_finished
   }) catch e {
@@ -117,7 +124,14 @@ fn grant_each(players: io.Folder, id: Str, gifts: Map<Text, Gift>, wait: Duratio
 }
 
 // Returns false if the player is busy.
-fn grant_one(edit report: Report, players: io.Folder, name: Str, id: Str, gift: Gift) -> Bool {
+fn grant_one(
+  edit report: Report,
+  players: io.Folder,
+  rows: Matched,
+  name: Str,
+  id: Str,
+  gift: Gift,
+) -> Bool {
   claim report.failed == old report.failed + add_failure.calls.size
   claim if succeeds and result { add_failure(name: name) called or is_paid(name, id, gift) }
   claim before player_files.LockedFile.save(locked, _, saved) {
@@ -129,6 +143,7 @@ fn grant_one(edit report: Report, players: io.Folder, name: Str, id: Str, gift: 
 
   campaign_files.fail_if_recalled(players, id)
   record_grant(edit report, name, id, gift, () => {
+    rows.fail_if_ambiguous(name)
     player_files.update(players, name, (edit found) => grant.grant(edit found, id, gift))
   })
 }
@@ -155,15 +170,16 @@ spec fn is_synced(players: io.Folder) -> Bool {
   }
 }
 
-pub fn preview_grant(players: io.Folder, terms: Campaign, lost: Roster, wait: Duration) -> Report {
+pub fn preview_grant(players: io.Folder, terms: Campaign, rows: Matched, wait: Duration) -> Report {
   claim never uses files except [files.read, io.File.lock, Disk.lock]
 
   campaign_files.fail_if_recalled(players, terms.id)
-  gifts = eligible_gifts(terms, lost)
+  gifts = eligible_gifts(terms, rows.lost)
   var report = Report {}
   busy = rounds.visit_all(gifts.keys(), wait, name => {
     gift = gifts[name]
     record_grant(edit report, name, terms.id, gift, () => {
+      rows.fail_if_ambiguous(name)
       player_files.preview(players, name, (edit found) => grant.grant(edit found, terms.id, gift))
     })
   })
@@ -184,10 +200,10 @@ fn eligible_gifts(terms: Campaign, lost: Roster) -> Map<Text, Gift> {
   gifts
 }
 
-pub fn amend_all(players: io.Folder, terms: Campaign, lost: Roster, wait: Duration) -> Report {
+pub fn amend_all(players: io.Folder, terms: Campaign, rows: Matched, wait: Duration) -> Report {
   // Every listed player has their dues, or else is reported as busy or as failed.
   claim if succeeds {
-    every name, minutes in lost {
+    every name, minutes in rows.lost {
       is_amended(name, terms.id, terms.due_for(minutes)) or is_reported(name, result)
     }
   }
@@ -198,7 +214,7 @@ pub fn amend_all(players: io.Folder, terms: Campaign, lost: Roster, wait: Durati
   // Only a listed player is saved, with just their own amend applied.
   claim before player_files.LockedFile.save(locked, _, saved) {
     last player_files.LockedFile.load returned found
-      and lost.get(locked.name) is some(minutes)
+      and rows.lost.get(locked.name) is some(minutes)
       and identical(amend.amended(found, terms.id, terms.due_for(minutes)), saved)
   }
 
@@ -213,20 +229,26 @@ pub fn amend_all(players: io.Folder, terms: Campaign, lost: Roster, wait: Durati
   }
 
   claim before player_files.update(_, _, _) {
-    every name, _ in lost { shows_no_recall(name, terms.id) }
+    every name, _ in rows.lost { shows_no_recall(name, terms.id) }
   }
 
   fail_if_unknown_or_recalled(players, terms.id)
   _lock = campaign_files.lock(players, terms.id, 0s)
   campaign_files.fail_if_recalled(players, terms.id)
-  dues = listed_dues(terms, lost)
+  dues = listed_dues(terms, rows.lost)
   fail_if_any_receipt_recalled(players, terms.id, dues.keys())
-  report = amend_each(players, terms.id, dues, wait)
+  report = amend_each(players, rows, terms.id, dues, wait)
   players.sync()
   report
 }
 
-fn amend_each(players: io.Folder, id: Str, dues: Map<Text, Gift>, wait: Duration) -> Report {
+fn amend_each(
+  players: io.Folder,
+  rows: Matched,
+  id: Str,
+  dues: Map<Text, Gift>,
+  wait: Duration,
+) -> Report {
   claim if succeeds { result.failed == add_failure.calls.size }
 
   // The next claim rests on this: a visit finishes only with the amend or a reported failure.
@@ -245,7 +267,7 @@ fn amend_each(players: io.Folder, id: Str, dues: Map<Text, Gift>, wait: Duration
   names = dues.keys()
   var report = Report {}, so_far = progress.load(players, id)
   busy = rounds.visit_all(so_far.unpaid_first(names), wait, name => {
-    is_finished = amend_one(edit report, players, name, id, dues[name])
+    is_finished = amend_one(edit report, players, rows, name, id, dues[name])
     if report.receipts.has(name) { so_far.add(players, name) }
     is_finished
   }) catch e {
@@ -258,7 +280,14 @@ fn amend_each(players: io.Folder, id: Str, dues: Map<Text, Gift>, wait: Duration
 }
 
 // Returns false if the player is busy.
-fn amend_one(edit report: Report, players: io.Folder, name: Str, id: Str, gift: Gift) -> Bool {
+fn amend_one(
+  edit report: Report,
+  players: io.Folder,
+  rows: Matched,
+  name: Str,
+  id: Str,
+  gift: Gift,
+) -> Bool {
   claim report.failed == old report.failed + add_failure.calls.size
   claim if succeeds and result { add_failure(name: name) called or is_amended(name, id, gift) }
   claim before player_files.LockedFile.save(locked, _, saved) {
@@ -269,6 +298,7 @@ fn amend_one(edit report: Report, players: io.Folder, name: Str, id: Str, gift: 
 
   campaign_files.fail_if_recalled(players, id)
   record_grant(edit report, name, id, gift, () => {
+    rows.fail_if_ambiguous(name)
     player_files.update(players, name, (edit found) => amend.amend(edit found, id, gift))
   })
 }
@@ -287,15 +317,16 @@ pub spec fn is_amended(name: Str, id: Str, gift: Gift) -> Bool {
   }
 }
 
-pub fn preview_amend(players: io.Folder, terms: Campaign, lost: Roster, wait: Duration) -> Report {
+pub fn preview_amend(players: io.Folder, terms: Campaign, rows: Matched, wait: Duration) -> Report {
   claim never uses files except [files.read, io.File.lock, Disk.lock]
 
   fail_if_unknown_or_recalled(players, terms.id)
-  dues = listed_dues(terms, lost)
+  dues = listed_dues(terms, rows.lost)
   var report = Report {}
   busy = rounds.visit_all(dues.keys(), wait, name => {
     gift = dues[name]
     record_grant(edit report, name, terms.id, gift, () => {
+      rows.fail_if_ambiguous(name)
       player_files.preview(players, name, (edit found) => amend.amend(edit found, terms.id, gift))
     })
   })

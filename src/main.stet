@@ -7,6 +7,7 @@ import ./campaign
 import ./campaign_files
 import ./commands { say }
 import ./letters { messages }
+import ./matching { Matched }
 import ./player { Player }
 import ./player_files
 import ./progress
@@ -128,12 +129,13 @@ fn run(command: Command) -> u8 {
 
   match command {
     :grant(folder, campaign_file, lost_time_file, options) => {
-      (terms, lost) = (read_campaign(campaign_file), read_roster(lost_time_file))
+      (terms, listed) = (read_campaign(campaign_file), read_roster(lost_time_file))
       players = io.Folder.open_to_edit(folder.path())
+      rows = match_roster(players, listed, lost_time_file)
       report = if options.dry_run {
-        commands.preview_grant(players, terms, lost, options.wait)
+        commands.preview_grant(players, terms, rows, options.wait)
       } else {
-        commands.grant_all(players, terms, lost, options.wait)
+        commands.grant_all(players, terms, rows, options.wait)
       }
 
       finish(
@@ -143,12 +145,13 @@ fn run(command: Command) -> u8 {
       )
     }
     :amend(folder, campaign_file, lost_time_file, options) => {
-      (terms, lost) = (read_campaign(campaign_file), read_roster(lost_time_file))
+      (terms, listed) = (read_campaign(campaign_file), read_roster(lost_time_file))
       players = io.Folder.open_to_edit(folder.path())
+      rows = match_roster(players, listed, lost_time_file)
       report = if options.dry_run {
-        commands.preview_amend(players, terms, lost, options.wait)
+        commands.preview_amend(players, terms, rows, options.wait)
       } else {
-        commands.amend_all(players, terms, lost, options.wait)
+        commands.amend_all(players, terms, rows, options.wait)
       }
 
       verb = if options.dry_run { "would be amended" } else { "amended" }
@@ -180,6 +183,13 @@ fn read_campaign(file: cli.File) -> campaign.Campaign {
 fn read_roster(file: cli.File) -> roster.Roster {
   text = io.read_text(file.path())
   roster.parse(text) catch e {
+    fail error.other("{file.text()}: {system.unquoted_line("{e}")}")
+  }
+}
+
+fn match_roster(players: io.Folder, listed: roster.Roster, file: cli.File) -> Matched {
+  names = player_files.names_to_match(players, listed.keys())
+  matching.match_rows(listed, names) catch e {
     fail error.other("{file.text()}: {system.unquoted_line("{e}")}")
   }
 }

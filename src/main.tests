@@ -1027,6 +1027,134 @@ test "two amends at once correct once, even if the lock file is deleted" with sc
   })
 }
 
+const empty_handed = `{"slots": 1, "inventory": []}`
+const no_slots = `{"slots": 0, "inventory": []}`
+
+fn write_list(rows: [Str]) {
+  write_file("lost.csv", "player,lost_minutes\n" + lines(rows))
+}
+
+// Starts with just these players, each by name and contents.
+fn with_players(players: [(Str, Str)], scene: fn()) {
+  with_tool(() => {
+    main_host().run_function(() => io.remove_tree("players"))
+    for (name, contents) in players { write_file("players/{name}.json", contents) }
+    scene()
+  })
+}
+
+// The command and its dry run both end this way, and the dry run changes no file.
+fn expect_both_runs(command: Str, exit_code: Int, printed: Str, messages: [Str]) {
+  before = every_file()
+  dry = run_command("{command} --dry-run")
+  expect every_file() == before
+  for run in [dry, run_command(command)] {
+    expect run.exit_code == exit_code and run.stdout == printed
+    for message in messages { expect run.stderr.replace("would be ", "").contains(message) }
+  }
+}
+
+test "a player who's listed in other capitals goes by their file's name" with scenarios {
+  ann = `{"slots": 1, "inventory": [{"item": "potion", "count": 15}]}`
+  with_players([("ann", ann), ("bo_2", `{"slots": 2, "inventory": []}`), ("Zed", no_slots)], () => {
+    granted = gift_header + lines(["Zed,potion,20,20", "ann,potion,10,5", "bo_2,potion,5,0"])
+    write_list(["BO_2,30", "Ann,60", "zed,120"])
+    expect run_command("{grant_command} --dry-run").stderr.contains("3 would be granted")
+    expect_both_runs(grant_command, 0, granted, ["3 granted"])
+
+    write_list(["bo_2,30", "ANN,60", "ZED,120"])
+    expect_both_runs(grant_command, 0, granted, ["3 done earlier"])
+
+    write_list(["aNN,18", "Bo_2,0", "zeD,180"])
+    amended = ["Zed,potion,30,30,30,0,0", "ann,potion,3,10,5,7,0", "bo_2,potion,0,5,0,5,0"]
+    expect_both_runs(amend_command, 0, due_header + lines(amended), ["3 amended"])
+    main_host().run_function(() => {
+      expect io.list_names("players") == [".compensate", "Zed.json", "ann.json", "bo_2.json"]
+    })
+
+    expect_both_runs(
+      grant_command,
+      0,
+      gift_header + lines(["Zed,potion,30,30", "ann,potion,10,5"]),
+      [],
+    )
+    scenarios.remove_file("players/Zed.json")
+    expect run_command(recall_command).stderr
+      == away_line("Zed") + "compensate: 2 recalled, 0 done earlier, 0 busy, 0 failed\n"
+  })
+}
+
+test "a row that fits two players fails, unless a grant finds it ineligible" with scenarios {
+  players = [
+    ("cy", empty_handed),
+    ("Cy", no_slots),
+    ("di", empty_handed),
+    ("Di", empty_handed),
+    ("ed", empty_handed),
+  ]
+  ambiguous = "compensate: DI: fits more than one player"
+  with_players(players, () => {
+    write_list(["Cy,60", "DI,60", "ED,30"])
+    granted = gift_header + lines(["Cy,potion,10,10", "ed,potion,5,0"])
+    expect_both_runs(grant_command, 1, granted, [ambiguous, "3 of 3 listed", "1 failed"])
+
+    write_list(["cy,30", "DI,5", "Cy,60", "Nobody,0"])
+    more = gift_header + lines(["Cy,potion,10,10", "cy,potion,5,0"])
+    expect_both_runs(grant_command, 0, more, ["2 of 4 listed", "1 granted"])
+
+    dues = due_header + lines(["Cy,potion,10,10,10,0,0", "cy,potion,5,5,0,0,0"])
+    expect_both_runs(amend_command, 1, dues, [ambiguous, "compensate: Nobody: ", "2 failed"])
+    for name in ["di", "Di"] { expect read_file("players/{name}.json") == empty_handed }
+  })
+}
+
+test "a name that differs in more than A to Z's capitals is missing" with scenarios {
+  with_players([("éva", empty_handed), ("Zoë", empty_handed), ("rené", empty_handed)], () => {
+    write_list(["ÉVA,60", "zoë,60", "RENé,30"])
+    granted = gift_header + lines(["Zoë,potion,10,0", "rené,potion,5,0"])
+    expect_both_runs(grant_command, 1, granted, ["compensate: ÉVA: ", "no such file", "1 failed"])
+  })
+}
+
+test "an exact name means that player, even if their file is damaged, busy or a link"
+    with scenarios {
+  with_players([("Flo", `{"slots": `), ("flo", empty_handed), ("gus", empty_handed)], () => {
+    write_list(["Flo,60", "GUS,60"])
+    granted = "{gift_header}gus,potion,10,0\n"
+    expect_both_runs(grant_command, 1, granted, ["compensate: Flo: "])
+    while_playing("Flo", () => expect_both_runs(grant_command, 3, granted, ["Flo: still busy"]))
+
+    scenarios.remove_file("players/Flo.json")
+    main_host().run_function(() => file_details.make_symlink("gone", "players/Flo.json"))
+    expect_both_runs(grant_command, 1, granted, ["compensate: Flo: "])
+    expect read_file("players/flo.json") == empty_handed
+  })
+}
+
+test "messages name a matched player by their file" with scenarios {
+  with_tool(() => {
+    write_list(["ANN,60", "BO,60"])
+    write_file("players/bo.json", `{"slots": 1`)
+    while_playing("ann", () => {
+      run = run_command(grant_command)
+      expect run.exit_code == 1 and run.stderr.contains("compensate: ann: still busy")
+      expect run.stderr.contains("compensate: bo: ")
+    })
+  })
+}
+
+test "two rows that mean one player stop the run before anything is changed" with scenarios {
+  (first, second) = each(("ann,60", "ANN,60"), ("Ann,60", "ann,0"), ("Ann,0", "ANN,5"))
+  with_tool(() => {
+    write_list(["bo,60", first, second])
+    expect_refused(grant_command, `"lost.csv": "ann" is listed twice`)
+    write_list(["ann,180"])
+    expect run_command(grant_command).exit_code == 0
+    write_list(["bo,60", first, second])
+    expect_refused(amend_command, `"lost.csv": "ann" is listed twice`)
+  })
+}
+
 type LockKind = flock | shared_flock | read_lock | write_lock
 
 // Locks Ann's file as the README asks. Returns none if the tool has it.

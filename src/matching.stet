@@ -25,3 +25,9 @@ pub fn match_rows(listed: Roster, players: Set<Text>) -> Matched {
 
   Matched { lost, ambiguous }
 }
+
+pub fn Matched.fail_if_ambiguous(self, name: Str) {
+  if @ambiguous.has(name) {
+    fail error.other("fits more than one player, in different capitals")
+  }
+}

@@ -34,6 +34,16 @@ pub fn names(players: io.Folder) -> List<Text> {
   found
 }
 
+// Returns enough of the players' names to match these rows. The folder is listed only if a row has
+// no file, so that an exact list stays quick. It's then listed several times, since a player whose
+// file is being saved mustn't be passed over for a namesake.
+pub fn names_to_match(players: io.Folder, rows: [Text]) -> Set<Text> {
+  // If a name can't be looked up, as when it's too long, the listings decide.
+  var found = Set.of(rows.filter(row => players.exists("{row}.json") catch _ { false }))
+  if found.size < rows.size { found.extend(names(players)) }
+  found
+}
+
 fn list_once(players: io.Folder) -> List<Text> {
   claim if succeeds {
     any io.Folder.list_names(folder, path) returned listed {
