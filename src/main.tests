@@ -1155,6 +1155,52 @@ test "two rows that mean one player stop the run before anything is changed" wit
   })
 }
 
+test "whenever the game saves a player, their namesake isn't paid in their place" (
+  start: SaveStart,
+  length: SaveLength,
+  is_exact: Bool,
+) with scenarios {
+  with_players([("Ann", newcomer), ("ann", newcomer)], () => {
+    write_list([if is_exact { "Ann,60" } else { "ANN,60" }])
+    var started: scenarios.HostProcess? = none
+    for tick in -18..=43 {
+      if tick == start { begin_backup_save("Ann") }
+      if tick == start + length { finish_backup_save("Ann") }
+      if tick == 0 { started = start_command(grant_command) }
+      _ = tasks.sleep(50ms)
+    }
+
+    granting = started else panic("the ticks include 0")
+    code = granting.wait_for_exit(1m)
+    expect read_file("players/ann.json") == newcomer
+    expect (code, potions("Ann")) == if is_exact { (0, 20) } else { (1, 10) }
+  })
+}
+
+test "no kill, power cut or failing disk pays a namesake, or anyone twice" with scenarios {
+  with_tool(() => {
+    write_file("players/Ann.json", newcomer)
+    write_list(["ann,180", "BO,30"])
+    _ = simulate(() => run_command(grant_command))
+    write_list(["ann,180", "Bo,30"])
+    expect_run(grant_command, none, (0, gift_table))
+    expect_paid_once()
+    expect read_file("players/Ann.json") == newcomer
+  })
+}
+
+test "only a list with an inexact name waits for the folder's listings" with scenarios {
+  (row, is_exact) = each(("ann,60", true), ("Ann,60", false))
+  with_tool(() => {
+    write_list([row])
+    for command in [grant_command, amend_command] {
+      began = Clock.monotonic()
+      expect run_command(command).exit_code == 0
+      expect (Clock.monotonic() - began < 1s) == is_exact
+    }
+  })
+}
+
 type LockKind = flock | shared_flock | read_lock | write_lock
 
 // Locks Ann's file as the README asks. Returns none if the tool has it.
@@ -1347,8 +1393,13 @@ fn expect_run(command: Str, busy: Name?, expected: (Int, Text)) {
   expect (run.exit_code, run.stdout) == expected
 }
 
+// About a third of the rows are in capitals, which makes no difference to the model.
 fn Model.write_list(self) {
-  rows = [Name.cy, Name.ann, Name.bo].map(name => "{name.name},{@players[name].lost}\n")
+  rows = [Name.cy, Name.ann, Name.bo].map(name => {
+    lost = @players[name].lost
+    "{if lost % 3 == 1 { name.name.upper_ascii() } else { Text(name.name) }},{lost}\n"
+  })
+
   write_file("lost.csv", "player,lost_minutes\n" + rows.join(""))
 }
 

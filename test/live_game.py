@@ -1,7 +1,8 @@
 #!/usr/bin/env python3
 """Runs two campaigns, amends and a recall over thousands of players, beside a live game.
 
-The first runs are killed partway, and their progress files are spoiled. PLAYERS sets the size.
+The first runs are killed partway, and their progress files are spoiled. Half of the names are
+listed in capitals. PLAYERS sets the size.
 """
 import fcntl
 import json
@@ -81,7 +82,7 @@ def check(rates):
 os.mkdir("players")
 for name in NAMES:
     Path(f"players/{name}.json").write_text(json.dumps(START))
-rows = "".join(f"{name},{minutes}\n" for name, minutes in LOST.items())
+rows = "".join(f"{name.upper() if lost % 2 else name},{lost}\n" for name, lost in LOST.items())
 Path("lost.csv").write_text("player,lost_minutes\n" + rows)
 for campaign in "ab":
     write_terms(campaign, per_hour=10)

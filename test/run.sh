@@ -28,6 +28,12 @@ expect_text err '1 granted, 1 done earlier'
 expect_text out 'ann,potion,30,25'
 [ "$(stat -c %a players/ann.json)" = 640 ]
 
+# A name that's too long to look up fails by itself.
+printf 'player,lost_minutes\n%0300d,60\nANN,180\n' 0 > typed.csv
+expect_exit 1 "$PROGRAM" grant players jan-7.json typed.csv
+expect_text err '0 granted, 1 done earlier, 0 busy, 1 failed'
+expect_text out 'ann,potion,30,25'
+
 sed -i 's/"count": 7/"count": 4/' players/bo.json
 expect_exit 0 "$PROGRAM" recall players jan-7
 printf 'player,item,given,taken_back,shortfall\nbo,potion,5,2,3\n' | diff - out
