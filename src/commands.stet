@@ -32,6 +32,7 @@ pub fn grant_all(players: io.Folder, terms: Campaign, rows: Matched, wait: Durat
 
   claim if succeeds { result.failed == add_failure.calls.size }
   claim if succeeds { is_synced(players) }
+  claim before player_files.update(_, name, _) { not rows.ambiguous.has(name) }
 
   // Only an eligible player who has no receipt is saved, and just their own gift is added.
   claim before player_files.LockedFile.save(locked, _, saved) {
@@ -159,7 +160,7 @@ pub spec fn is_paid(name: Str, id: Str, gift: Gift) -> Bool {
   }
 }
 
-spec fn is_reported(name: Str, report: Report) -> Bool {
+pub spec fn is_reported(name: Str, report: Report) -> Bool {
   report.busy.has(name) or add_failure(name: name) called
 }
 
@@ -210,6 +211,7 @@ pub fn amend_all(players: io.Folder, terms: Campaign, rows: Matched, wait: Durat
 
   claim if succeeds { result.failed == add_failure.calls.size }
   claim if succeeds { is_synced(players) }
+  claim before player_files.update(_, name, _) { not rows.ambiguous.has(name) }
 
   // Only a listed player is saved, with just their own amend applied.
   claim before player_files.LockedFile.save(locked, _, saved) {

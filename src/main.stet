@@ -89,27 +89,21 @@ spec fn is_done(command: Command) -> Bool {
 }
 
 spec fn is_everyone_paid(campaign_file: cli.File, lost_time_file: cli.File) -> Bool {
-  any read_campaign(terms_from) returned terms {
-    any read_roster(lost_from) returned lost {
-      identical(terms_from, campaign_file)
-        and identical(lost_from, lost_time_file)
-        and every name, minutes in lost {
-          if terms.gift_for(minutes) is some(gift) { commands.is_paid(name, terms.id, gift) }
-        }
+  last read_campaign(campaign_file) returned terms
+    and last read_roster(lost_time_file) returned listed
+    and last match_roster(listed: listed) returned rows
+    and every name, minutes in rows.lost {
+      if terms.gift_for(minutes) is some(gift) { commands.is_paid(name, terms.id, gift) }
     }
-  }
 }
 
 spec fn is_everyone_amended(campaign_file: cli.File, lost_time_file: cli.File) -> Bool {
-  any read_campaign(terms_from) returned terms {
-    any read_roster(lost_from) returned lost {
-      identical(terms_from, campaign_file)
-        and identical(lost_from, lost_time_file)
-        and every name, minutes in lost {
-          commands.is_amended(name, terms.id, terms.due_for(minutes))
-        }
+  last read_campaign(campaign_file) returned terms
+    and last read_roster(lost_time_file) returned listed
+    and last match_roster(listed: listed) returned rows
+    and every name, minutes in rows.lost {
+      commands.is_amended(name, terms.id, terms.due_for(minutes))
     }
-  }
 }
 
 spec fn is_everyone_recalled(id: Str) -> Bool {
@@ -118,6 +112,13 @@ spec fn is_everyone_recalled(id: Str) -> Bool {
 
 fn run(command: Command) -> u8 {
   claim if succeeds and result == 0 { is_done(command) }
+
+  // Whoever a grant or an amend saves was listed, in some capitals.
+  claim before player_files.LockedFile.save(locked, _, _) {
+    command is :recall(_, _, _) or any read_roster(_) returned listed {
+      any row, _ in listed { matching.is_alike(row, locked.name) }
+    }
+  }
 
   // A dry run opens the folder to edit, as a lock needs, but makes no call that changes the disk.
   claim if command is (:grant(_, _, _, options) | :amend(_, _, _, options) | :recall(_, _, options))
@@ -128,35 +129,10 @@ fn run(command: Command) -> u8 {
   }
 
   match command {
-    :grant(folder, campaign_file, lost_time_file, options) => {
-      (terms, listed) = (read_campaign(campaign_file), read_roster(lost_time_file))
-      players = io.Folder.open_to_edit(folder.path())
-      rows = match_roster(players, listed, lost_time_file)
-      report = if options.dry_run {
-        commands.preview_grant(players, terms, rows, options.wait)
-      } else {
-        commands.grant_all(players, terms, rows, options.wait)
-      }
-
-      finish(
-        report,
-        if options.dry_run { "would be granted" } else { "granted" },
-        report.gift_table(),
-      )
-    }
-    :amend(folder, campaign_file, lost_time_file, options) => {
-      (terms, listed) = (read_campaign(campaign_file), read_roster(lost_time_file))
-      players = io.Folder.open_to_edit(folder.path())
-      rows = match_roster(players, listed, lost_time_file)
-      report = if options.dry_run {
-        commands.preview_amend(players, terms, rows, options.wait)
-      } else {
-        commands.amend_all(players, terms, rows, options.wait)
-      }
-
-      verb = if options.dry_run { "would be amended" } else { "amended" }
-      finish(report, verb, report.due_table())
-    }
+    :grant(folder, campaign_file, lost_time_file, options) =>
+      run_grant(folder, campaign_file, lost_time_file, options)
+    :amend(folder, campaign_file, lost_time_file, options) =>
+      run_amend(folder, campaign_file, lost_time_file, options)
     :recall(folder, id, options) => {
       players = io.Folder.open_to_edit(folder.path())
       report = if options.dry_run {
@@ -169,6 +145,67 @@ fn run(command: Command) -> u8 {
       finish(report, verb, report.shortfall_table())
     }
   }
+}
+
+fn run_grant(
+  folder: cli.File,
+  campaign_file: cli.File,
+  lost_time_file: cli.File,
+  options: Options,
+) -> u8 {
+  claim if succeeds and result == 0 {
+    options.dry_run or is_everyone_paid(campaign_file, lost_time_file)
+  }
+
+  (terms, listed) = (read_campaign(campaign_file), read_roster(lost_time_file))
+  players = io.Folder.open_to_edit(folder.path())
+  rows = match_roster(players, listed, lost_time_file)
+  report = if options.dry_run {
+    commands.preview_grant(players, terms, rows, options.wait)
+  } else {
+    commands.grant_all(players, terms, rows, options.wait)
+  }
+
+  prove options.dry_run or report.failed == commands.add_failure.calls.size
+  prove options.dry_run or every name, minutes in rows.lost {
+    if terms.gift_for(minutes) is some(gift) {
+      commands.is_paid(name, terms.id, gift) or commands.is_reported(name, report)
+    }
+  }
+
+  prove if not options.dry_run and report.failed <= 0 { commands.add_failure never called }
+  verb = if options.dry_run { "would be granted" } else { "granted" }
+  finish(report, verb, report.gift_table())
+}
+
+fn run_amend(
+  folder: cli.File,
+  campaign_file: cli.File,
+  lost_time_file: cli.File,
+  options: Options,
+) -> u8 {
+  claim if succeeds and result == 0 {
+    options.dry_run or is_everyone_amended(campaign_file, lost_time_file)
+  }
+
+  (terms, listed) = (read_campaign(campaign_file), read_roster(lost_time_file))
+  players = io.Folder.open_to_edit(folder.path())
+  rows = match_roster(players, listed, lost_time_file)
+  report = if options.dry_run {
+    commands.preview_amend(players, terms, rows, options.wait)
+  } else {
+    commands.amend_all(players, terms, rows, options.wait)
+  }
+
+  prove options.dry_run or report.failed == commands.add_failure.calls.size
+  prove options.dry_run or every name, minutes in rows.lost {
+    commands.is_amended(name, terms.id, terms.due_for(minutes))
+      or commands.is_reported(name, report)
+  }
+
+  prove if not options.dry_run and report.failed <= 0 { commands.add_failure never called }
+  verb = if options.dry_run { "would be amended" } else { "amended" }
+  finish(report, verb, report.due_table())
 }
 
 fn read_campaign(file: cli.File) -> campaign.Campaign {
@@ -188,6 +225,16 @@ fn read_roster(file: cli.File) -> roster.Roster {
 }
 
 fn match_roster(players: io.Folder, listed: roster.Roster, file: cli.File) -> Matched {
+  claim if succeeds {
+    any player_files.names_to_match(folder, wanted) returned found {
+      identical(folder, players)
+        and wanted == listed.keys()
+        and any matching.match_rows(rows, known) returned matched {
+          identical((rows, known, matched), (listed, found, result))
+        }
+    }
+  }
+
   names = player_files.names_to_match(players, listed.keys())
   matching.match_rows(listed, names) catch e {
     fail error.other("{file.text()}: {system.unquoted_line("{e}")}")
