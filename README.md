@@ -61,6 +61,23 @@ first run over 50,000 players took 30 seconds.
   away. The receipts decide who is paid. Keep the mark, since it's what protects those whom a
   mistaken campaign hadn't reached.
 
+## Names in the list
+
+A grant, an amend and their dry runs match a listed name whatever its capitals, so `Ann` or `ANN`
+finds `ann.json`. Items and campaign ids have to match exactly.
+
+- A name that has a file of exactly that name means that player, even if it's busy or damaged.
+- Otherwise it means the player whose name differs only in the case of A to Z, so `É` isn't `é`.
+  They go by their file's name in the tables, in their order, and in messages.
+- A row that fits more than one player, or none, fails by its listed name, and the others go on. A
+  grant doesn't fail a row that isn't eligible.
+- Two rows that mean one player stop the run before anyone is paid, as any repeated name does.
+- If any listed name has no file of exactly that name, the run first spends a second or more listing
+  the folder.
+
+**The limit:** if `Ann.json` is away for over a second, as when it's archived, and `ann.json` is
+there, the row `Ann` pays or amends `ann`.
+
 ## Amending a campaign
 
 `amend` takes a grant's inputs, corrected, under the same id. It can be run any number of times, up
@@ -79,7 +96,10 @@ back, so it includes what they've used.
   and otherwise fails them.
 - An amend refuses an id that it finds no sign of, as a recall does, and a recall stops an amend.
 
-**The limit:** a build from before `amend` takes an amended player's file for a damaged one.
+**The limits:** a build from before `amend` takes an amended player's file for a damaged one. And an
+amend reads only the listed players' files, unless the campaign's lock file is gone. So it misses a
+recall if the mark was deleted, the lock file is still there, and no listed player has a recalled
+receipt.
 
 ## Players who are away
 
@@ -114,7 +134,7 @@ up, and only letters recalled.
   Any lock will do: flock or fcntl, read or write, on all of the file or on a part.
   **The limit:** an fcntl lock that begins at offset 3 × 2^61 or later isn't seen.
 - Keep a player's file under its name, or put it back within a second. A recall takes nothing from
-  a player whose file is away for longer.
+  a player whose file is away for longer, and their row may be matched to a namesake.
 - Add to `spent`, by item, whatever leaves the inventory and the mailbox. A recall or an amend
   counts all that's been spent since the gift, or since its due last changed, against the gift.
   Without `spent`, it can only see a drop in what the player holds, and may take items that they
@@ -156,7 +176,16 @@ About one player's amend, unless their receipt is recalled or has a total over 9
 - With no play in between, a grant and any amends leave as many of each item as one grant of the
   last figures.
 
-About one run, whatever the progress file holds:
+About the list, given the players who were found in the folder:
+
+- A row means the player with exactly its name, or else the only one whose name differs from it just
+  in the case of A to Z. Any other row keeps its name, and changes nobody if it fits several players.
+- No row is dropped or added, and each keeps its time. A list is refused for its capitals only if
+  two rows mean one player.
+- A list whose names all match exactly is taken as it is, in its order.
+- A grant or an amend saves a player only if a row has their name, in some capitals.
+
+About one run, whatever the progress file holds, where a listed player is the one whom a row means:
 
 - If a grant exits with 0, each eligible player's file was read or saved with a receipt whose latest
   dues are just their gift, and which isn't recalled.
@@ -190,6 +219,8 @@ These are only tested:
   players beside a live game.
 - **That a player whose dues are as before isn't saved or waited for,** that a shortfall is never
   collected after more play, and the order of an amend's top-ups and rows.
+- **Finding the players for a list,** even while the game saves them, and that the tables and
+  messages use their files' names.
 - **That a recall names the paid players who are away,** and that the progress file keeps them.
 - **That a run gets anywhere.** The proofs would let it count every player as busy or failed. Whole
   runs are compared with a plain model, which also checks the tables. Retries have their own tests.
