@@ -147,18 +147,22 @@ up, and only letters recalled.
 About one player:
 
 - A gift follows the campaign's terms, and losing more time never pays less.
-- A grant leaves a player with its receipt unchanged. One without gains exactly the gift, between
-  inventory and mailbox, and a receipt that says so.
+- A grant doesn't change a player who already has its receipt. Anyone else gains exactly the gift,
+  between inventory and mailbox, and a receipt that says so.
 - Every stack that a gift touches is within its limit, and no gift takes a slot that isn't there.
-  An item takes a free slot only if its old stacks are full, and is mailed only if there's no room.
+  An item takes a free slot only if the ordinary stacks that it had are full, and is mailed only if
+  there's no room.
 - A grant leaves the old letters as they were, and each stack in its place, with its fields.
-- A recall acts once, keeps the receipt, and removes exactly what remains: the campaign's unopened
-  letters, and the rest of what remained when the count started, less all that has gone since, by
-  `spent` or by the drop in ordinary stacks and letters. That's never more than they've had.
+- A recall acts once, keeps the receipt, and never takes more than the player has had.
+- It takes the campaign's unopened letters. From ordinary stacks it takes the rest of the gift, less
+  all that has gone. That's counted from the gift, or from what remained when its due last changed,
+  by the rise in `spent` or the drop in what they hold, whichever is more. If `spent` has fallen, it
+  takes only the letters.
 - A recall never adds a stack or a letter, raises one's count or changes its other fields. Letters
   that the campaign didn't send, and stacks of other items, stay exactly as they were.
-- Neither changes the count of any other item, another campaign's receipt, or the game's own fields.
-- Neither changes, removes or adds a special stack or a message, or reorders the messages.
+- No grant or recall changes the count of any other item, another campaign's receipt, or the game's
+  own fields.
+- Nor does it change, remove or add a special stack or a message, or reorder the messages.
 - A grant that's recalled straight away leaves as many ordinary items of each kind in the inventory
   as before, and as many items in the mailbox.
 
@@ -166,10 +170,10 @@ About one player's amend, unless their receipt is recalled or has a total over 9
 
 - It leaves a receipt with the new dues, and changes nothing if those were the dues already. With no
   receipt it's a grant, or changes nothing if nothing is due.
-- Where a due changes, they end up having had just the due, or else as little as a recall would
-  leave them. Where it doesn't, what they've had stays the same.
-- What they hold changes by just as much as what they've had. So does what a recall would take, so
-  earlier use never counts against a top-up.
+- If an item's due changes, they end up having had just that due, plus any excess that a recall
+  couldn't take back either. If it doesn't change, they neither gain nor lose any of that item.
+- The receipt records exactly what they gained or lost. What a recall would take changes by the same
+  amount, so earlier use never counts against a top-up.
 - It takes from a stack only after the campaign's letters, and mails only if there's no room left.
 - No stack is raised over its corrected limit, and no slot is taken that isn't there.
 - It keeps special stacks, messages, others' letters and receipts, and the game's own fields.
@@ -192,16 +196,18 @@ About one run, whatever the progress file holds, where a listed player is the on
 - If an amend exits with 0, the same holds of each listed player and their corrected dues, except
   that one who's due nothing may have no receipt.
 - If a recall exits with 0, each player's file that it found in the folder was read or saved with a
-  recalled receipt, or with none from that campaign. That it finds them all is only tested.
+  recalled receipt, or with none from that campaign.
 - A run that reaches its end has done the same for everyone whom it doesn't count as busy or failed,
   and has then synced the folder.
 - A grant saves only an eligible player whose file had no receipt from it. An amend saves only a
-  listed player. What's saved is the grant, the amend or the recall of what was read from that file,
-  under the same locks.
-- A grant pays nobody until it has looked for a recalled receipt in every eligible player's file,
-  and found none in those that it could read. An amend does the same for every listed player.
+  listed player. What's saved is the grant, the amend or the recall of what was read from that file
+  after it was locked. That the locks last until the save is only tested.
+- A grant pays nobody until it has checked every eligible player for a recalled receipt, and found
+  none. An amend does the same for every listed player. That the check reads each file that can be
+  read is only tested.
 - No file is removed or written in place, and none outside `.compensate/` is saved without being
-  locked first. A dry run saves nothing, so its exit code of 0 promises none of the above.
+  locked first.
+- A dry run saves nothing, so its exit code of 0 promises none of the above.
 - A player's file is called damaged only after it was read under its lock.
 
 ## Where the proofs stop
@@ -219,11 +225,11 @@ These are only tested:
   players beside a live game.
 - **That a player whose dues are as before isn't saved or waited for,** that a shortfall is never
   collected after more play, and the order of an amend's top-ups and rows.
-- **Finding the players for a list,** even while the game saves them, and that the tables and
-  messages use their files' names.
+- **Finding the players for a list or a recall,** even while the game saves them.
+- **The tables and messages,** including their shortfalls and the players' names.
 - **That a recall names the paid players who are away,** and that the progress file keeps them.
 - **That a run gets anywhere.** The proofs would let it count every player as busy or failed. Whole
-  runs are compared with a plain model, which also checks the tables. Retries have their own tests.
+  runs are compared with a plain model. Retries have their own tests.
 - **That what "remains" really came from the gift.** A model tracks every item, with special stacks.
   If its game doesn't add to `spent` when an item becomes special, its players earn nothing.
 
