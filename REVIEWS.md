@@ -61,3 +61,70 @@ Each was seen. The first seven are known limits or rules, but could hurt a playe
 In a scratch copy, two slips left every claim proved, and tests failed on them: dropping the
 exclusive lock before the save, and having the look for a recalled receipt pass over every readable
 file. README.md now says that those two jobs are only tested.
+
+## 2027-01-08, second review, at a22b52f
+
+This looked where the first didn't. Two small bugs were seen, both with very rare names. The first
+point for the owner matters more than either. The code is as it was, so the bug above is still open.
+
+**Tried, on the built tool:**
+- A kill, and an I/O error, at each of about 200 real file system calls in each command. Exit code 0
+  always meant that the work was done, and a second run always finished it, with nothing left over.
+- Other jobs that archive, delete or restore players during a grant, and a swap of the whole folder.
+- 20,000 random player files, with odd escapes, spacing and numbers, through a grant and a recall.
+  Every value was kept. Also files with 300,000 fields or letters, or nested 500,000 deep.
+- 40 odd names through the progress file, file names that aren't UTF-8, ids that look like options,
+  signals, an unwritable standard error, few file descriptors, and 5,000 busy players.
+- 500,000 players on a memory disk, where a grant took 44 s and a recall 36 s. Only unlikely gifts
+  were slow: one player's amend took 25 s with 200,000 stacks, and 43 s with 20,000 kinds of item.
+
+### Bugs
+
+1. **A recall can miss a paid player who's away, or name the wrong one, if their name begins with
+   U+FEFF.** That's the invisible byte-order mark, which can come along with pasted text.
+   - Input: in a copy of demo/, copy `ann.json` to `<U+FEFF>ann.json`. Grant jan-7.json to the one
+     row `<U+FEFF>ann,60`, move that file away, and recall `jan-7`.
+   - Right answer: `<U+FEFF>ann: was paid, but has no file`. The progress file has them as paid, and
+     README.md says that a recall names each such player.
+   - Seen: exit code 0, and nobody is named. With that file back and `ann.json` away, it says
+     `ann: was paid, but has no file`, though `ann` was never paid. When another player was paid
+     before them, the answer was right.
+2. **A name with the private-use character U+10FEE9 is taken for a different name.**
+   - Input: a player's file `a<U+10FEE9>.json`, and a grant to the row `a<U+10FEE9>,60`.
+   - Right answer: they are paid, since README.md says that an exact name means that player.
+   - Seen: exit code 1, and `"p/a\x{e9}.json": no such file or folder`. If the folder has the
+     Latin-1 name `a<byte E9>.json` instead, that player is paid with exit code 0, against
+     NOTES.md's rule 14.
+
+### For the owner to decide
+
+Each was seen.
+
+1. **A save silently undoes a restore, a deletion or an archiving that takes no lock.** A job went
+   through 1,000 players in order during a grant, ten times for each kind:
+   - Renaming backups into place: in all ten runs, one restored file was overwritten by the old
+     contents plus the gift, and the exit code was 0.
+   - Deleting them: in all ten, one to three deleted players came back, and weren't named.
+   - Moving them to an archive: in four, a player ended up in both places, and wasn't named. With
+     `flock` held for each move, that never happened.
+
+   It's not listed as a bug, since the game has to lock what it writes. But README.md doesn't ask
+   that of these jobs, and NOTES.md says that a missing file is never made.
+2. **If the players' folder is swapped during a run, the run goes on in the old one.** A backup was
+   moved into place while a grant waited for a busy player. The grant exited with 0 and listed
+   everyone as paid, though nobody in the new folder was.
+3. **A grant that pays nobody still counts as a sign of its campaign.**
+   - After a grant in the wrong folder failed every row, a recall in that folder exited with 0 and
+     no shortfalls. The real players kept the gift.
+   - After a grant with a mistyped id failed every row, an amend with that id was no longer refused,
+     and paid everyone a second gift.
+   - With `.compensate/` lost after a recall, an amend for a new player was refused. A grant of the
+     old list was refused too, and after that the same amend paid.
+4. **If the game resets `spent`, a recall may take earned items.** A player who had spent none
+   before a gift used all 10 of it, and earned 6. The game then emptied `spent`, and the recall took
+   those 6. README.md doesn't tell the game never to reset it.
+5. **Running an old command again can undo a correction, with exit code 0.** A grant left `bo` busy,
+   and an amend set `bo,0`. Resuming the grant paid the mistaken gift. Likewise, repeating an old
+   amend took back a later one's top-up.
+6. **A list that's cut short inside its last number is taken as whole.** With `bo,18` for `bo,180`
+   and no final line break, Bo got 3 potions in place of 30, and the exit code was 0.
