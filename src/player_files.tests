@@ -77,6 +77,37 @@ test "what the game saves between the first look and the lock is kept" {
   expect outcome is :changed(_) and load(players(), "ann")?.slots == 8
 }
 
+// Makes a change, and calls `job` once the file has been locked and read.
+fn add_slot_during(job: fn() fails io.Error) -> Outcome {
+  var looks = 0
+  update(players(), "ann", (edit found) => {
+    looks += 1
+    if looks == 2 {
+      job() catch _ { panic("the disk works") }
+    }
+
+    found.slots += 1
+    true
+  })
+}
+
+test "a file that's restored after it was read isn't saved over" {
+  backup = ann.replace("1", "7")
+  expect add_slot_during(() => io.save("players/ann.json", backup)) is :busy
+  expect io.read_text("players/ann.json") == backup
+}
+
+test "a file that's deleted or archived after it was read isn't made again" {
+  is_archived = each(false, true)
+  outcome = add_slot_during(() => {
+    if is_archived { io.rename("players/ann.json", "ann.json") }
+    io.remove("players/ann.json")
+  })
+
+  expect outcome is :busy
+  expect io.list_names("players") == [".hidden.json", "notes.txt"]
+}
+
 test "a symbolic link is refused, and its target is left alone" {
   file_details.make_symlink("ann.json", "players/bo.json")
   expect update(players(), "bo", _ => true) fails io.Error { reason: :link, .. }
