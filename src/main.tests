@@ -1222,13 +1222,18 @@ fn open_locked(kind: LockKind) -> io.File? {
   if current.is_same_file(file.stat()) { file } else { none }
 }
 
+// Sets things up so that the command changes Ann, and nobody else.
+fn prepare_for(command: Str) {
+  write_list(["ann,180"])
+  if command != grant_command { expect run_command(grant_command).exit_code == 0 }
+  if command == amend_command { write_list(["ann,60"]) }
+}
+
 test "whenever the game takes a lock of any kind, the file stays as it read it" with scenarios {
   kind = each(LockKind.all)
   (command, potions_after) = each((grant_command, 40), (amend_command, 20), (recall_command, 10))
   with_tool(() => {
-    write_file("lost.csv", "player,lost_minutes\nann,180\n")
-    if command != grant_command { expect run_command(grant_command).exit_code == 0 }
-    if command == amend_command { write_file("lost.csv", "player,lost_minutes\nann,60\n") }
+    prepare_for(command)
     during(command, () => main_host().run_function(() => {
       file = open_locked(kind) else return
       contents = file.read_all()
@@ -1237,6 +1242,39 @@ test "whenever the game takes a lock of any kind, the file stays as it read it" 
     }))
 
     expect potions("ann") == potions_after
+  })
+}
+
+// What a job that takes no lock may do to a player's file.
+type Chore = rename_backup | copy_backup | delete | archive
+
+fn Chore.do_to(self, path: Path, backup: Str) {
+  match self {
+    :rename_backup => io.save(path, backup)
+    :copy_backup => {
+      file = io.open_to_write(path)
+      file.resize(0)
+      file.add(backup)
+    }
+    :delete => io.remove(path)
+    :archive => io.rename(path, "archived.json")
+  }
+}
+
+test "whenever a job restores, deletes or archives a player, no command undoes it" with scenarios {
+  chore = each(Chore.all)
+  command = each(grant_command, amend_command, recall_command)
+  with_tool(() => {
+    prepare_for(command)
+    backup = Player { ..saved("ann"), slots: 7 }.file_text()
+    during(command, () => main_host().run_function(() => chore.do_to("players/ann.json", backup)))
+
+    is_restored = chore is :rename_backup | :copy_backup
+    if is_restored { expect saved("ann").slots == 7 }
+    main_host().run_function(() => {
+      others = io.list_names("players").filter(name => name != ".compensate")
+      expect others.join(" ") == "{if is_restored { "ann.json " } else { "" }}bo.json cy.json"
+    })
   })
 }
 
