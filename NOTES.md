@@ -32,6 +32,8 @@
 13. An amend changes nobody if its campaign is recalled, is being run, or has left no sign.
 14. A row never pays or amends a player whose name differs from it in more than capitals.
 15. A list in which every name matches a file exactly is taken just as it's written.
+16. A player's file that's replaced, deleted or moved after it was read isn't saved over or made
+    again, but for the instants that README.md gives.
 
 ## Other rules
 - A stack that's already over its limit, or an inventory that's over its slots, is left so.

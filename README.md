@@ -60,6 +60,8 @@ first run over 50,000 players took 30 seconds.
   recall. Progress makes a resumed run start with the unpaid, and lets a recall name those who are
   away. The receipts decide who is paid. Keep the mark, since it's what protects those whom a
   mistaken campaign hadn't reached.
+- **`.compensate-ID.draft`**, beside the players, is there during a save. If a kill leaves it, the
+  campaign's next run removes it.
 
 ## Names in the list
 
@@ -142,6 +144,24 @@ up, and only letters recalled.
 - Add to `spent` when an item becomes special, too. Otherwise a recall may take an ordinary one that
   was earned later in its place.
 
+## Restoring, deleting or archiving players
+
+**Have these jobs lock each file as the game does,** as in `flock players/ann.json mv …`.
+
+If one doesn't, a file that it replaces, rewrites, deletes or moves after the tool has read it still
+isn't saved over or made again. That player is put off as busy, and then read afresh or failed as
+missing. A save swaps its draft with the player's file, which fails if that's gone. It then looks at
+what it took out, and swaps it back unless it's just what was read.
+
+**The limits,** for a job that takes no lock:
+
+- If it replaces a file just before the swap, the tool's version has the name until the swap back.
+  That's a few system calls later, and one read of the file if it was rewritten in place. A kill, a
+  power cut, a disk error or a second change to that player in that instant can lose the job's work.
+- If it opens a file during a save, and writes to it only after that look, the write is lost.
+- On a disk that can't swap two names, the tool looks and then renames. A change between those two
+  steps is undone. Ext4, XFS, Btrfs and tmpfs can swap.
+
 ## What's proved
 
 About one player:
@@ -205,8 +225,10 @@ About one run, whatever the progress file holds, where a listed player is the on
 - A grant pays nobody until it has checked every eligible player for a recalled receipt, and found
   none. An amend does the same for every listed player. That the check reads each file that can be
   read is only tested.
-- No file is removed or written in place, and none outside `.compensate/` is saved without being
-  locked first.
+- Only the tool's own hidden files are removed, no file is written in place, and none outside
+  `.compensate/` is replaced without being locked first.
+- Unless the disk fails, a save's swap is left to stand only if the look at what it took out found
+  the original. That the look notices every change is only tested.
 - A dry run saves nothing, so its exit code of 0 promises none of the above.
 - A player's file is called damaged only after it was read under its lock.
 
@@ -221,8 +243,8 @@ These are only tested:
 - **The disk and other programs:** that the right folder is opened, a save is whole and durable, a
   lock keeps others out, a replaced file is noticed, and a recalled or mistyped id is refused. So
   "exactly once" across runs rests on tests too: simulated kills, power cuts, disk failures and
-  overlapping runs, each kind of lock at each moment, real locks, and real killed runs over 3,000
-  players beside a live game.
+  overlapping runs, each kind of lock and of unlocked job at each moment, real locks and jobs, and
+  real killed runs over 3,000 players beside a live game.
 - **That a player whose dues are as before isn't saved or waited for,** that a shortfall is never
   collected after more play, and the order of an amend's top-ups and rows.
 - **Finding the players for a list or a recall,** even while the game saves them.

@@ -1,6 +1,8 @@
 // The tool's own files for each campaign, in a hidden folder beside the players' files.
 import error
 import io
+import ./drafts
+import ./locks { try_flock }
 
 const folder = ".compensate"
 
@@ -10,10 +12,11 @@ pub fn path(id: Str, extension: Str) -> Text { "{folder}/{id}.{extension}" }
 pub fn lock(players: io.Folder, id: Str, wait: Duration) -> io.File {
   players.make_folders(folder)
   file = players.open_to_write(path(id, "lock"))
-  file.lock(wait) catch io.Error { reason: :busy, .. } {
+  if not try_flock(file, wait) {
     fail error.other("another run of campaign {id} is under way")
   }
 
+  drafts.remove_leftover(players, id)
   file
 }
 

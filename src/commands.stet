@@ -32,10 +32,10 @@ pub fn grant_all(players: io.Folder, terms: Campaign, rows: Matched, wait: Durat
 
   claim if succeeds { result.failed == add_failure.calls.size }
   claim if succeeds { is_synced(players) }
-  claim before player_files.update(_, name, _) { not rows.ambiguous.has(name) }
+  claim before player_files.update(_, _, name, _) { not rows.ambiguous.has(name) }
 
   // Only an eligible player who has no receipt is saved, and just their own gift is added.
-  claim before player_files.LockedFile.save(locked, _, saved) {
+  claim before player_files.LockedFile.save(locked, _, _, saved) {
     last player_files.LockedFile.load returned found
       and not found.receipts.has(terms.id)
       and rows.lost.get(locked.name) is some(minutes)
@@ -44,13 +44,13 @@ pub fn grant_all(players: io.Folder, terms: Campaign, rows: Matched, wait: Durat
   }
 
   // No player has a turn until the campaign is locked, and isn't marked as recalled.
-  claim before player_files.update(_, _, _) {
+  claim before player_files.update(_, _, _, _) {
     campaign_files.lock(id: terms.id) returned _
       and last campaign_files.fail_if_recalled(id: terms.id) returned _
   }
 
   // Nor until every eligible player has been looked at, and none found with a recalled receipt.
-  claim before player_files.update(_, _, _) {
+  claim before player_files.update(_, _, _, _) {
     every name, minutes in rows.lost {
       if terms.gift_for(minutes) is not none { shows_no_recall(name, terms.id) }
     }
@@ -135,7 +135,7 @@ fn grant_one(
 ) -> Bool {
   claim report.failed == old report.failed + add_failure.calls.size
   claim if succeeds and result { add_failure(name: name) called or is_paid(name, id, gift) }
-  claim before player_files.LockedFile.save(locked, _, saved) {
+  claim before player_files.LockedFile.save(locked, _, _, saved) {
     last player_files.LockedFile.load returned found
       and not found.receipts.has(id)
       and locked.name == name
@@ -145,13 +145,13 @@ fn grant_one(
   campaign_files.fail_if_recalled(players, id)
   record_grant(edit report, name, id, gift, () => {
     rows.fail_if_ambiguous(name)
-    player_files.update(players, name, (edit found) => grant.grant(edit found, id, gift))
+    player_files.update(players, id, name, (edit found) => grant.grant(edit found, id, gift))
   })
 }
 
 // The player's file was read or saved with a receipt for just this gift, which isn't recalled.
 pub spec fn is_paid(name: Str, id: Str, gift: Gift) -> Bool {
-  any player_files.update(_, updated, _) returned outcome {
+  any player_files.update(_, _, updated, _) returned outcome {
     updated == name
       and outcome is (:changed(found) | :unchanged(found))
       and found.receipts.get(id) is some(receipt)
@@ -166,7 +166,7 @@ pub spec fn is_reported(name: Str, report: Report) -> Bool {
 
 // The folder was synced after the last player's turn.
 spec fn is_synced(players: io.Folder) -> Bool {
-  after player_files.update(_, _, _) returned _ {
+  after player_files.update(_, _, _, _) returned _ {
     any io.Folder.sync(folder, path) returned _ { identical(folder, players) and path == "" }
   }
 }
@@ -211,10 +211,10 @@ pub fn amend_all(players: io.Folder, terms: Campaign, rows: Matched, wait: Durat
 
   claim if succeeds { result.failed == add_failure.calls.size }
   claim if succeeds { is_synced(players) }
-  claim before player_files.update(_, name, _) { not rows.ambiguous.has(name) }
+  claim before player_files.update(_, _, name, _) { not rows.ambiguous.has(name) }
 
   // Only a listed player is saved, with just their own amend applied.
-  claim before player_files.LockedFile.save(locked, _, saved) {
+  claim before player_files.LockedFile.save(locked, _, _, saved) {
     last player_files.LockedFile.load returned found
       and rows.lost.get(locked.name) is some(minutes)
       and identical(amend.amended(found, terms.id, terms.due_for(minutes)), saved)
@@ -225,12 +225,12 @@ pub fn amend_all(players: io.Folder, terms: Campaign, rows: Matched, wait: Durat
 
   // No player has a turn until the campaign is locked, and neither its mark nor any listed player's
   // receipt shows a recall.
-  claim before player_files.update(_, _, _) {
+  claim before player_files.update(_, _, _, _) {
     campaign_files.lock(id: terms.id) returned _
       and last campaign_files.fail_if_recalled(id: terms.id) returned _
   }
 
-  claim before player_files.update(_, _, _) {
+  claim before player_files.update(_, _, _, _) {
     every name, _ in rows.lost { shows_no_recall(name, terms.id) }
   }
 
@@ -292,7 +292,7 @@ fn amend_one(
 ) -> Bool {
   claim report.failed == old report.failed + add_failure.calls.size
   claim if succeeds and result { add_failure(name: name) called or is_amended(name, id, gift) }
-  claim before player_files.LockedFile.save(locked, _, saved) {
+  claim before player_files.LockedFile.save(locked, _, _, saved) {
     last player_files.LockedFile.load returned found
       and locked.name == name
       and identical(amend.amended(found, id, gift), saved)
@@ -301,14 +301,14 @@ fn amend_one(
   campaign_files.fail_if_recalled(players, id)
   record_grant(edit report, name, id, gift, () => {
     rows.fail_if_ambiguous(name)
-    player_files.update(players, name, (edit found) => amend.amend(edit found, id, gift))
+    player_files.update(players, id, name, (edit found) => amend.amend(edit found, id, gift))
   })
 }
 
 // The player's file was read or saved with a receipt for just these dues, which isn't recalled, or
 // with no receipt if nothing is due.
 pub spec fn is_amended(name: Str, id: Str, gift: Gift) -> Bool {
-  any player_files.update(_, updated, _) returned outcome {
+  any player_files.update(_, _, updated, _) returned outcome {
     updated == name
       and outcome is (:changed(found) | :unchanged(found))
       and if found.receipts.get(id) is some(receipt) {
@@ -359,13 +359,13 @@ pub fn recall_all(players: io.Folder, id: Str, wait: Duration) -> Report {
   claim if succeeds { is_synced(players) }
 
   // A player is saved with just this campaign's recall applied.
-  claim before player_files.LockedFile.save(_, _, saved) {
+  claim before player_files.LockedFile.save(_, _, _, saved) {
     last player_files.LockedFile.load returned found
       and identical(recall.recalled(found, id), saved)
   }
 
   // A grant is stopped first, so that it can't pay someone whom the recall has passed.
-  claim before player_files.update(_, _, _) {
+  claim before player_files.update(_, _, _, _) {
     campaign_files.mark_recalled(id: id) returned _ and campaign_files.lock(id: id) returned _
   }
 
@@ -404,13 +404,13 @@ fn recall_one(edit report: Report, players: io.Folder, name: Str, id: Str) -> Bo
   claim if result { add_failure(name: name) called or is_recalled(name, id) }
 
   record(edit report, name, id, () => {
-    player_files.update(players, name, (edit found) => recall.recall(edit found, id))
+    player_files.update(players, id, name, (edit found) => recall.recall(edit found, id))
   })
 }
 
 // The player's file was read or saved with no receipt from the campaign, or with a recalled one.
 pub spec fn is_recalled(name: Str, id: Str) -> Bool {
-  any player_files.update(_, updated, _) returned outcome {
+  any player_files.update(_, _, updated, _) returned outcome {
     updated == name
       and outcome is (:changed(found) | :unchanged(found))
       and found.receipts.get(id)?.recalled != false

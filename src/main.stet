@@ -6,6 +6,7 @@ import system { Disk }
 import ./campaign
 import ./campaign_files
 import ./commands { say }
+import ./drafts
 import ./letters { messages }
 import ./matching { Matched }
 import ./player { Player }
@@ -28,27 +29,31 @@ claim never uses files except [
   progress.Progress.save,
 ]
 
-// None of them removes a file, or writes one in place.
+// These are all the ways in which they change the disk.
 claim never uses files except [
   files.read,
   io.Folder.open_to_edit,
   io.Folder.sync,
-  player_files.update,
   io.Folder.make_folders,
   io.Folder.open_to_write,
   io.File.lock,
   Disk.lock,
   io.Folder.save,
+  io.Folder.remove,
+  drafts.replace,
 ]
 
-// Outside the tool's hidden folder, a file is saved only after it was locked.
-claim before io.Folder.save(_, path, _, _, _) {
-  path.starts_with(".compensate/") or player_files.try_lock(file_name: path) returned true
+// Only the tool's own files are removed, or saved with no lock.
+claim before io.Folder.remove(_, path, _) { path.starts_with(".compensate") }
+claim before io.Folder.save(_, path, _, _, _) { path.starts_with(".compensate/") }
+
+claim before drafts.replace(_, _, original, _) {
+  player_files.try_lock(file_name: original.name) returned true
 }
 
 // Whatever the command, a save keeps every receipt, special stack and message, and the game's
 // fields.
-claim before player_files.LockedFile.save(_, _, saved) {
+claim before player_files.LockedFile.save(_, _, _, saved) {
   last player_files.LockedFile.load returned found and does_no_harm(found, saved)
 }
 
@@ -114,7 +119,7 @@ fn run(command: Command) -> u8 {
   claim if succeeds and result == 0 { is_done(command) }
 
   // Whoever a grant or an amend saves was listed, in some capitals.
-  claim before player_files.LockedFile.save(locked, _, _) {
+  claim before player_files.LockedFile.save(locked, _, _, _) {
     command is :recall(_, _, _) or any read_roster(_) returned listed {
       any row, _ in listed { matching.is_alike(row, locked.name) }
     }
@@ -126,6 +131,8 @@ fn run(command: Command) -> u8 {
     io.Folder.save never called
       and io.Folder.make_folders never called
       and io.Folder.open_to_write never called
+      and io.Folder.remove never called
+      and drafts.replace never called
   }
 
   match command {

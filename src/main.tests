@@ -738,7 +738,7 @@ test "after a kill, a power cut or a failing disk, a second recall takes the res
 }
 
 // Starts a command, pauses it for up to 3s at one of its file operations, and calls `other` there.
-fn during(command: Str, other: concurrent fn(), last: Int = 120) {
+fn during(command: Str, other: concurrent fn(), last: Int = 170) {
   operation = each(1..=last)
   (_, interruption) =
     sim.pause_at_file_operation(operation, 3s, () => run_command(command), _ => other())
@@ -1011,7 +1011,7 @@ test "an amend resumes, whatever happens to the progress file" (mishap: Mishap) 
 
 test "a recall during an amend leaves nobody with a gift or a top-up" with scenarios {
   with_mistaken_grant(() => {
-    during(amend_command, () => { expect run_command(recall_command).exit_code == 0 }, last: 160)
+    during(amend_command, () => { expect run_command(recall_command).exit_code == 0 }, last: 230)
     expect all_potions() == [10, 10, 10]
   })
 }
@@ -1021,7 +1021,7 @@ test "two amends at once correct once, even if the lock file is deleted" with sc
     during(amend_command, () => {
       main_host().run_function(() => io.remove("players/.compensate/jan-7.lock"))
       expect run_command(amend_command).stdout == amended_table
-    }, last: 160)
+    }, last: 230)
 
     expect all_potions() == [20, 30, 20]
   })
@@ -1234,12 +1234,16 @@ test "whenever the game takes a lock of any kind, the file stays as it read it" 
   (command, potions_after) = each((grant_command, 40), (amend_command, 20), (recall_command, 10))
   with_tool(() => {
     prepare_for(command)
-    during(command, () => main_host().run_function(() => {
-      file = open_locked(kind) else return
-      contents = file.read_all()
-      _ = tasks.sleep(6s)  // The tool goes on meanwhile.
-      expect io.read("players/ann.json") == contents
-    }))
+    during(
+      command,
+      () => main_host().run_function(() => {
+        file = open_locked(kind) else return
+        contents = file.read_all()
+        _ = tasks.sleep(6s)  // The tool goes on meanwhile.
+        expect io.read("players/ann.json") == contents
+      }),
+      last: 120,
+    )
 
     expect potions("ann") == potions_after
   })
@@ -1267,14 +1271,29 @@ test "whenever a job restores, deletes or archives a player, no command undoes i
   with_tool(() => {
     prepare_for(command)
     backup = Player { ..saved("ann"), slots: 7 }.file_text()
-    during(command, () => main_host().run_function(() => chore.do_to("players/ann.json", backup)))
+    during(
+      command,
+      () => main_host().run_function(() => chore.do_to("players/ann.json", backup)),
+      last: 120,
+    )
 
     is_restored = chore is :rename_backup | :copy_backup
     if is_restored { expect saved("ann").slots == 7 }
-    main_host().run_function(() => {
-      others = io.list_names("players").filter(name => name != ".compensate")
-      expect others.join(" ") == "{if is_restored { "ann.json " } else { "" }}bo.json cy.json"
-    })
+    expect folder_listing() == "{if is_restored { "ann.json " } else { "" }}bo.json cy.json"
+  })
+}
+
+fn folder_listing() -> Text {
+  names = main_host().run_function(() => io.list_names("players"))
+  names.filter(name => name != ".compensate").join(" ")
+}
+
+test "the next run clears away the draft that a kill, a power cut or a failing disk left"
+    with scenarios {
+  with_tool(() => {
+    _ = simulate(() => run_command(grant_command))
+    expect run_command(grant_command).exit_code == 0
+    expect folder_listing() == "ann.json bo.json cy.json"
   })
 }
 

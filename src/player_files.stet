@@ -1,7 +1,9 @@
 // Changes players' files while the game is running. No other module writes to them.
 import io
-import system { Disk, Lock }
+import system { Disk }
 import tasks
+import ./drafts
+import ./locks { has_name, try_fcntl, try_flock }
 import ./player { Player }
 import ./roster
 
@@ -81,7 +83,7 @@ pub fn load(players: io.Folder, name: Str) -> Player? {
   claim if fails { failed_with_lock() }
 
   if peek(players, name) is some(found) { return found }
-  locked = try lock(players, name)
+  var locked = try lock(players, name)
   locked.load()
 }
 
@@ -109,20 +111,23 @@ pub fn preview(players: io.Folder, name: Str, change: fn(edit Player) -> Bool) -
 }
 
 // Saves the player if `change` returns true, which may be called twice. The gift and its receipt
-// are in one file, so a single rename makes both or neither.
-pub fn update(players: io.Folder, name: Str, change: fn(edit Player) -> Bool) -> Outcome {
+// are in one file, so a single swap makes both or neither. `id` is the campaign that's being run.
+pub fn update(players: io.Folder, id: Str, name: Str, change: fn(edit Player) -> Bool) -> Outcome {
   claim if fails { failed_with_lock() }
 
   // A file is saved at most once, and only after it was locked.
-  claim io.Folder.save.calls.size <= 1
-  claim before io.Folder.save(_, saved, _, _, _) { try_lock(file_name: saved) returned true }
-  claim if succeeds { (result is :changed(_)) == (io.Folder.save returned _) }
+  claim drafts.replace.calls.size <= 1
+  claim before drafts.replace(_, _, original, _) {
+    try_lock(file_name: original.name) returned true
+  }
+
+  claim if succeeds { (result is :changed(_)) == (drafts.replace returned true) }
   claim never uses files except [
     files.read,
     io.File.lock,
     Disk.lock,
     io.Folder.open_to_write,
-    io.Folder.save,
+    drafts.replace,
   ]
 
   // It's opened to write only for a lock's sake, and is never made.
@@ -137,8 +142,11 @@ pub fn update(players: io.Folder, name: Str, change: fn(edit Player) -> Bool) ->
 
   // It's read and saved under the same locks.
   claim lock.calls.size <= 1
-  claim before LockedFile.save(locked, _, _) {
-    locked.name == name and any LockedFile.load(from) returned _ { identical(from, locked) }
+  claim before LockedFile.save(locked, _, _, _) {
+    locked.name == name
+      and any LockedFile.load(from) returned _ {
+        from.name == name and identical(from.file, locked.file)
+      }
   }
 
   // The outcome has a player who was read from this name's file, or saved to it.
@@ -149,12 +157,11 @@ pub fn update(players: io.Folder, name: Str, change: fn(edit Player) -> Bool) ->
   var first_look = peek(players, name)
   if edit first_look is some(seen) and not change(edit seen) { return :unchanged(seen) }
 
-  locked = lock(players, name) else return :busy
+  var locked = lock(players, name) else return :busy
   _exclusive = locked.shut_out_readers(players) else return :busy
   var found = locked.load()
   if not change(edit found) { return :unchanged(found) }
-  locked.save(players, found)
-  :changed(found)
+  if locked.save(players, id, found) { :changed(found) } else { :busy }
 }
 
 pub spec fn was_read(name: Str, found: Player) -> Bool {
@@ -165,13 +172,17 @@ pub spec fn was_read(name: Str, found: Player) -> Bool {
 }
 
 pub spec fn was_saved(name: Str, found: Player) -> Bool {
-  any LockedFile.save(locked, _, saved) returned _ {
+  any LockedFile.save(locked, _, _, saved) returned true {
     locked.name == name and identical(saved, found)
   }
 }
 
 // A player's file, whose locks are held for as long as this value lives.
-pub type LockedFile { pub readonly name: Text, file: io.File }
+pub type LockedFile {
+  pub readonly name: Text,
+  file: io.File,
+  contents: List<u8> = [],  // as `load` read them
+}
 
 // Returns none if the player is busy.
 fn lock(players: io.Folder, name: Str) -> LockedFile? {
@@ -206,28 +217,32 @@ fn LockedFile.shut_out_readers(self, players: io.Folder) -> io.File? {
   }
 }
 
-fn LockedFile.load(self) -> Player {
+fn LockedFile.load(edit self) -> Player {
   claim if succeeds {
     any io.File.read_all(file, _) returned contents {
       file.name == @file.name and was_parsed(contents, result)
     }
   }
 
-  player.parse(@file.read_all())
+  @contents = @file.read_all()
+  player.parse(@contents)
 }
 
-fn LockedFile.save(self, players: io.Folder, found: Player) {
-  claim if succeeds { io.Folder.save returned _ }
-  claim before io.Folder.save(folder, path, contents, _, durable) {
+// Returns false if the file has been changed, replaced or taken away since it was read.
+fn LockedFile.save(self, players: io.Folder, id: Str, found: Player) -> Bool {
+  claim if succeeds and result { drafts.replace returned true }
+  claim before drafts.replace(folder, _, original, contents) {
     identical(folder, players)
-      and path == "{@name}.json"
-      and durable
+      and original.name == "{@name}.json"
+      and original.contents == @contents
       and any Player.file_text(written) returned text {
         identical(written, found) and contents == text.bytes
       }
   }
 
-  players.save("{@name}.json", found.file_text())
+  file_name = "{@name}.json"
+  original = drafts.Original { name: file_name, file: @file, contents: @contents }
+  drafts.replace(players, id, original, found.file_text())
 }
 
 // Returns false if another program is using the file. The locks last until `file` is closed.
@@ -240,7 +255,7 @@ fn try_lock(players: io.Folder, file_name: Str, file: io.File) -> Bool {
     }
   }
 
-  file.lock(wait: 0s) catch io.Error { reason: :busy, .. } { return false }
+  if not try_flock(file) { return false }
 
   // On Linux, flock and fcntl locks don't see each other, so this takes one of each.
   if not try_fcntl(file, :shared) { return false }
@@ -249,34 +264,4 @@ fn try_lock(players: io.Folder, file_name: Str, file: io.File) -> Bool {
   if players.is_open_for_writing(file_name) == true { return false }
 
   has_name(players, file_name, file)
-}
-
-// A lock can be past a file's end. These ranges are as far as `Disk.lock` reaches.
-const range_size = 1 << 61
-const range_starts = [0, range_size, 2 * range_size]
-
-// Sets an fcntl lock on all of the file. Returns false if anyone else has one, even to read.
-fn try_fcntl(file: io.File, mode: Lock) -> Bool {
-  for at in range_starts {
-    match Disk.lock(file.handle, at, range_size, mode) {
-      :done => {}
-      :failed(:busy) => return false
-      :failed(reason) => fail file.error(reason)
-    }
-
-    if mode is :shared {
-      match Disk.is_locked(file.handle, at, range_size) {
-        :unlocked => {}
-        :locked => return false
-        :failed(reason) => fail file.error(reason)
-      }
-    }
-  }
-
-  true
-}
-
-// If someone saved between the open and the lock, the locked file has been replaced.
-fn has_name(players: io.Folder, file_name: Str, file: io.File) -> Bool {
-  players.stat(file_name) is some(current) and current.is_same_file(file.stat())
 }

@@ -15,7 +15,7 @@ with Fs, Disk, FileInfo, FileControl = disk()
 fn players() -> io.Folder { io.Folder.open_to_edit("players") }
 
 fn add_slot() -> Outcome {
-  update(players(), "ann", (edit found) => {
+  update(players(), "jan-7", "ann", (edit found) => {
     found.slots += 1
     true
   })
@@ -40,7 +40,7 @@ test "a file that's in use is left alone until it's free" {
   if way == "fcntl" { expect Disk.lock(game.handle, 0, 1, :exclusive) is :done }
 
   expect add_slot() is :busy
-  expect update(players(), "ann", _ => false) is :unchanged(_)
+  expect update(players(), "jan-7", "ann", _ => false) is :unchanged(_)
   expect io.read_text("players/ann.json") == ann
 
   _ = take game
@@ -55,7 +55,7 @@ test "a read lock on any part of a file makes it busy" (at: Offset, count: Lengt
   game = players().open("ann.json")
   expect Disk.lock(game.handle, at, count, :shared) is :done
   expect add_slot() is :busy
-  expect update(players(), "ann", _ => false) is :unchanged(_)
+  expect update(players(), "jan-7", "ann", _ => false) is :unchanged(_)
   expect io.read_text("players/ann.json") == ann
 
   expect Disk.lock(game.handle, at, count, :unlock) is :done
@@ -64,7 +64,7 @@ test "a read lock on any part of a file makes it busy" (at: Offset, count: Lengt
 
 test "what the game saves between the first look and the lock is kept" {
   var is_first_look = true
-  outcome = update(players(), "ann", (edit found) => {
+  outcome = update(players(), "jan-7", "ann", (edit found) => {
     if is_first_look {
       io.save("players/ann.json", ann.replace("1", "7")) catch _ { panic("the disk works") }
     }
@@ -80,7 +80,7 @@ test "what the game saves between the first look and the lock is kept" {
 // Makes a change, and calls `job` once the file has been locked and read.
 fn add_slot_during(job: fn() fails io.Error) -> Outcome {
   var looks = 0
-  update(players(), "ann", (edit found) => {
+  update(players(), "jan-7", "ann", (edit found) => {
     looks += 1
     if looks == 2 {
       job() catch _ { panic("the disk works") }
@@ -108,9 +108,41 @@ test "a file that's deleted or archived after it was read isn't made again" {
   expect io.list_names("players") == [".hidden.json", "notes.txt"]
 }
 
+test "a disk that can't swap still saves, and still notices a restore" {
+  Fs.supports_swaps = false
+  expect add_slot_during(() => io.save("players/ann.json", ann.replace("1", "7"))) is :busy
+  expect add_slot() is :changed(_) and load(players(), "ann")?.slots == 8
+  expect io.list_names("players") == [".hidden.json", "ann.json", "notes.txt"]
+}
+
+test "a save keeps a file's owner, group and mode" {
+  file_details.chown("players/ann.json", 7, 8)
+  file_details.chmod("players/ann.json", 0o660)
+  expect add_slot() is :changed(_)
+  expect file_details.metadata("players/ann.json", false) is some(after)
+    and (after.user, after.group, after.mode) == (7, 8, 0o660)
+}
+
+test "a user who can't keep a file's group saves it only if that makes no difference" {
+  mode = each(0o660, 0o644)
+  file_details.chmod("players/ann.json", mode)
+  file_details.chown("players/ann.json", 7, 8)
+  file_details.chown("players", 7, 7)
+  Fs.user = 7
+  Fs.group = 7
+  if mode == 0o660 {
+    expect add_slot() fails io.Error { reason: :denied, .. }
+    expect io.read_text("players/ann.json") == ann
+  } else {
+    expect add_slot() is :changed(_)
+  }
+
+  expect file_details.metadata("players/ann.json", false)?.mode == mode
+}
+
 test "a symbolic link is refused, and its target is left alone" {
   file_details.make_symlink("ann.json", "players/bo.json")
-  expect update(players(), "bo", _ => true) fails io.Error { reason: :link, .. }
+  expect update(players(), "jan-7", "bo", _ => true) fails io.Error { reason: :link, .. }
   expect io.read_text("players/ann.json") == ann
 }
 
