@@ -1201,6 +1201,27 @@ test "only a list with an inexact name waits for the folder's listings" with sce
   })
 }
 
+test "a grant that failed every row is no sign of its campaign" with scenarios {
+  with_players([("zed", empty_handed)], () => {
+    write_list(["ann,60", "bo,30"])
+    expect_both_runs(grant_command, 1, gift_header, ["2 failed"])
+    write_list(["zed,60"])
+    expect_refused(amend_command, "no sign")
+    expect_refused(recall_command, "no sign")
+  })
+}
+
+test "with the tool's files gone, a refused grant doesn't hide a recall from an amend"
+    with scenarios {
+  recalled = `{"slots": 2, "inventory": [], "receipts": {"jan-7": {"items": {"potion": {"given": 10, "mailed": 0, "own_before": 0, "spent_before": 0, "taken_back": 10}}, "recalled": true}}}`
+  with_players([("ann", recalled), ("bo", empty_handed)], () => {
+    write_list(["ann,60"])
+    expect_both_runs(grant_command, 2, "", ["recalled"])
+    write_list(["bo,60"])
+    expect_refused(amend_command, "recalled")
+  })
+}
+
 type LockKind = flock | shared_flock | read_lock | write_lock
 
 // Locks Ann's file as the README asks. Returns none if the tool has it.
