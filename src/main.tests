@@ -1222,6 +1222,89 @@ test "with the tool's files gone, a refused grant doesn't hide a recall from an 
   })
 }
 
+// What the campaign has done in this folder.
+type Past = nothing | left_busy | paid | paid_and_archived | partly_recalled
+
+fn Past.play(self) {
+  if self is :nothing { return }
+  if self is :left_busy {
+    write_list(["ann,180"])
+    return expect_run(grant_command, :ann, (3, gift_header))
+  }
+
+  expect run_command(grant_command).exit_code == 0
+  if self is :partly_recalled { expect_run(recall_command, :ann, (3, shortfall_header)) }
+  if self is :paid_and_archived {
+    for name in ["ann", "bo"] { scenarios.remove_file("players/{name}.json") }
+  }
+}
+
+test "a grant that pays nobody and leaves nobody busy makes no difference to what follows"
+    with scenarios {
+  past = each(Past.all)
+  lost_files = each("nothing", "jan-7.lock", "jan-7.recalled", "everything")
+  row = each("", "nobody,60", "cy,0", "damaged,60", "ann,180", "ann,60", "bo,30")
+  later = each(amend_command, recall_command)
+  with_tool(() => {
+    past.play()
+    write_file("players/damaged.json", `{"slots": `)
+    main_host().run_function(() => {
+      if lost_files == "everything" { io.remove_tree("players/.compensate") }
+      if lost_files.starts_with("jan-7") { io.remove("players/.compensate/{lost_files}") }
+    })
+
+    write_list(["cy,60"])
+    without_it = run_command("{later} --dry-run")
+    write_list([row])
+    if run_command(grant_command).stderr.contains(" 1 granted") { return }
+
+    write_list(["cy,60"])
+    expect_run(later, none, (without_it.exit_code, without_it.stdout))
+  })
+}
+
+test "nor does it let an amend go ahead, whatever runs beside it" with scenarios {
+  idle_grant = "grant players jan-7.json idle.csv"
+  other = each(idle_grant, amend_command)
+  with_tool(() => {
+    write_file("idle.csv", "player,lost_minutes\ncy,0\n")
+    during(idle_grant, () => { _ = run_command(other) }, last: 80)
+    expect_refused(amend_command, "no sign")
+    expect all_potions() == [10, 10, 10]
+  })
+}
+
+// Starts a grant whose only player, Ann, is busy.
+fn with_waiting_grant(scene: fn(scenarios.HostProcess)) {
+  with_tool(() => {
+    write_file("ann.csv", "player,lost_minutes\nann,60\n")
+    write_list(["bo,60"])
+    while_playing("ann", () => {
+      granting = start_command("grant players jan-7.json ann.csv")
+      _ = tasks.sleep(1500ms)
+      scene(granting)
+    })
+  })
+}
+
+test "an amend that starts while such a grant is running doesn't pay once it has ended"
+    with scenarios {
+  with_waiting_grant(granting => {
+    during(amend_command, () => scenarios.remove_file("players/ann.json"), last: 80)
+    expect granting.wait_for_exit(1m) == 1 and potions("bo") == 10
+    expect_refused(amend_command, "no sign")
+  })
+}
+
+test "a recall stops a grant that hasn't yet paid anyone, and can be repeated" with scenarios {
+  with_waiting_grant(granting => {
+    expect_run(recall_command, none, (0, shortfall_header))
+    expect granting.wait_for_exit(1s) == 2
+    expect_run(recall_command, none, (0, shortfall_header))
+    expect_refused(grant_command, "has been recalled")
+  })
+}
+
 type LockKind = flock | shared_flock | read_lock | write_lock
 
 // Locks Ann's file as the README asks. Returns none if the tool has it.
@@ -1394,12 +1477,12 @@ data Model { players: Map<Name, ModelPlayer>, begun: Set<Id> = Set(), recalled: 
 // Returns the exit code and the table, as `Model.amend` and `Model.recall` do.
 fn Model.grant(edit self, id: Id, busy: Name?) -> (Int, Text) {
   if @recalled.has(id) { return (2, "") }
-  @begun.add(id)
   var code = 0, printed = Text(gift_header)
   for name in Name.all {
     edit one = @players[name]
     if one.due() == 0 { continue }
     if not one.gifts.has(id) {
+      @begun.add(id)  // They're paid or left busy.
       if name != busy { one.settle(id) } else if code == 0 { code = 3 }
     }
 
