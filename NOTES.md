@@ -34,6 +34,8 @@
 15. A list in which every name matches a file exactly is taken just as it's written.
 16. A player's file that's replaced, deleted or moved after it was read isn't saved over or made
     again, but for the instants that README.md gives.
+17. A grant that paid nobody and left nobody busy never turns a refused amend or recall into one
+    that goes ahead.
 
 ## Other rules
 - A stack that's already over its limit, or an inventory that's over its slots, is left so.
@@ -72,6 +74,8 @@
   handles it. That's a failure, and is in place of the line that says they have no file.
 - The progress file keeps everyone who was ever paid, whatever later lists say. So a recall names,
   in order of name, even an absent player whom an earlier recall reached.
+- A grant that finds everyone paid already has paid nobody, and so adds no sign. It still lists them
+  in the progress file. One that stops with exit code 2 has left nobody busy.
 - A progress file that isn't text is ignored, and a grant or an amend replaces it. If it can't be
   read for another reason, they leave it as it is, and record nobody until they're run again.
 - A recall stops a running grant or amend of its campaign, and that id can't be used again.

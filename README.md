@@ -103,6 +103,18 @@ amend reads only the listed players' files, unless the campaign's lock file is g
 recall if the mark was deleted, the lock file is still there, and no listed player has a recalled
 receipt.
 
+## Signs of a campaign
+
+An amend or a recall exits with 2 unless it finds a sign of its campaign, so that a wrong folder or a
+mistyped id can't look like success. A sign is a player's receipt, or the campaign's lock file.
+
+A grant that ends having paid nobody and left nobody busy neither adds a sign nor removes an earlier
+one. While it's running it does count as one, so a recall stops it.
+
+**The limit:** a grant that's killed, or that meets a power cut or a disk error, may still count as
+a sign though it paid nobody. So does one that an earlier build ran. To undo that, delete
+`.compensate/ID.lock`.
+
 ## Players who are away
 
 A recall, and its dry run, names each player whom the progress file has as paid and whose file it
@@ -241,10 +253,10 @@ These are only tested:
   which fields make a stack special, and which letters are messages. They also show that a player
   with messages fares the same as one without.
 - **The disk and other programs:** that the right folder is opened, a save is whole and durable, a
-  lock keeps others out, a replaced file is noticed, and a recalled or mistyped id is refused. So
-  "exactly once" across runs rests on tests too: simulated kills, power cuts, disk failures and
-  overlapping runs, each kind of lock and of unlocked job at each moment, real locks and jobs, and
-  real killed runs over 3,000 players beside a live game.
+  lock keeps others out, a replaced file is noticed, a recalled or mistyped id is refused, and a
+  grant that paid nobody leaves no sign. So "exactly once" across runs rests on tests too: simulated
+  kills, power cuts, disk failures and overlapping runs, each kind of lock and of unlocked job at
+  each moment, real locks and jobs, and real killed runs over 3,000 players beside a live game.
 - **That a player whose dues are as before isn't saved or waited for,** that a shortfall is never
   collected after more play, and the order of an amend's top-ups and rows.
 - **Finding the players for a list or a recall,** even while the game saves them.

@@ -56,11 +56,20 @@ pub fn grant_all(players: io.Folder, terms: Campaign, rows: Matched, wait: Durat
     }
   }
 
-  _lock = campaign_files.lock(players, terms.id, 0s)
-  campaign_files.fail_if_recalled(players, terms.id)
-  gifts = eligible_gifts(terms, rows.lost)
-  fail_if_any_receipt_recalled(players, terms.id, gifts.keys())
-  report = grant_each(players, rows, terms.id, gifts, wait)
+  lock = campaign_files.lock(players, terms.id, 0s)
+  var has_paid = false
+  report = {
+    campaign_files.fail_if_recalled(players, terms.id)
+    gifts = eligible_gifts(terms, rows.lost)
+    fail_if_any_receipt_recalled(players, terms.id, gifts.keys())
+    grant_each(players, rows, terms.id, gifts, wait, edit has_paid)
+  } catch e {
+    if not has_paid { lock.remove_if_new(players) }
+    fail e
+  }
+
+  // A grant that came to nothing may have had the wrong folder or id, so it leaves no sign.
+  if not has_paid and report.busy.is_empty() { lock.remove_if_new(players) }
 
   // A run that was killed just after a rename has left a receipt that isn't durable yet.
   players.sync()
@@ -87,12 +96,14 @@ fn fail_if_any_receipt_recalled(players: io.Folder, id: Str, names: [Text]) {
   }
 }
 
+// Sets `has_paid` as soon as anyone is paid, since the run may yet fail.
 fn grant_each(
   players: io.Folder,
   rows: Matched,
   id: Str,
   gifts: Map<Text, Gift>,
   wait: Duration,
+  edit has_paid: Bool,
 ) -> Report {
   claim if succeeds { result.failed == add_failure.calls.size }
 
@@ -113,6 +124,7 @@ fn grant_each(
   var report = Report {}, so_far = progress.load(players, id)
   busy = rounds.visit_all(so_far.unpaid_first(names), wait, name => {
     is_finished = grant_one(edit report, players, rows, name, id, gifts[name])
+    has_paid = report.changed > 0
     if report.receipts.has(name) { so_far.add(players, name) }
     is_finished
   }) catch e {
@@ -221,12 +233,13 @@ pub fn amend_all(players: io.Folder, terms: Campaign, rows: Matched, wait: Durat
   }
 
   // A refused id leaves no lock file, which the next run would take for a sign of the campaign.
-  claim before campaign_files.lock(_, _, _) { fail_if_unknown_or_recalled(id: terms.id) returned _ }
+  claim before campaign_files.lock(_, _, _) { fail_unless_receipts_live(id: terms.id) returned _ }
 
   // No player has a turn until the campaign is locked, and neither its mark nor any listed player's
   // receipt shows a recall.
   claim before player_files.update(_, _, _, _) {
-    campaign_files.lock(id: terms.id) returned _
+    (campaign_files.lock_if_begun(id: terms.id) returned some(_)
+        or campaign_files.lock(id: terms.id) returned _)
       and last campaign_files.fail_if_recalled(id: terms.id) returned _
   }
 
@@ -234,8 +247,16 @@ pub fn amend_all(players: io.Folder, terms: Campaign, rows: Matched, wait: Durat
     every name, _ in rows.lost { shows_no_recall(name, terms.id) }
   }
 
-  fail_if_unknown_or_recalled(players, terms.id)
-  _lock = campaign_files.lock(players, terms.id, 0s)
+  campaign_files.fail_if_recalled(players, terms.id)
+
+  // The lock file is a sign only once it's held, since a running grant may yet remove it.
+  _lock = if campaign_files.lock_if_begun(players, terms.id, 0s) is some(held) {
+    held
+  } else {
+    fail_unless_receipts_live(players, terms.id)
+    campaign_files.lock(players, terms.id, 0s)
+  }
+
   campaign_files.fail_if_recalled(players, terms.id)
   dues = listed_dues(terms, rows.lost)
   fail_if_any_receipt_recalled(players, terms.id, dues.keys())
@@ -322,7 +343,11 @@ pub spec fn is_amended(name: Str, id: Str, gift: Gift) -> Bool {
 pub fn preview_amend(players: io.Folder, terms: Campaign, rows: Matched, wait: Duration) -> Report {
   claim never uses files except [files.read, io.File.lock, Disk.lock]
 
-  fail_if_unknown_or_recalled(players, terms.id)
+  campaign_files.fail_if_recalled(players, terms.id)
+  if not campaign_files.has_begun(players, terms.id) {
+    fail_unless_receipts_live(players, terms.id)
+  }
+
   dues = listed_dues(terms, rows.lost)
   var report = Report {}
   busy = rounds.visit_all(dues.keys(), wait, name => {
@@ -447,9 +472,7 @@ fn fail_if_unknown(players: io.Folder, id: Str) {
 }
 
 // Nor may it pay everyone again, and a recalled receipt mustn't pass for a sign of a live campaign.
-fn fail_if_unknown_or_recalled(players: io.Folder, id: Str) {
-  campaign_files.fail_if_recalled(players, id)
-  if campaign_files.has_begun(players, id) { return }
+fn fail_unless_receipts_live(players: io.Folder, id: Str) {
   names = player_files.names(players)
   fail_if_no_receipt(players, id, names)
   fail_if_any_receipt_recalled(players, id, names)

@@ -25,6 +25,8 @@ claim never uses files except [
   Disk.lock,
   player_files.update,
   campaign_files.lock,
+  campaign_files.lock_if_begun,
+  campaign_files.Lock.remove_if_new,
   campaign_files.mark_recalled,
   progress.Progress.save,
 ]
@@ -39,11 +41,16 @@ claim never uses files except [
   io.File.lock,
   Disk.lock,
   io.Folder.save,
+  io.Folder.rename_new,
   io.Folder.remove,
   drafts.replace,
 ]
 
-// Only the tool's own files are removed, or saved with no lock.
+// Only the tool's own files are removed, renamed, or saved with no lock.
+claim before io.Folder.rename_new(_, from, to, _, _) {
+  from.starts_with(".compensate/") and to.starts_with(".compensate/")
+}
+
 claim before io.Folder.remove(_, path, _) { path.starts_with(".compensate") }
 claim before io.Folder.save(_, path, _, _, _) { path.starts_with(".compensate/") }
 
@@ -131,6 +138,7 @@ fn run(command: Command) -> u8 {
     io.Folder.save never called
       and io.Folder.make_folders never called
       and io.Folder.open_to_write never called
+      and io.Folder.rename_new never called
       and io.Folder.remove never called
       and drafts.replace never called
   }

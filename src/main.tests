@@ -323,6 +323,7 @@ test "whatever lists were granted, a recall names just the paid who are away, in
 
     for guest in away { scenarios.remove_file("players/{guest.player}.json") }
     paid = Guest.all.filter(guest => lists.any(list => list.has(guest)))
+    if paid.is_empty() { return expect_refused(recall_command, "no sign") }
     named = paid.filter(guest => away.has(guest)).map(guest => guest.player).sorted()
     for (option, verb) in [(" --dry-run", "would be recalled"), ("", "recalled")] {
       summary = "compensate: {paid.size - named.size} {verb}, 0 done earlier, 0 busy, 0 failed\n"
@@ -654,7 +655,12 @@ test "a letter with an item and no count is damage, and an empty one isn't" with
   })
 }
 
-fn every_file() -> Map<Text, List<u8>> { main_host().edit_disk(disk => copy disk.files) }
+// For a while, the fake disk keeps a file that was removed while it was open, under a NUL.
+fn every_file() -> Map<Text, List<u8>> {
+  var files = main_host().edit_disk(disk => copy disk.files)
+  files.retain((path, _) => not path.has(0))
+  files
+}
 
 test "a dry run prints what the real one will, and changes no file" with scenarios {
   with_tool(() => {
@@ -760,7 +766,11 @@ test "two campaigns at once both pay everyone" with scenarios {
 test "two runs of one campaign pay once, even if its lock file is deleted" with scenarios {
   with_tool(() => {
     during(grant_command, () => {
-      main_host().run_function(() => io.remove("players/.compensate/jan-7.lock"))
+      // It has the first name until it's locked.
+      for extension in ["new", "lock"] {
+        main_host().run_function(() => io.remove("players/.compensate/jan-7.{extension}"))
+      }
+
       expect run_command(grant_command).exit_code == 0
     })
 
@@ -1293,6 +1303,22 @@ test "an amend that starts while such a grant is running doesn't pay once it has
     during(amend_command, () => scenarios.remove_file("players/ann.json"), last: 80)
     expect granting.wait_for_exit(1m) == 1 and potions("bo") == 10
     expect_refused(amend_command, "no sign")
+  })
+}
+
+test "a grant that's stopped partway leaves a sign only if it has paid someone" with scenarios {
+  has_paid = each(false, true)
+  with_tool(() => {
+    write_list(if has_paid { ["ann,60", "bo,60"] } else { ["ann,60"] })
+    while_playing("ann", () => {
+      granting = start_command(grant_command)
+      _ = tasks.sleep(1500ms)
+      write_file("players/.compensate/jan-7.recalled", "")
+      expect granting.wait_for_exit(1m) == 2
+    })
+
+    scenarios.remove_file("players/bo.json")
+    expect run_command(recall_command).exit_code == if has_paid { 0 } else { 2 }
   })
 }
 
