@@ -1153,6 +1153,18 @@ test "messages name a matched player by their file" with scenarios {
   })
 }
 
+test "a run says so before it pays a row's namesake" with scenarios {
+  with_players([("Ann", empty_handed), ("ann", empty_handed), ("bo", empty_handed)], () => {
+    write_list(["Ann,60", "bo,30"])
+    first = run_command(grant_command)
+    expect first.exit_code == 0 and not first.stderr.contains("taken to mean")
+
+    scenarios.remove_file("players/Ann.json")
+    granted = gift_header + lines(["ann,potion,10,0", "bo,potion,5,0"])
+    expect_both_runs(grant_command, 0, granted, ["compensate: Ann: taken to mean ann\n"])
+  })
+}
+
 test "two rows that mean one player stop the run before anything is changed" with scenarios {
   (first, second) = each(("ann,60", "ANN,60"), ("Ann,60", "ann,0"), ("Ann,0", "ANN,5"))
   with_tool(() => {
