@@ -1165,6 +1165,45 @@ test "a run says so before it pays a row's namesake" with scenarios {
   })
 }
 
+// The players are Zed, ann, bo, cy and Cy. `means` is for a row that's matched in other capitals.
+table Typed | row: Str    | means: Str? {
+  zed       | "zed,60"    | "Zed"
+  ann       | "ANN,0"     | "ann"
+  bo        | "Bo,30"     | "bo"
+  exact     | "cy,60"     | none
+  ambiguous | "CY,60"     | none
+  unknown   | "Nobody,60" | none
+}
+
+test "each row that's matched in other capitals is named first, in the list's order" (
+  rows: Set<Typed>,
+) with scenarios {
+  notices = rows.keys().filter_map(typed => {
+    typed.means.map(name => "compensate: {typed.row.cut(',').0}: taken to mean {name}\n")
+  })
+
+  with_tool(() => {
+    for name in ["Zed", "Cy"] { write_file("players/{name}.json", newcomer) }
+    expect run_command(grant_command).exit_code == 0
+    write_list(rows.map(typed => typed.row))
+    for command in [grant_command, amend_command] {
+      for option in [" --dry-run", ""] {
+        messages = run_command("{command}{option}").stderr
+        expect messages.starts_with(notices.join(""))
+        expect messages.count("taken to mean") == notices.size
+      }
+    }
+  })
+}
+
+test "however early a run is killed, it has named a namesake whom it paid" with scenarios {
+  with_tool(() => {
+    write_list(["Ann,60"])
+    run = simulate(() => run_command(grant_command))
+    expect potions("ann") == 10 or run.stderr.contains("compensate: Ann: taken to mean ann\n")
+  })
+}
+
 test "two rows that mean one player stop the run before anything is changed" with scenarios {
   (first, second) = each(("ann,60", "ANN,60"), ("Ann,60", "ann,0"), ("Ann,0", "ANN,5"))
   with_tool(() => {
