@@ -1,13 +1,7 @@
 # Notes
 
 ## Open questions
-1. **What should happen when two rows mean one player, as `Ann` and `ANN` do?** We assume that the
-   player is listed twice, which stops the run before anyone is paid, even if a row isn't eligible.
-   The second row could be a correction, an addition or a repeat. A list from the login log may
-   have many such pairs, so say if their minutes should be added up instead.
-2. **Should a row for an archived player mean their namesake?** If `Ann.json` is away and `ann.json`
-   is there, the row `Ann` pays or amends `ann`. We follow the ticket, which goes by the files. Only
-   the progress file could know of `Ann`, and it never decides who is paid.
+None.
 
 ## Rules that must always hold
 1. Every eligible player gets a campaign's gift exactly once, whatever happens to the progress
@@ -44,7 +38,9 @@
 - One letter carries all of an item's overflow, whatever the stack limit. The mailbox has no limit.
 - If a player has two gifts of one item, what they've used since counts against both.
 - A player who's listed twice, in any capitals, a bad row or an unknown field in the campaign stops
-  the run before anyone is paid. Rows that mean no player, or several, each fail by themselves.
+  the run before anyone is paid, even if one of the rows isn't eligible. Rows that mean no player,
+  or several, each fail by themselves.
+- A row is matched by the files alone. The progress file never decides whom it means.
 - Names are matched once, as a run starts. If any has no file, the players are those in any of five
   listings of the folder, made over a second. A damaged file or a symbolic link counts as a player.
 - A row that fits more than one player still counts as listed, and as eligible if its time is.

@@ -30,10 +30,11 @@ shortfalls, and the amend lists where each item stands:
 
 In every table, `given`, `mailed` and `taken_back` are totals over the campaign's life.
 
-**To resume, run the same command again.** That's always safe, and the table covers the earlier
-runs too. Busy players are put off, and tried each second for `--wait` (30s by default) after the
-rest are done. `--dry-run` changes nothing, and puts off only those whose files are half written. A
-first run over 50,000 players took 30 seconds.
+**To resume, run the same command again.** No player is paid twice, and the table covers the earlier
+runs too. But [a row may then mean a namesake](#names-in-the-list), if players have come or gone.
+Busy players are put off, and tried each second for `--wait` (30s by default) after the rest are
+done. `--dry-run` changes nothing, and puts off only those whose files are half written. A first run
+over 50,000 players took 30 seconds.
 
 | Exit code | Meaning |
 |-|-|
@@ -71,14 +72,22 @@ finds `ann.json`. Items and campaign ids have to match exactly.
 - A name that has a file of exactly that name means that player, even if it's busy or damaged.
 - Otherwise it means the player whose name differs only in the case of A to Z, so `É` isn't `é`.
   They go by their file's name in the tables, in their order, and in messages.
+- Before it changes anyone, a run names each row that it matched that way, eligible or not, in the
+  list's order: `compensate: Ann: taken to mean ann`. That changes neither the table nor the exit
+  code.
 - A row that fits more than one player, or none, fails by its listed name, and the others go on. A
   grant doesn't fail a row that isn't eligible.
 - Two rows that mean one player stop the run before anyone is paid, as any repeated name does.
 - If any listed name has no file of exactly that name, the run first spends a second or more listing
   the folder.
 
-**The limit:** if `Ann.json` is away for over a second, as when it's archived, and `ann.json` is
-there, the row `Ann` pays or amends `ann`.
+**The limits:** each run matches the rows afresh, so repeating a list can pay a second player for one
+row, with exit code 0. Look at a dry run's messages and table first.
+
+- If `Ann.json` is away for over a second, as when it's archived, and `ann.json` is there, the row
+  `Ann` pays or amends `ann`. The run says `taken to mean ann`.
+- If the row `Ann` paid `ann`, and `Ann` then signs up, the next run pays the newcomer, and an amend
+  corrects only the newcomer. The row is now exact, so there's no message.
 
 ## Amending a campaign
 
@@ -260,7 +269,8 @@ These are only tested:
 - **That a player whose dues are as before isn't saved or waited for,** that a shortfall is never
   collected after more play, and the order of an amend's top-ups and rows.
 - **Finding the players for a list or a recall,** even while the game saves them.
-- **The tables and messages,** including their shortfalls and the players' names.
+- **The tables and messages,** including their shortfalls, the players' names and whom a row was
+  taken to mean.
 - **That a recall names the paid players who are away,** and that the progress file keeps them.
 - **That a run gets anywhere.** The proofs would let it count every player as busy or failed. Whole
   runs are compared with a plain model. Retries have their own tests.

@@ -251,8 +251,19 @@ fn match_roster(players: io.Folder, listed: roster.Roster, file: cli.File) -> Ma
   }
 
   names = player_files.names_to_match(players, listed.keys())
-  matching.match_rows(listed, names) catch e {
+  rows = matching.match_rows(listed, names) catch e {
     fail error.other("{file.text()}: {system.unquoted_line("{e}")}")
+  }
+
+  say_who_is_meant(listed, rows)
+  rows
+}
+
+// The list can't settle whether a row meant a namesake, so the crew has to be told.
+fn say_who_is_meant(listed: roster.Roster, rows: Matched) {
+  names = rows.lost.keys()
+  for at, row in listed.keys() {
+    if names[at] != row { say("{row}: taken to mean {names[at]}") }
   }
 }
 

@@ -3,7 +3,7 @@ import error
 import ./roster { Roster }
 
 // A row that means one player has their file's name in `lost`, and any other keeps its listed name.
-// Those in `ambiguous` fit more than one player.
+// They stay in the list's order. Those in `ambiguous` fit more than one player.
 pub data Matched { lost: Roster, ambiguous: Set<Text> }
 
 pub spec fn is_alike(a: Str, b: Str) -> Bool { a.lower_ascii() == b.lower_ascii() }
