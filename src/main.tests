@@ -655,6 +655,20 @@ test "a letter with an item and no count is damage, and an empty one isn't" with
   })
 }
 
+test "a save keeps an item's name that's cut short inside an emoji" with scenarios {
+  with_tool(() => {
+    write_file(
+      "players/ann.json",
+      `{"slots": 2, "inventory": [{"item": "Sword \ud83d", "count": 1, "bound": true}], "mailbox": [{"item": "Shield \ud83d", "count": 1}], "spent": {"Bow \ud83d": 1}}`,
+    )
+    for command in [grant_command, recall_command] {
+      expect run_command(command).exit_code == 0
+      contents = read_file("players/ann.json") else panic("Ann has a file")
+      for item in ["Sword", "Shield", "Bow"] { expect contents.contains(`"` + item + ` \ud83d"`) }
+    }
+  })
+}
+
 // For a while, the fake disk keeps a file that was removed while it was open, under a NUL.
 fn every_file() -> Map<Text, List<u8>> {
   var files = main_host().edit_disk(disk => copy disk.files)
