@@ -669,6 +669,29 @@ test "a save keeps an item's name that's cut short inside an emoji" with scenari
   })
 }
 
+test "a gift has just the name that its campaign gives, or else the campaign is refused"
+    with scenarios {
+  (item, listed_as) = each(
+    (`\ud83d\ude00`, some("😀")),
+    (`a\ufffd`, some("a\u{fffd}")),
+    (`a\u0000d83d`, some("a\u{0}d83d")),
+    (`a\\ud83d`, some(`a\ud83d`)),
+    (`a\ud83d`, none),
+    (`\ude00a`, none),
+  )
+  with_tool(() => {
+    write_file("jan-7.json", terms.replace("potion", item))
+    write_file("players/ann.json", newcomer.replace("potion", item))
+    write_list(["ann,60"])
+    shown = listed_as else return expect_refused(grant_command, "half a surrogate pair")
+    run = run_command(grant_command)
+    expect run.exit_code == 0 and run.stdout.replace(`"`, "") == "{gift_header}ann,{shown},10,0\n"
+    contents = json.parse(read_file("players/ann.json") else panic("Ann has a file"))
+    expect json.normalize(contents.at("inventory").json())
+      == json.normalize("[\{\"item\": \"{item}\", \"count\": 20}]")
+  })
+}
+
 // For a while, the fake disk keeps a file that was removed while it was open, under a NUL.
 fn every_file() -> Map<Text, List<u8>> {
   var files = main_host().edit_disk(disk => copy disk.files)

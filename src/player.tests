@@ -95,6 +95,38 @@ test "a saved player reads back the same" (
   expect parse(before.file_text()) == before
 }
 
+// Pieces of a JSON string. Side by side, they make whole and broken pairs, and their lookalikes.
+table Piece   | source: Str {
+  high        | `\ud83d`
+  low         | `\udE00`
+  replacement | `\ufffd`
+  nul         | `\u0000`
+  backslash   | `\\`
+  quote       | `\"`
+  letter_u    | "u"
+  hex         | "d83d"
+  zeros       | "0000"
+  accented    | `\u00e9`
+  emoji       | "😀"
+}
+
+fn spelled(pieces: [Piece]) -> Text { "\"{pieces.map(piece => piece.source).join("")}\"" }
+
+test "a save keeps every name and text exactly, wherever it is" (pieces: List<Piece>) {
+  place = each(`"potion"`, `"jan-7"`, `"bo"`, `"from"`, `"guild"`, `"Hi"`)
+  contents = sample
+    .replace(`"from": "bo"}`, `"from": "bo", "campaign": "jan-7"}, {"text": "Hi"}`)
+    .replace(place, spelled(pieces))
+  expect json.normalize(parse(contents).file_text()) == json.normalize(contents)
+}
+
+test "two names are one item only if they're the same" (a: List<Piece>, b: List<Piece>) {
+  lots = [a, b].map(name => "\{\"item\": {spelled(name)}, \"count\": 1}").join(", ")
+  found = parse("\{\"slots\": 2, \"inventory\": [{lots}]}")
+  expect (found.inventory[0].item == found.inventory[1].item)
+    == (json.normalize(spelled(a)) == json.normalize(spelled(b)))
+}
+
 test "a campaign or an item can have a name that the format uses" {
   name = each("stet_version", "rest", "items", "recalled")
   contents = sample.replace("jan-7", name).replace("potion", name)
