@@ -30,6 +30,7 @@ None.
     again, but for the instants that README.md gives.
 17. A grant that paid nobody and left nobody busy never turns a refused amend or recall into one
     that goes ahead.
+18. No command changes an item's name.
 
 ## Other rules
 - A stack that's already over its limit, or an inventory that's over its slots, is left so.

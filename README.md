@@ -49,6 +49,8 @@ over 50,000 players took 30 seconds.
   they lost any time, and at least `minimum_minutes`. They get each item's `per_hour` for that time,
   rounded up, and at most `max`. It fills their ordinary stacks up to `stack_limit`, then their free
   slots, and the rest goes in a letter.
+  **The limit:** a campaign is refused if an item's name has half a surrogate pair, as in
+  `"Sword \ud83d"`. In a player's file, such a name is kept exactly.
 - **The lost time** ([sample](demo/lost.csv)) is CSV with the columns `player` and `lost_minutes`.
 - **A player** ([sample](demo/players/bo.json)) is `NAME.json`, with `slots` and an `inventory` of
   `{"item", "count"}`. It may have a `mailbox` of the same, where the tool's letters also have a
@@ -258,9 +260,9 @@ About one run, whatever the progress file holds, where a listed player is the on
 These are only tested:
 
 - **The files' text.** The proofs begin once the command line, the JSON and the CSV are parsed, and
-  end where a player becomes JSON. So tests show that receipts and the game's fields survive a save,
-  which fields make a stack special, and which letters are messages. They also show that a player
-  with messages fares the same as one without.
+  end where a player becomes JSON. So tests show that receipts, items' names and the game's fields
+  survive a save, which fields make a stack special, and which letters are messages. They also show
+  that a player with messages fares the same as one without.
 - **The disk and other programs:** that the right folder is opened, a save is whole and durable, a
   lock keeps others out, a replaced file is noticed, a recalled or mistyped id is refused, and a
   grant that paid nobody leaves no sign. So "exactly once" across runs rests on tests too: simulated

@@ -1,6 +1,7 @@
 // A campaign's terms, and the gift that they give for some lost playing time.
 import json { Json }
 import ./stacks { Count, PositiveCount }
+import ./surrogates
 
 // An id becomes part of a file's name, which has at most 255 bytes.
 pub type CampaignId = Text
@@ -23,7 +24,14 @@ pub data Portion { count: Count, stack_limit: PositiveCount }
 pub type Gift = Map<Text, Portion>
 
 // An unknown field is refused, since it may be a misspelled term.
-pub fn parse(contents: [u8]) -> Campaign { json.decode_strict<Campaign>(contents) }
+pub fn parse(contents: [u8]) -> Campaign {
+  // No table could show such an item's name.
+  if json.has_lone_surrogate(contents) {
+    fail json.Error { path: "", reason: "has half a surrogate pair in a name" }
+  }
+
+  json.decode_strict<Campaign>(surrogates.hide(contents))
+}
 
 // A part of an item is rounded up, in the player's favor.
 pub fn Reward.count_for(self, lost: Minutes) -> Count {

@@ -2,6 +2,7 @@
 import json { Json }
 import ./letters { Letter, count_mailed }
 import ./stacks { Count, Lot, count_ordinary }
+import ./surrogates
 
 pub type Spent = Int where it >= 0
 pub type Balance = Int where -1_000_000_000_000_000_000 <= it <= 1_000_000_000_000_000_000
@@ -65,13 +66,14 @@ PlayerFile is Json { is_saved = true }
 
 pub fn parse(contents: [u8]) -> Player {
   PlayerFile { slots, inventory, mailbox, spent, receipts, rest } =
-    json.decode_saved<PlayerFile>(contents)
+    json.decode_saved<PlayerFile>(surrogates.hide(contents))
   Player { slots, inventory, mailbox: mailbox else [], spent: spent else Map(), receipts, rest }
 }
 
 pub fn Player.file_text(self) -> Text {
   Player { slots, inventory, mailbox, spent, receipts, rest } = self
-  json.pretty(json.encode(PlayerFile { slots, inventory, mailbox, spent, receipts, rest })) + "\n"
+  written = json.encode(PlayerFile { slots, inventory, mailbox, spent, receipts, rest })
+  surrogates.restore(json.pretty(written)) + "\n"
 }
 
 // How many of the item the player has, in ordinary stacks and letters together.

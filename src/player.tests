@@ -82,6 +82,17 @@ test "a damaged file is refused, and never read as one with no receipts" {
   expect parse(sample.replace(right, wrong)) fails json.Error { .. }
 }
 
+// A name as the tool holds it, once it's read from a campaign or a player.
+fn as_read(name: Str) -> Text { json.decode<Text>(surrogates.hide(json.quote(name))) }
+
+fn with_names_read<T: Copy>(by_name: Map<Text, T>) -> Map<Text, T> {
+  Map.of_pairs(by_name.map((name, value) => (as_read(name), value)))
+}
+
+test "a table shows a name as it was written" (name: Text) {
+  expect surrogates.shown(as_read(name)) == name
+}
+
 // The proofs stop at `parse` and `file_text`, and a receipt that's lost there means a second gift.
 test "a saved player reads back the same" (
   slots: Count,
@@ -89,9 +100,21 @@ test "a saved player reads back the same" (
   spent: Map<Text, Spent>,
   receipts: Map<Text, Receipt>,
 ) {
-  inventory = lots.map(((item, count, campaign)) => Lot { item, count, campaign })
+  inventory = lots.map(((item, count, campaign)) => {
+    Lot { item: as_read(item), count, campaign: campaign.map(id => as_read(id)) }
+  })
+
   mailbox = inventory.reversed().map(lot => Letter.parcel(lot))
-  before = Player { slots, inventory, mailbox, spent, receipts }
+  before = Player {
+    slots,
+    inventory,
+    mailbox,
+    spent: with_names_read(spent),
+    receipts: with_names_read(Map.of_pairs(receipts.map((id, receipt) => {
+      (Text(id), Receipt { ..receipt, items: with_names_read(receipt.items) })
+    }))),
+  }
+
   expect parse(before.file_text()) == before
 }
 

@@ -1,6 +1,7 @@
 // What a run did, and how that's shown.
 import csv
 import ./player { Entry, Receipt }
+import ./surrogates
 
 // `receipts` has those of earlier runs too, so a resumed run's table is the whole campaign's.
 pub data Report {
@@ -15,7 +16,9 @@ data Line { player: Text, item: Text, entry: Entry }
 fn Report.lines(self) -> List<Line> {
   var lines = List<Line>()
   for player in @receipts.keys().sorted() {
-    for item, entry in @receipts[player].items { lines.push(Line { player, item, entry }) }
+    for item, entry in @receipts[player].items {
+      lines.push(Line { player, item: surrogates.shown(item), entry })
+    }
   }
 
   lines
