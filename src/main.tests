@@ -1163,6 +1163,23 @@ test "a name that differs in more than A to Z's capitals is missing" with scenar
   })
 }
 
+test "a name that no player could have stops nobody else" with scenarios {
+  with_players(
+    [("ann", `{"slots": 2, "inventory": []}`), (".x", empty_handed), ("old/bo", empty_handed)],
+    () => {
+      write_file("cy.json", empty_handed)
+      write_list(["AC/DC,0", "ann,60", ".x,5"])
+      expect_both_runs(grant_command, 0, "{gift_header}ann,potion,10,0\n", ["0 failed"])
+
+      write_list(["../cy,60", "old/bo,60", "ann,120", ".x,60", "AC/DC,0"])
+      expect_both_runs(amend_command, 1, "{due_header}ann,potion,20,20,0,0,0\n", ["4 failed"])
+      for path in ["cy.json", "players/.x.json", "players/old/bo.json"] {
+        expect read_file(path) == empty_handed
+      }
+    },
+  )
+}
+
 test "an exact name means that player, even if their file is damaged, busy or a link"
     with scenarios {
   with_players([("Flo", `{"slots": `), ("flo", empty_handed), ("gus", empty_handed)], () => {
