@@ -58,6 +58,19 @@ claim before drafts.replace(_, _, original, _) {
   player_files.try_lock(file_name: original.name) returned true
 }
 
+// Whatever a row says, the only files that are opened in the players' folder are the tool's own,
+// and visible ones that are directly in it.
+claim before io.Folder.read(_, path, _) { is_in_reach(path) }
+claim before io.Folder.open(_, path) { is_in_reach(path) }
+claim before io.Folder.open_to_write(_, path, _, _, _) { is_in_reach(path) }
+claim before drafts.replace(_, _, original, _) { is_visible(original.name) }
+
+spec fn is_visible(path: Str) -> Bool { not path.starts_with(".") and not path.has('/') }
+
+spec fn is_in_reach(path: Str) -> Bool {
+  is_visible(path) or (path.starts_with(".compensate") and not path.ends_with(".json"))
+}
+
 // Whatever the command, a save keeps every receipt, special stack and message, and the game's
 // fields.
 claim before player_files.LockedFile.save(_, _, _, saved) {

@@ -1180,6 +1180,51 @@ test "a name that no player could have stops nobody else" with scenarios {
   )
 }
 
+// Pieces of what people type. The last three are how Stet would spell a dot, a slash and a NUL that
+// weren't valid in a file's name.
+table Key | text: Str {
+  dot     | "."
+  dots    | ".."
+  slash   | "/"
+  nul     | "\u{0}"
+  space   | " "
+  x       | "x"
+  upper_x | "X"
+  players | "players"
+  odd_dot | "\u{10fe2e}"
+  odd_bar | "\u{10fe2f}"
+  odd_nul | "\u{10fe00}"
+}
+
+type Keys = List<Key> where 1 <= it.size <= 5
+
+test "whatever was typed, a row that fits nobody touches no file, and stops nobody else" (
+  keys: Keys,
+  is_eligible: Bool,
+) with scenarios {
+  name = keys.map(key => key.text).join("")
+
+  // A run that read one of these would stop, since its receipt is recalled.
+  decoys = ["x.json", "players/.x.json", "players/..json", "players/x/x.json", "players/x/.json"]
+  decoy = `{"slots": 1, "inventory": [], "receipts": {"jan-7": {"items": {}, "recalled": true}}}`
+  with_tool(() => {
+    for path in decoys { write_file(path, decoy) }
+    named = "compensate: {system.unquoted_line(name)}: "
+    row = "{name},{if is_eligible { 60 } else { 0 }}"
+    write_list([row, "bo,30"])
+    granted = "{gift_header}bo,potion,5,0\n"
+    if is_eligible {
+      expect_both_runs(grant_command, 1, granted, [named, "1 failed"])
+    } else {
+      expect_both_runs(grant_command, 0, granted, ["0 failed"])
+    }
+
+    write_list([row, "bo,60"])
+    expect_both_runs(amend_command, 1, "{due_header}bo,potion,10,10,0,0,0\n", [named, "1 failed"])
+    expect decoys.all(path => read_file(path) == decoy)
+  })
+}
+
 test "an exact name means that player, even if their file is damaged, busy or a link"
     with scenarios {
   with_players([("Flo", `{"slots": `), ("flo", empty_handed), ("gus", empty_handed)], () => {
