@@ -31,6 +31,7 @@ None.
 17. A grant that paid nobody and left nobody busy never turns a refused amend or recall into one
     that goes ahead.
 18. No command changes an item's name.
+19. No row reads or changes a hidden file, or one that isn't directly in the players' folder.
 
 ## Other rules
 - A stack that's already over its limit, or an inventory that's over its slots, is left so.
@@ -44,7 +45,8 @@ None.
 - A row is matched by the files alone. The progress file never decides whom it means.
 - Names are matched once, as a run starts. If any has no file, the players are those in any of five
   listings of the folder, made over a second. A damaged file or a symbolic link counts as a player.
-- A row that fits more than one player still counts as listed, and as eligible if its time is.
+- A row that fits nobody, or more than one player, still counts as listed, and as eligible if its
+  time is. Two such rows with exactly the same name stop the run, even if no player could have it.
 - Players can be added to the list and the campaign run again. An eligible one whose latest dues
   aren't what the terms now give gets nothing more from a grant, and counts as failed.
 - A grant's table has a row for each item that a player was ever given, even if it's no longer due.

@@ -79,6 +79,8 @@ finds `ann.json`. Items and campaign ids have to match exactly.
   code.
 - A row that fits more than one player, or none, fails by its listed name, and the others go on. A
   grant doesn't fail a row that isn't eligible.
+- A name that no player could have fits nobody: one that begins with a dot, or has a slash or a NUL,
+  as `.x` and `AC/DC` do. An empty name stops the run.
 - Two rows that mean one player stop the run before anyone is paid, as any repeated name does.
 - If any listed name has no file of exactly that name, the run first spends a second or more listing
   the folder.
@@ -231,6 +233,7 @@ About the list, given the players who were found in the folder:
   two rows mean one player.
 - A list whose names all match exactly is taken as it is, in its order.
 - A grant or an amend saves a player only if a row has their name, in some capitals.
+- No row makes a run open or replace a hidden file, or one that isn't directly in the players' folder.
 
 About one run, whatever the progress file holds, where a listed player is the one whom a row means:
 

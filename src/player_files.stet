@@ -1,4 +1,5 @@
 // Changes players' files while the game is running. No other module writes to them.
+import error
 import io
 import system { Disk }
 import tasks
@@ -9,6 +10,15 @@ import ./roster
 
 // The cases hold the player as they are afterward.
 pub type Outcome = changed(Player) | unchanged(Player) | busy
+
+// Every file that's opened for a name comes from here, since a row can hold any text.
+fn file_name_of(name: Str) -> Text {
+  claim fails == not roster.is_player_name(name)
+  claim if succeeds { result == "{name}.json" }
+
+  if not roster.is_player_name(name) { fail error.other("no player can have this name") }
+  "{name}.json"
+}
 
 // A listing can miss a player whom the game is saving, if it moves the old file aside first. So the
 // folder is listed several times, over a second.
@@ -41,7 +51,7 @@ pub fn names(players: io.Folder) -> List<Text> {
 // file is being saved mustn't be passed over for a namesake.
 pub fn names_to_match(players: io.Folder, rows: [Text]) -> Set<Text> {
   // If a name can't be looked up, as when it's too long, the listings decide.
-  var found = Set.of(rows.filter(row => players.exists("{row}.json") catch _ { false }))
+  var found = Set.of(rows.filter(row => players.exists(file_name_of(row)) catch _ { false }))
   if found.size < rows.size { found.extend(names(players)) }
   found
 }
@@ -95,7 +105,7 @@ fn peek(players: io.Folder, name: Str) -> Player? {
     }
   }
 
-  player.parse(players.read("{name}.json")) catch _ { none }
+  player.parse(players.read(file_name_of(name))) catch _ { none }
 }
 
 spec fn was_parsed(contents: [u8], found: Player) -> Bool {
@@ -192,7 +202,7 @@ fn lock(players: io.Folder, name: Str) -> LockedFile? {
       and any try_lock(_, _, file) returned true { identical(file, locked.file) }
   }
 
-  file_name = "{name}.json"
+  file_name = file_name_of(name)
   file = players.open(file_name)
   if not try_lock(players, file_name, file) { return none }
   LockedFile { name, file }
@@ -202,7 +212,7 @@ fn lock(players: io.Folder, name: Str) -> LockedFile? {
 // takes a descriptor that's open for writing, so it can't come before `try_lock` has looked for
 // those. Returns none if the player is busy.
 fn LockedFile.shut_out_readers(self, players: io.Folder) -> io.File? {
-  file_name = "{@name}.json"
+  file_name = file_name_of(@name)
   writable = players.open_to_write(file_name, create: false) catch e {
     if e.reason is :busy | :missing { return none }
     fail e
@@ -240,7 +250,7 @@ fn LockedFile.save(self, players: io.Folder, id: Str, found: Player) -> Bool {
       }
   }
 
-  file_name = "{@name}.json"
+  file_name = file_name_of(@name)
   original = drafts.Original { name: file_name, file: @file, contents: @contents }
   drafts.replace(players, id, original, found.file_text())
 }

@@ -11,9 +11,10 @@ pub fn is_player_name(name: Str) -> Bool {
   not name.is_empty() and not name.starts_with(".") and not name.has('/') and not name.has(0)
 }
 
-type PlayerName = Text where is_player_name(it), "must be a file's name, and not a hidden one"
+// This is whatever someone typed, so it may be a name that no player could have.
+type ListedName = Text where not it.is_empty(), "can't be empty"
 
-data Row { player: PlayerName, lost_minutes: Minutes }
+data Row { player: ListedName, lost_minutes: Minutes }
 
 Row is csv.Csv
 

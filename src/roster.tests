@@ -5,7 +5,7 @@ test "columns are found by name, and others are ignored" {
 }
 
 test "a mistaken row refuses the whole list" {
-  row = each("ann,5", "bo,-1", "bo,1.5", "bo,", "bo", ",5", "../bo,5", "a/b,5", ".bo,5")
+  row = each("ann,5", "bo,-1", "bo,1.5", "bo,", "bo", ",5")
   expect parse("player,lost_minutes\nann,90\n{row}\n") fails _
 }
 
