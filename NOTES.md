@@ -53,8 +53,8 @@ None.
 - An amend that changes only a stack limit changes nobody. No amend moves what's already been given
   between stacks, or from a letter into a slot that it has freed.
 - An amend tops up in the order of the corrected campaign's items, and its overflow is a new letter.
-- An amend's summary counts a player as amended if it saved them, even with only a shortfall, or with
-  their first gift. One who has no receipt and isn't eligible isn't counted.
+- An amend's summary counts a player as amended if it saved them, even with only a shortfall, or
+  with their first gift. One who has no receipt and isn't eligible isn't counted.
 - A grant reads only the eligible players. So it doesn't notice a paid one whose row is corrected to
   0 minutes, or a recalled receipt of one who isn't on its list.
 - A player whose file is restored from before the gift is paid by the next run. One who's restored

@@ -85,8 +85,8 @@ finds `ann.json`. Items and campaign ids have to match exactly.
 - If any listed name has no file of exactly that name, the run first spends a second or more listing
   the folder.
 
-**The limits:** each run matches the rows afresh, so repeating a list can pay a second player for one
-row, with exit code 0. Look at a dry run's messages and table first.
+**The limits:** each run matches the rows afresh, so repeating a list can pay a second player for
+one row, with exit code 0. Look at a dry run's messages and table first.
 
 - If `Ann.json` is away for over a second, as when it's archived, and `ann.json` is there, the row
   `Ann` pays or amends `ann`. The run says `taken to mean ann`.
@@ -118,8 +118,8 @@ receipt.
 
 ## Signs of a campaign
 
-An amend or a recall exits with 2 unless it finds a sign of its campaign, so that a wrong folder or a
-mistyped id can't look like success. A sign is a player's receipt, or the campaign's lock file.
+An amend or a recall exits with 2 unless it finds a sign of its campaign, so that a wrong folder or
+a mistyped id can't look like success. A sign is a player's receipt, or the campaign's lock file.
 
 A grant that ends having paid nobody and left nobody busy neither adds a sign nor removes an earlier
 one. While it's running it does count as one, so a recall stops it.
@@ -171,7 +171,7 @@ up, and only letters recalled.
 
 ## Restoring, deleting or archiving players
 
-**Have these jobs lock each file as the game does,** as in `flock players/ann.json mv …`.
+**Have these jobs lock each file as the game does,** and hold the lock until they're done with it.
 
 If one doesn't, a file that it replaces, rewrites, deletes or moves after the tool has read it still
 isn't saved over or made again. That player is put off as busy, and then read afresh or failed as
@@ -228,12 +228,14 @@ About one player's amend, unless their receipt is recalled or has a total over 9
 About the list, given the players who were found in the folder:
 
 - A row means the player with exactly its name, or else the only one whose name differs from it just
-  in the case of A to Z. Any other row keeps its name, and changes nobody if it fits several players.
+  in the case of A to Z. Any other row keeps its name, and changes nobody if it fits several
+  players.
 - No row is dropped or added, and each keeps its time. A list is refused for its capitals only if
   two rows mean one player.
 - A list whose names all match exactly is taken as it is, in its order.
 - A grant or an amend saves a player only if a row has their name, in some capitals.
-- No row makes a run open or replace a hidden file, or one that isn't directly in the players' folder.
+- No row makes a run open or replace a hidden file, or one that isn't directly in the players'
+  folder.
 
 About one run, whatever the progress file holds, where a listed player is the one whom a row means:
 

@@ -114,8 +114,9 @@ fn put_in_place(players: io.Folder, draft: Str, original: Original) -> Bool {
     return false
   }
 
-  // On a disk that can't swap, the look above has to do.
+  // On a disk that can't swap, a last look has to do.
   if not is_swapped {
+    if not has_name(players, original.name, original.file) { return false }
     players.rename(draft, original.name, durable: false)
     return true
   }
@@ -136,6 +137,8 @@ fn Original.is_at(self, players: io.Folder, name: Str) -> Bool {
 // Returns false if the disk can't swap. `Folder.swap` would refuse, since both files are open for
 // writing, as their fcntl locks need.
 fn swap(players: io.Folder, a: Str, b: Str) -> Bool {
+  claim never uses files except [FileControl.swap_in]
+
   (from, to) = (system.raw_name_bytes(a), system.raw_name_bytes(b))
   match FileControl.swap_in(players.handle, from, players.handle, to) {
     :done => true
