@@ -116,17 +116,47 @@ test "changed terms pay nobody twice, and are reported" with scenarios {
   })
 }
 
+test "a new stack limit changes nobody, and a new maximum fails only those whom it affects"
+    with scenarios {
+  two_items = `{"id": "jan-7", "minimum_minutes": 10, "rewards": {"potion": {"per_hour": 10, "max": 50, "stack_limit": 20}, "gem": {"per_hour": 1, "max": 3, "stack_limit": 99}}}`
+  players = [
+    ("ann", `{"slots": 2, "inventory": []}`),
+    ("bo", `{"slots": 2, "inventory": []}`),
+    ("cy", `{"slots": 1, "inventory": [{"item": "potion", "count": 15}]}`),
+    ("di", `{"slots": 1, "inventory": [{"item": "potion", "count": 25}]}`),
+  ]
+  with_players(players, () => {
+    write_file("jan-7.json", two_items)
+    write_list(["di,600", "ann,9", "cy,61", "bo,10"])
+    below_max = gift_header + lines(["bo,potion,2,0", "bo,gem,1,0", "cy,potion,11,6", "cy,gem,2,2"])
+    granted = below_max + lines(["di,potion,50,50", "di,gem,3,3"])
+    expect_both_runs(grant_command, 0, granted, ["3 of 4 listed"])
+
+    write_file("jan-7.json", two_items.replace(`"stack_limit": 20`, `"stack_limit": 99`))
+    dues = due_header + lines([
+      "bo,potion,2,2,0,0,0", "bo,gem,1,1,0,0,0", "cy,potion,11,11,6,0,0", "cy,gem,2,2,2,0,0",
+      "di,potion,50,50,50,0,0", "di,gem,3,3,3,0,0",
+    ])
+    expect_both_runs(amend_command, 0, dues, ["0 amended, 3 done earlier"])
+
+    write_file("jan-7.json", two_items.replace(`"max": 50`, `"max": 40`))
+    expect_both_runs(grant_command, 1, below_max, ["di: has had a different gift"])
+  })
+}
+
 test "bad input stops the run before anyone is paid" with scenarios {
   (file, contents, message) = each(
     ("jan-7.json", terms.replace("minimum", "least"), "least_minutes"),
     ("jan-7.json", "", "is empty"),
     ("lost.csv", "player,lost_minutes\nann,180\nann,5\n", `"ann" is listed twice`),
+    ("lost.csv", "player,lost_minutes\nann,60\nANN,0\n", `"ann" is listed twice`),
     ("lost.csv", "player,lost_minutes\nann,180\nbo,soon\n", "line 3"),
   )
   with_tool(() => {
     write_file(file, contents)
     run = run_command(grant_command)
-    expect run.exit_code == 2 and run.stderr.contains(file) and run.stderr.contains(message)
+    expect run.exit_code == 2 and run.stdout == ""
+    expect run.stderr.contains(file) and run.stderr.contains(message)
     expect read_file("players/ann.json") == newcomer
   })
 }
@@ -234,6 +264,23 @@ test "a recall reports its shortfalls, and a second takes nothing more" with sce
 
       expect potions("ann") == 10 and potions("bo") == 10
       expect read_file("players/cy.json") == newcomer
+    }
+  })
+}
+
+test "if a player's spent count has fallen, a recall takes only the letter" with scenarios {
+  ed = `{"slots": 1, "inventory": [{"item": "potion", "count": 20}], "mailbox": [{"item": "potion", "count": 10, "campaign": "jan-7"}], "spent": {"potion": 2}, "receipts": {"jan-7": {"items": {"potion": {"given": 30, "mailed": 10, "own_before": 0, "spent_before": 7, "taken_back": 0}}, "recalled": false}}}`
+  with_players([("ed", ed)], () => {
+    expect_both_runs(recall_command, 0, "{shortfall_header}ed,potion,30,10,20\n", ["1 recalled"])
+  })
+}
+
+test "what a player has used counts against each of two gifts" with scenarios {
+  flo = `{"slots": 1, "inventory": [{"item": "potion", "count": 17}], "spent": {"potion": 3}, "receipts": {"jan-8": {"items": {"potion": {"given": 10, "mailed": 0, "own_before": 0, "spent_before": 0, "taken_back": 0}}, "recalled": false}, "jan-9": {"items": {"potion": {"given": 10, "mailed": 0, "own_before": 0, "spent_before": 0, "taken_back": 0}}, "recalled": false}}}`
+  shortfalls = "{shortfall_header}flo,potion,10,7,3\n"
+  with_players([("flo", flo)], () => {
+    for id in ["jan-8", "jan-9"] {
+      expect_both_runs("recall players {id}", 0, shortfalls, ["1 recalled"])
     }
   })
 }
