@@ -3,29 +3,27 @@ import error
 import io
 import system { Disk }
 import ./amend
-import ./campaign { Campaign, Gift }
+import ./campaign { Campaign, Gift, Minutes }
 import ./campaign_files
 import ./grant
 import ./matching { Matched }
+import ./payouts { Payout, Plan }
 import ./player_files { Outcome }
 import ./progress
 import ./recall
-import ./report { Report }
-import ./roster { Roster }
+import ./report { Report, say }
 import ./rounds
 
 // A grant or an amend notices a recall before its next player, so this is ample time for it to
 // stop.
 const grant_stop_time = 10s
 
-pub fn say(message: Str) { Log.line("compensate: {system.unquoted_line(message)}") }
-
 pub fn grant_all(players: io.Folder, terms: Campaign, rows: Matched, wait: Duration) -> Report {
   // Every eligible player is paid, or else reported as busy or as failed.
   claim if succeeds {
     every name, minutes in rows.lost {
       if terms.gift_for(minutes) is some(gift) {
-        is_paid(name, terms.id, gift) or is_reported(name, result)
+        is_paid(:grant, name, terms.id, gift) or is_reported(name, result)
       }
     }
   }
@@ -57,19 +55,19 @@ pub fn grant_all(players: io.Folder, terms: Campaign, rows: Matched, wait: Durat
   }
 
   lock = campaign_files.lock(players, terms.id, 0s)
-  var has_paid = false
-  report = {
+  var report = Report {}
+  {
     campaign_files.fail_if_recalled(players, terms.id)
-    gifts = eligible_gifts(terms, rows.lost)
-    fail_if_any_receipt_recalled(players, terms.id, gifts.keys())
-    grant_each(players, rows, terms.id, gifts, wait, edit has_paid)
+    plan = payouts.plan(:grant, terms, rows)
+    fail_if_any_receipt_recalled(players, terms.id, plan.dues.keys())
+    pay_each(edit report, players, plan, wait)
   } catch e {
-    if not has_paid { lock.remove_if_new(players) }
+    if report.changed == 0 { lock.remove_if_new(players) }
     fail e
   }
 
   // A grant that came to nothing may have had the wrong folder or id, so it leaves no sign.
-  if not has_paid and report.busy.is_empty() { lock.remove_if_new(players) }
+  if report.changed == 0 and report.busy.is_empty() { lock.remove_if_new(players) }
 
   // A run that was killed just after a rename has left a receipt that isn't durable yet.
   players.sync()
@@ -96,35 +94,28 @@ fn fail_if_any_receipt_recalled(players: io.Folder, id: Str, names: [Text]) {
   }
 }
 
-// Sets `has_paid` as soon as anyone is paid, since the run may yet fail.
-fn grant_each(
-  players: io.Folder,
-  rows: Matched,
-  id: Str,
-  gifts: Map<Text, Gift>,
-  wait: Duration,
-  edit has_paid: Bool,
-) -> Report {
-  claim if succeeds { result.failed == add_failure.calls.size }
+// It adds to `report` as it goes, since the run may yet fail.
+fn pay_each(edit report: Report, players: io.Folder, plan: Plan, wait: Duration) {
+  claim if succeeds { report.failed == old report.failed + add_failure.calls.size }
 
-  // The next claim rests on this: a visit finishes only with the gift or a reported failure.
+  // The next claim rests on this: a visit finishes only with the dues or a reported failure.
   claim if succeeds {
-    every name, gift in gifts {
+    every name, gift in plan.dues {
       not rounds.visit_one(name) returned true
         or add_failure(name: name) called
-        or is_paid(name, id, gift)
+        or is_paid(plan.payout, name, plan.id, gift)
     }
   }
 
   claim if succeeds {
-    every name, gift in gifts { is_paid(name, id, gift) or is_reported(name, result) }
+    every name, gift in plan.dues {
+      is_paid(plan.payout, name, plan.id, gift) or is_reported(name, report)
+    }
   }
 
-  names = gifts.keys()
-  var report = Report {}, so_far = progress.load(players, id)
-  busy = rounds.visit_all(so_far.unpaid_first(names), wait, name => {
-    is_finished = grant_one(edit report, players, rows, name, id, gifts[name])
-    has_paid = report.changed > 0
+  var so_far = progress.load(players, plan.id)
+  busy = rounds.visit_all(so_far.unpaid_first(plan.dues.keys()), wait, name => {
+    is_finished = pay_one(edit report, players, plan, name, plan.dues[name])
     if report.receipts.has(name) { so_far.add(players, name) }
     is_finished
   }) catch e {
@@ -133,42 +124,49 @@ fn grant_each(
   }
 
   so_far.save(players)
-  Report { ..report, busy }
+  report.busy = busy
 }
 
 // Returns false if the player is busy.
-fn grant_one(
-  edit report: Report,
-  players: io.Folder,
-  rows: Matched,
-  name: Str,
-  id: Str,
-  gift: Gift,
-) -> Bool {
+fn pay_one(edit report: Report, players: io.Folder, plan: Plan, name: Str, gift: Gift) -> Bool {
   claim report.failed == old report.failed + add_failure.calls.size
-  claim if succeeds and result { add_failure(name: name) called or is_paid(name, id, gift) }
-  claim before player_files.LockedFile.save(locked, _, _, saved) {
-    last player_files.LockedFile.load returned found
-      and not found.receipts.has(id)
-      and locked.name == name
-      and identical(grant.granted(found, id, gift), saved)
+  claim if succeeds and result {
+    add_failure(name: name) called or is_paid(plan.payout, name, plan.id, gift)
   }
 
-  campaign_files.fail_if_recalled(players, id)
-  record_grant(edit report, name, id, gift, () => {
-    rows.fail_if_ambiguous(name)
-    player_files.update(players, id, name, (edit found) => grant.grant(edit found, id, gift))
+  claim before player_files.LockedFile.save(locked, _, _, saved) {
+    last player_files.LockedFile.load returned found and locked.name == name and match plan.payout {
+      :grant =>
+        not found.receipts.has(plan.id) and identical(grant.granted(found, plan.id, gift), saved)
+      :amend => identical(amend.amended(found, plan.id, gift), saved)
+    }
+  }
+
+  campaign_files.fail_if_recalled(players, plan.id)
+  record_payout(edit report, plan, name, gift, () => {
+    player_files.update(players, plan.id, name, (edit found) => plan.apply(edit found, gift))
   })
 }
 
-// The player's file was read or saved with a receipt for just this gift, which isn't recalled.
-pub spec fn is_paid(name: Str, id: Str, gift: Gift) -> Bool {
+// A grant owes nothing to a player who isn't eligible, and an amend owes them an empty gift.
+pub spec fn has_dues(payout: Payout, terms: Campaign, name: Str, lost: Minutes) -> Bool {
+  match payout {
+    :grant => if terms.gift_for(lost) is some(gift) { is_paid(:grant, name, terms.id, gift) }
+    :amend => is_paid(:amend, name, terms.id, terms.due_for(lost))
+  }
+}
+
+// The player's file was read or saved with a receipt for just these dues, which isn't recalled.
+// After an amend, one who's due nothing may have no receipt.
+spec fn is_paid(payout: Payout, name: Str, id: Str, gift: Gift) -> Bool {
   any player_files.update(_, _, updated, _) returned outcome {
     updated == name
       and outcome is (:changed(found) | :unchanged(found))
-      and found.receipts.get(id) is some(receipt)
-      and not receipt.recalled
-      and grant.lists_gift(receipt, gift)
+      and if found.receipts.get(id) is some(receipt) {
+        not receipt.recalled and grant.lists_gift(receipt, gift)
+      } else {
+        payout is :amend and gift.is_empty()
+      }
   }
 }
 
@@ -183,41 +181,11 @@ spec fn is_synced(players: io.Folder) -> Bool {
   }
 }
 
-pub fn preview_grant(players: io.Folder, terms: Campaign, rows: Matched, wait: Duration) -> Report {
-  claim never uses files except [files.read, io.File.lock, Disk.lock]
-
-  campaign_files.fail_if_recalled(players, terms.id)
-  gifts = eligible_gifts(terms, rows.lost)
-  var report = Report {}
-  busy = rounds.visit_all(gifts.keys(), wait, name => {
-    gift = gifts[name]
-    record_grant(edit report, name, terms.id, gift, () => {
-      rows.fail_if_ambiguous(name)
-      player_files.preview(players, name, (edit found) => grant.grant(edit found, terms.id, gift))
-    })
-  })
-
-  Report { ..report, busy }
-}
-
-fn eligible_gifts(terms: Campaign, lost: Roster) -> Map<Text, Gift> {
-  claim every name, minutes in lost { identical(result.get(name), terms.gift_for(minutes)) }
-  claim every name, _ in result { lost.has(name) }
-
-  var gifts = Map<Text, Gift>()
-  for name, minutes in lost {
-    if terms.gift_for(minutes) is some(gift) { gifts[name] = gift }
-  }
-
-  say("{gifts.size} of {lost.size} listed players eligible")
-  gifts
-}
-
 pub fn amend_all(players: io.Folder, terms: Campaign, rows: Matched, wait: Duration) -> Report {
   // Every listed player has their dues, or else is reported as busy or as failed.
   claim if succeeds {
     every name, minutes in rows.lost {
-      is_amended(name, terms.id, terms.due_for(minutes)) or is_reported(name, result)
+      is_paid(:amend, name, terms.id, terms.due_for(minutes)) or is_reported(name, result)
     }
   }
 
@@ -258,119 +226,38 @@ pub fn amend_all(players: io.Folder, terms: Campaign, rows: Matched, wait: Durat
   }
 
   campaign_files.fail_if_recalled(players, terms.id)
-  dues = listed_dues(terms, rows.lost)
-  fail_if_any_receipt_recalled(players, terms.id, dues.keys())
-  report = amend_each(players, rows, terms.id, dues, wait)
+  plan = payouts.plan(:amend, terms, rows)
+  fail_if_any_receipt_recalled(players, terms.id, plan.dues.keys())
+  var report = Report {}
+  pay_each(edit report, players, plan, wait)
   players.sync()
   report
 }
 
-fn amend_each(
+pub fn preview_payout(
+  payout: Payout,
   players: io.Folder,
+  terms: Campaign,
   rows: Matched,
-  id: Str,
-  dues: Map<Text, Gift>,
   wait: Duration,
 ) -> Report {
-  claim if succeeds { result.failed == add_failure.calls.size }
-
-  // The next claim rests on this: a visit finishes only with the amend or a reported failure.
-  claim if succeeds {
-    every name, gift in dues {
-      not rounds.visit_one(name) returned true
-        or add_failure(name: name) called
-        or is_amended(name, id, gift)
-    }
-  }
-
-  claim if succeeds {
-    every name, gift in dues { is_amended(name, id, gift) or is_reported(name, result) }
-  }
-
-  names = dues.keys()
-  var report = Report {}, so_far = progress.load(players, id)
-  busy = rounds.visit_all(so_far.unpaid_first(names), wait, name => {
-    is_finished = amend_one(edit report, players, rows, name, id, dues[name])
-    if report.receipts.has(name) { so_far.add(players, name) }
-    is_finished
-  }) catch e {
-    so_far.save(players)  // The recall that has stopped this run is about to read it.
-    fail e
-  }
-
-  so_far.save(players)
-  Report { ..report, busy }
-}
-
-// Returns false if the player is busy.
-fn amend_one(
-  edit report: Report,
-  players: io.Folder,
-  rows: Matched,
-  name: Str,
-  id: Str,
-  gift: Gift,
-) -> Bool {
-  claim report.failed == old report.failed + add_failure.calls.size
-  claim if succeeds and result { add_failure(name: name) called or is_amended(name, id, gift) }
-  claim before player_files.LockedFile.save(locked, _, _, saved) {
-    last player_files.LockedFile.load returned found
-      and locked.name == name
-      and identical(amend.amended(found, id, gift), saved)
-  }
-
-  campaign_files.fail_if_recalled(players, id)
-  record_grant(edit report, name, id, gift, () => {
-    rows.fail_if_ambiguous(name)
-    player_files.update(players, id, name, (edit found) => amend.amend(edit found, id, gift))
-  })
-}
-
-// The player's file was read or saved with a receipt for just these dues, which isn't recalled, or
-// with no receipt if nothing is due.
-pub spec fn is_amended(name: Str, id: Str, gift: Gift) -> Bool {
-  any player_files.update(_, _, updated, _) returned outcome {
-    updated == name
-      and outcome is (:changed(found) | :unchanged(found))
-      and if found.receipts.get(id) is some(receipt) {
-        not receipt.recalled and grant.lists_gift(receipt, gift)
-      } else {
-        gift.is_empty()
-      }
-  }
-}
-
-pub fn preview_amend(players: io.Folder, terms: Campaign, rows: Matched, wait: Duration) -> Report {
   claim never uses files except [files.read, io.File.lock, Disk.lock]
 
   campaign_files.fail_if_recalled(players, terms.id)
-  if not campaign_files.has_begun(players, terms.id) {
+  if payout is :amend and not campaign_files.has_begun(players, terms.id) {
     fail_unless_receipts_live(players, terms.id)
   }
 
-  dues = listed_dues(terms, rows.lost)
+  plan = payouts.plan(payout, terms, rows)
   var report = Report {}
-  busy = rounds.visit_all(dues.keys(), wait, name => {
-    gift = dues[name]
-    record_grant(edit report, name, terms.id, gift, () => {
-      rows.fail_if_ambiguous(name)
-      player_files.preview(players, name, (edit found) => amend.amend(edit found, terms.id, gift))
+  busy = rounds.visit_all(plan.dues.keys(), wait, name => {
+    gift = plan.dues[name]
+    record_payout(edit report, plan, name, gift, () => {
+      player_files.preview(players, name, (edit found) => plan.apply(edit found, gift))
     })
   })
 
   Report { ..report, busy }
-}
-
-fn listed_dues(terms: Campaign, lost: Roster) -> Map<Text, Gift> {
-  claim every name, minutes in lost { identical(result.get(name), terms.due_for(minutes)) }
-  claim every name, _ in result { lost.has(name) }
-
-  var dues = eligible_gifts(terms, lost)
-  for name, minutes in lost {
-    if not dues.has(name) { dues[name] = terms.due_for(minutes) }
-  }
-
-  dues
 }
 
 pub fn recall_all(players: io.Folder, id: Str, wait: Duration) -> Report {
@@ -513,20 +400,26 @@ fn record<E: Shown>(
   true
 }
 
-// Like `record`, but it's a failure if the player's receipt is for another gift than this one, as
-// when an id is reused or the terms are edited.
-fn record_grant<E: Shown>(
+// Like `record`, but a row that fits several players fails with no attempt. It's also a failure if
+// the player's receipt is for another gift than this one, as when an id is reused or the terms are
+// edited.
+fn record_payout<E: Shown>(
   edit report: Report,
+  plan: Plan,
   name: Str,
-  id: Str,
   gift: Gift,
   attempt: fn() -> Outcome fails E,
 ) -> Bool {
-  is_finished = record(edit report, name, id, attempt)
+  if plan.ambiguous.has(name) {
+    add_failure(edit report, name, "fits more than one player, in different capitals")
+    return true
+  }
+
+  is_finished = record(edit report, name, plan.id, attempt)
   receipt = report.receipts.get(name) else return is_finished
 
   // The mark of the recall has been deleted.
-  if receipt.recalled { fail campaign_files.recalled_error(id) }
+  if receipt.recalled { fail campaign_files.recalled_error(plan.id) }
   if not grant.is_receipt_for(receipt, gift) {
     _ = report.receipts.swap_remove(name)
     add_failure(edit report, name, "has had a different gift from this campaign")

@@ -5,14 +5,15 @@ import io
 import system { Disk }
 import ./campaign
 import ./campaign_files
-import ./commands { say }
+import ./commands
 import ./drafts
 import ./letters { messages }
 import ./matching { Matched }
+import ./payouts { Payout }
 import ./player { Player }
 import ./player_files
 import ./progress
-import ./report { Report }
+import ./report { Report, say }
 import ./roster
 import ./stacks { special_stacks }
 
@@ -106,29 +107,22 @@ const some_busy: u8 = 3
 spec fn is_done(command: Command) -> Bool {
   match command {
     :grant(_, campaign_file, lost_time_file, options) =>
-      options.dry_run or is_everyone_paid(campaign_file, lost_time_file)
+      options.dry_run or is_everyone_paid(:grant, campaign_file, lost_time_file)
     :amend(_, campaign_file, lost_time_file, options) =>
-      options.dry_run or is_everyone_amended(campaign_file, lost_time_file)
+      options.dry_run or is_everyone_paid(:amend, campaign_file, lost_time_file)
     :recall(_, id, options) => options.dry_run or is_everyone_recalled(id)
   }
 }
 
-spec fn is_everyone_paid(campaign_file: cli.File, lost_time_file: cli.File) -> Bool {
+spec fn is_everyone_paid(
+  payout: Payout,
+  campaign_file: cli.File,
+  lost_time_file: cli.File,
+) -> Bool {
   last read_campaign(campaign_file) returned terms
     and last read_roster(lost_time_file) returned listed
     and last match_roster(listed: listed) returned rows
-    and every name, minutes in rows.lost {
-      if terms.gift_for(minutes) is some(gift) { commands.is_paid(name, terms.id, gift) }
-    }
-}
-
-spec fn is_everyone_amended(campaign_file: cli.File, lost_time_file: cli.File) -> Bool {
-  last read_campaign(campaign_file) returned terms
-    and last read_roster(lost_time_file) returned listed
-    and last match_roster(listed: listed) returned rows
-    and every name, minutes in rows.lost {
-      commands.is_amended(name, terms.id, terms.due_for(minutes))
-    }
+    and every name, minutes in rows.lost { commands.has_dues(payout, terms, name, minutes) }
 }
 
 spec fn is_everyone_recalled(id: Str) -> Bool {
@@ -158,82 +152,62 @@ fn run(command: Command) -> u8 {
 
   match command {
     :grant(folder, campaign_file, lost_time_file, options) =>
-      run_grant(folder, campaign_file, lost_time_file, options)
+      run_payout(:grant, folder, campaign_file, lost_time_file, options)
     :amend(folder, campaign_file, lost_time_file, options) =>
-      run_amend(folder, campaign_file, lost_time_file, options)
-    :recall(folder, id, options) => {
-      players = io.Folder.open_to_edit(folder.path())
-      report = if options.dry_run {
-        commands.preview_recall(players, id, options.wait)
-      } else {
-        commands.recall_all(players, id, options.wait)
-      }
-
-      verb = if options.dry_run { "would be recalled" } else { "recalled" }
-      finish(report, verb, report.shortfall_table())
-    }
+      run_payout(:amend, folder, campaign_file, lost_time_file, options)
+    :recall(folder, id, options) => run_recall(folder, id, options)
   }
 }
 
-fn run_grant(
+fn run_payout(
+  payout: Payout,
   folder: cli.File,
   campaign_file: cli.File,
   lost_time_file: cli.File,
   options: Options,
 ) -> u8 {
   claim if succeeds and result == 0 {
-    options.dry_run or is_everyone_paid(campaign_file, lost_time_file)
+    options.dry_run or is_everyone_paid(payout, campaign_file, lost_time_file)
   }
 
   (terms, listed) = (read_campaign(campaign_file), read_roster(lost_time_file))
   players = io.Folder.open_to_edit(folder.path())
   rows = match_roster(players, listed, lost_time_file)
   report = if options.dry_run {
-    commands.preview_grant(players, terms, rows, options.wait)
-  } else {
+    commands.preview_payout(payout, players, terms, rows, options.wait)
+  } else if payout is :grant {
     commands.grant_all(players, terms, rows, options.wait)
-  }
-
-  prove options.dry_run or report.failed == commands.add_failure.calls.size
-  prove options.dry_run or every name, minutes in rows.lost {
-    if terms.gift_for(minutes) is some(gift) {
-      commands.is_paid(name, terms.id, gift) or commands.is_reported(name, report)
-    }
-  }
-
-  prove if not options.dry_run and report.failed <= 0 { commands.add_failure never called }
-  verb = if options.dry_run { "would be granted" } else { "granted" }
-  finish(report, verb, report.gift_table())
-}
-
-fn run_amend(
-  folder: cli.File,
-  campaign_file: cli.File,
-  lost_time_file: cli.File,
-  options: Options,
-) -> u8 {
-  claim if succeeds and result == 0 {
-    options.dry_run or is_everyone_amended(campaign_file, lost_time_file)
-  }
-
-  (terms, listed) = (read_campaign(campaign_file), read_roster(lost_time_file))
-  players = io.Folder.open_to_edit(folder.path())
-  rows = match_roster(players, listed, lost_time_file)
-  report = if options.dry_run {
-    commands.preview_amend(players, terms, rows, options.wait)
   } else {
     commands.amend_all(players, terms, rows, options.wait)
   }
 
   prove options.dry_run or report.failed == commands.add_failure.calls.size
   prove options.dry_run or every name, minutes in rows.lost {
-    commands.is_amended(name, terms.id, terms.due_for(minutes))
-      or commands.is_reported(name, report)
+    commands.has_dues(payout, terms, name, minutes) or commands.is_reported(name, report)
   }
 
   prove if not options.dry_run and report.failed <= 0 { commands.add_failure never called }
-  verb = if options.dry_run { "would be amended" } else { "amended" }
-  finish(report, verb, report.due_table())
+  table_text = match payout {
+    :grant => report.gift_table()
+    :amend => report.due_table()
+  }
+
+  finish(report, options.worded(payout.verb), table_text)
+}
+
+fn run_recall(folder: cli.File, id: Str, options: Options) -> u8 {
+  players = io.Folder.open_to_edit(folder.path())
+  report = if options.dry_run {
+    commands.preview_recall(players, id, options.wait)
+  } else {
+    commands.recall_all(players, id, options.wait)
+  }
+
+  finish(report, options.worded("recalled"), report.shortfall_table())
+}
+
+fn Options.worded(self, verb: Str) -> Text {
+  if @dry_run { "would be {verb}" } else { verb }
 }
 
 fn read_campaign(file: cli.File) -> campaign.Campaign {

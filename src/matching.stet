@@ -153,9 +153,3 @@ fn index(players: Set<Text>) -> Map<Text, Fit> {
 
   fits
 }
-
-pub fn Matched.fail_if_ambiguous(self, name: Str) {
-  if @ambiguous.has(name) {
-    fail error.other("fits more than one player, in different capitals")
-  }
-}

@@ -1,7 +1,10 @@
 // What a run did, and how that's shown.
 import csv
+import system
 import ./player { Entry, Receipt }
 import ./surrogates
+
+pub fn say(message: Str) { Log.line("compensate: {system.unquoted_line(message)}") }
 
 // `receipts` has those of earlier runs too, so a resumed run's table is the whole campaign's.
 pub data Report {
