@@ -71,10 +71,6 @@ pub fn mark_recalled(players: io.Folder, id: Str) {
   players.save(path(id, "recalled"), "")
 }
 
-pub fn fail_if_recalled(players: io.Folder, id: Str) {
-  if players.exists(path(id, "recalled")) { fail recalled_error(id) }
-}
-
-pub fn recalled_error(id: Str) -> error.Error {
-  error.other("campaign {id} has been recalled, so a new gift needs a new id")
+pub fn is_marked_recalled(players: io.Folder, id: Str) -> Bool {
+  players.exists(path(id, "recalled"))
 }

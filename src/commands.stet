@@ -1,5 +1,4 @@
 // Grants, amends or recalls a campaign, over a folder of players.
-import error
 import io
 import system { Disk }
 import ./amend
@@ -13,18 +12,23 @@ import ./progress
 import ./recall
 import ./report { Report, say }
 import ./rounds
+import ./standing
 
 // A grant or an amend notices a recall before its next player, so this is ample time for it to
 // stop.
 const grant_stop_time = 10s
 
-pub fn grant_all(players: io.Folder, terms: Campaign, rows: Matched, wait: Duration) -> Report {
-  // Every eligible player is paid, or else reported as busy or as failed.
+pub fn pay_all(
+  payout: Payout,
+  players: io.Folder,
+  terms: Campaign,
+  rows: Matched,
+  wait: Duration,
+) -> Report {
+  // Every listed player has their dues, or else is reported as busy or as failed.
   claim if succeeds {
     every name, minutes in rows.lost {
-      if terms.gift_for(minutes) is some(gift) {
-        is_paid(:grant, name, terms.id, gift) or is_reported(name, result)
-      }
+      has_dues(payout, terms, name, minutes) or is_reported(name, result)
     }
   }
 
@@ -32,66 +36,67 @@ pub fn grant_all(players: io.Folder, terms: Campaign, rows: Matched, wait: Durat
   claim if succeeds { is_synced(players) }
   claim before player_files.update(_, _, name, _) { not rows.ambiguous.has(name) }
 
-  // Only an eligible player who has no receipt is saved, and just their own gift is added.
+  // Only a listed player is saved, with just their own gift or amend. For a grant, they have to be
+  // eligible, and have no receipt.
   claim before player_files.LockedFile.save(locked, _, _, saved) {
     last player_files.LockedFile.load returned found
-      and not found.receipts.has(terms.id)
       and rows.lost.get(locked.name) is some(minutes)
-      and terms.gift_for(minutes) is some(gift)
-      and identical(grant.granted(found, terms.id, gift), saved)
+      and match payout {
+        :grant => not found.receipts.has(terms.id)
+          and terms.gift_for(minutes) is some(gift)
+          and identical(grant.granted(found, terms.id, gift), saved)
+        :amend => identical(amend.amended(found, terms.id, terms.due_for(minutes)), saved)
+      }
+  }
+
+  // A refused amend leaves no lock file, which the next run would take for a sign of the campaign.
+  claim before campaign_files.lock(_, _, _) {
+    payout is :grant
+      or (standing.has_any_receipt(id: terms.id) returned true
+        and standing.fail_if_any_recalled(id: terms.id) returned _)
   }
 
   // No player has a turn until the campaign is locked, and isn't marked as recalled.
   claim before player_files.update(_, _, _, _) {
-    campaign_files.lock(id: terms.id) returned _
-      and last campaign_files.fail_if_recalled(id: terms.id) returned _
+    (campaign_files.lock(id: terms.id) returned _
+        or (payout is :amend and campaign_files.lock_if_begun(id: terms.id) returned some(_)))
+      and last standing.fail_if_marked(id: terms.id) returned _
   }
 
-  // Nor until every eligible player has been looked at, and none found with a recalled receipt.
+  // Nor until all who get one have been looked at, and none found with a recalled receipt.
   claim before player_files.update(_, _, _, _) {
     every name, minutes in rows.lost {
-      if terms.gift_for(minutes) is not none { shows_no_recall(name, terms.id) }
+      if payout is :amend or terms.gift_for(minutes) is not none {
+        standing.shows_no_recall(name, terms.id)
+      }
     }
   }
 
-  lock = campaign_files.lock(players, terms.id, 0s)
-  var report = Report {}
-  {
-    campaign_files.fail_if_recalled(players, terms.id)
-    plan = payouts.plan(:grant, terms, rows)
-    fail_if_any_receipt_recalled(players, terms.id, plan.dues.keys())
-    pay_each(edit report, players, plan, wait)
-  } catch e {
-    if report.changed == 0 { lock.remove_if_new(players) }
-    fail e
+  lock = match payout {
+    :grant => campaign_files.lock(players, terms.id, 0s)
+    :amend => standing.check_and_lock(players, terms.id)
   }
 
+  var report = Report {}
+  failure = failure_of(() => {
+    standing.fail_if_marked(players, terms.id)
+    plan = payouts.plan(payout, terms, rows)
+    standing.fail_if_any_recalled(players, terms.id, plan.dues.keys())
+    pay_each(edit report, players, plan, wait)
+  })
+
   // A grant that came to nothing may have had the wrong folder or id, so it leaves no sign.
-  if report.changed == 0 and report.busy.is_empty() { lock.remove_if_new(players) }
+  if payout is :grant and report.came_to_nothing() { lock.remove_if_new(players) }
+  if failure is some(e) { fail e }
 
   // A run that was killed just after a rename has left a receipt that isn't durable yet.
   players.sync()
   report
 }
 
-// The player's file was looked at, and either couldn't be read or had no recalled receipt.
-spec fn shows_no_recall(name: Str, id: Str) -> Bool {
-  player_files.load(name: name) failed _ or any player_files.load(_, loaded) returned found {
-    loaded == name and found?.receipts.get(id)?.recalled != true
-  }
-}
-
-// The mark of a recall may have been deleted, and the recall may have reached only some players.
-fn fail_if_any_receipt_recalled(players: io.Folder, id: Str, names: [Text]) {
-  claim if succeeds {
-    every name in names { shows_no_recall(name, id) }
-  }
-
-  for name in names {
-    // A file that can't be read is reported when its turn comes.
-    found = player_files.load(players, name) catch _ { continue }
-    if found?.receipts.get(id)?.recalled == true { fail campaign_files.recalled_error(id) }
-  }
+fn failure_of<E>(work: fn() fails E) -> E? {
+  work() catch e { return e }
+  none
 }
 
 // It adds to `report` as it goes, since the run may yet fail.
@@ -142,7 +147,7 @@ fn pay_one(edit report: Report, players: io.Folder, plan: Plan, name: Str, gift:
     }
   }
 
-  campaign_files.fail_if_recalled(players, plan.id)
+  standing.fail_if_marked(players, plan.id)
   record_payout(edit report, plan, name, gift, () => {
     player_files.update(players, plan.id, name, (edit found) => plan.apply(edit found, gift))
   })
@@ -181,59 +186,6 @@ spec fn is_synced(players: io.Folder) -> Bool {
   }
 }
 
-pub fn amend_all(players: io.Folder, terms: Campaign, rows: Matched, wait: Duration) -> Report {
-  // Every listed player has their dues, or else is reported as busy or as failed.
-  claim if succeeds {
-    every name, minutes in rows.lost {
-      is_paid(:amend, name, terms.id, terms.due_for(minutes)) or is_reported(name, result)
-    }
-  }
-
-  claim if succeeds { result.failed == add_failure.calls.size }
-  claim if succeeds { is_synced(players) }
-  claim before player_files.update(_, _, name, _) { not rows.ambiguous.has(name) }
-
-  // Only a listed player is saved, with just their own amend applied.
-  claim before player_files.LockedFile.save(locked, _, _, saved) {
-    last player_files.LockedFile.load returned found
-      and rows.lost.get(locked.name) is some(minutes)
-      and identical(amend.amended(found, terms.id, terms.due_for(minutes)), saved)
-  }
-
-  // A refused id leaves no lock file, which the next run would take for a sign of the campaign.
-  claim before campaign_files.lock(_, _, _) { fail_unless_receipts_live(id: terms.id) returned _ }
-
-  // No player has a turn until the campaign is locked, and neither its mark nor any listed player's
-  // receipt shows a recall.
-  claim before player_files.update(_, _, _, _) {
-    (campaign_files.lock_if_begun(id: terms.id) returned some(_)
-        or campaign_files.lock(id: terms.id) returned _)
-      and last campaign_files.fail_if_recalled(id: terms.id) returned _
-  }
-
-  claim before player_files.update(_, _, _, _) {
-    every name, _ in rows.lost { shows_no_recall(name, terms.id) }
-  }
-
-  campaign_files.fail_if_recalled(players, terms.id)
-
-  // The lock file is a sign only once it's held, since a running grant may yet remove it.
-  _lock = if campaign_files.lock_if_begun(players, terms.id, 0s) is some(held) {
-    held
-  } else {
-    fail_unless_receipts_live(players, terms.id)
-    campaign_files.lock(players, terms.id, 0s)
-  }
-
-  campaign_files.fail_if_recalled(players, terms.id)
-  plan = payouts.plan(:amend, terms, rows)
-  fail_if_any_receipt_recalled(players, terms.id, plan.dues.keys())
-  var report = Report {}
-  pay_each(edit report, players, plan, wait)
-  players.sync()
-  report
-}
-
 pub fn preview_payout(
   payout: Payout,
   players: io.Folder,
@@ -243,11 +195,7 @@ pub fn preview_payout(
 ) -> Report {
   claim never uses files except [files.read, io.File.lock, Disk.lock]
 
-  campaign_files.fail_if_recalled(players, terms.id)
-  if payout is :amend and not campaign_files.has_begun(players, terms.id) {
-    fail_unless_receipts_live(players, terms.id)
-  }
-
+  standing.check(players, terms.id, payout.job)
   plan = payouts.plan(payout, terms, rows)
   var report = Report {}
   busy = rounds.visit_all(plan.dues.keys(), wait, name => {
@@ -281,14 +229,14 @@ pub fn recall_all(players: io.Folder, id: Str, wait: Duration) -> Report {
     campaign_files.mark_recalled(id: id) returned _ and campaign_files.lock(id: id) returned _
   }
 
-  fail_if_unknown(players, id)
+  standing.check(players, id, :recall)
   campaign_files.mark_recalled(players, id)
   _lock = campaign_files.lock(players, id, grant_stop_time)
 
   // The lost-time list may have changed since the grant, so this goes by the receipts.
   names = player_files.names(players)
   report = recall_each(players, id, names, wait)
-  say_who_is_away(players, id, names)
+  progress.say_who_is_away(players, id, names)
   players.sync()
   report
 }
@@ -332,7 +280,7 @@ pub spec fn is_recalled(name: Str, id: Str) -> Bool {
 pub fn preview_recall(players: io.Folder, id: Str, wait: Duration) -> Report {
   claim never uses files except [files.read, io.File.lock, Disk.lock]
 
-  fail_if_unknown(players, id)
+  standing.check(players, id, :recall)
   names = player_files.names(players)
   var report = Report {}
   busy = rounds.visit_all(names, wait, name => {
@@ -341,45 +289,8 @@ pub fn preview_recall(players: io.Folder, id: Str, wait: Duration) -> Report {
     })
   })
 
-  say_who_is_away(players, id, names)
+  progress.say_who_is_away(players, id, names)
   Report { ..report, busy }
-}
-
-// An archived player can't be told from a deleted one, so this isn't a failure.
-fn say_who_is_away(players: io.Folder, id: Str, found: [Text]) {
-  for name in progress.load(players, id).paid_except(found) {
-    say("{name}: was paid, but has no file")
-  }
-}
-
-// A mistyped id mustn't look like a recall that succeeded.
-fn fail_if_unknown(players: io.Folder, id: Str) {
-  if campaign_files.has_begun(players, id) { return }
-  fail_if_no_receipt(players, id, player_files.names(players))
-}
-
-// Nor may it pay everyone again, and a recalled receipt mustn't pass for a sign of a live campaign.
-fn fail_unless_receipts_live(players: io.Folder, id: Str) {
-  names = player_files.names(players)
-  fail_if_no_receipt(players, id, names)
-  fail_if_any_receipt_recalled(players, id, names)
-}
-
-fn fail_if_no_receipt(players: io.Folder, id: Str, names: [Text]) {
-  for name in names {
-    loaded = player_files.load(players, name) catch e {
-      say("{name}: {e}")
-      continue
-    }
-
-    match loaded {
-      some(found) => if found.receipts.has(id) { return }
-      none => say("{name}: busy, and couldn't be read")
-    }
-  }
-
-  say_who_is_away(players, id, names)
-  fail error.other("found no sign of campaign {id} in this folder")
 }
 
 // Makes one attempt at a player, and adds how it went to the report. Returns false if they're busy.
@@ -417,9 +328,7 @@ fn record_payout<E: Shown>(
 
   is_finished = record(edit report, name, plan.id, attempt)
   receipt = report.receipts.get(name) else return is_finished
-
-  // The mark of the recall has been deleted.
-  if receipt.recalled { fail campaign_files.recalled_error(plan.id) }
+  standing.fail_if_recalled(receipt, plan.id)
   if not grant.is_receipt_for(receipt, gift) {
     _ = report.receipts.swap_remove(name)
     add_failure(edit report, name, "has had a different gift from this campaign")

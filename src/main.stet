@@ -175,10 +175,8 @@ fn run_payout(
   rows = match_roster(players, listed, lost_time_file)
   report = if options.dry_run {
     commands.preview_payout(payout, players, terms, rows, options.wait)
-  } else if payout is :grant {
-    commands.grant_all(players, terms, rows, options.wait)
   } else {
-    commands.amend_all(players, terms, rows, options.wait)
+    commands.pay_all(payout, players, terms, rows, options.wait)
   }
 
   prove options.dry_run or report.failed == commands.add_failure.calls.size

@@ -7,10 +7,11 @@ import ./matching { Matched }
 import ./player { Player }
 import ./report { say }
 import ./roster { Roster }
+import ./standing
 
-pub table Payout | verb: Str {
-  grant          | "granted"
-  amend          | "amended"
+pub table Payout | verb: Str | job: standing.Job {
+  grant          | "granted" | :grant
+  amend          | "amended" | :amend
 }
 
 // `dues` has each player who gets a turn, in order. A name in `ambiguous` fails at its turn.

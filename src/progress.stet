@@ -3,6 +3,7 @@
 // restored file, so nobody is ever skipped on its word, and no failure here stops a run.
 import io
 import ./campaign_files
+import ./report { say }
 import ./roster
 
 const save_interval = 1s
@@ -34,7 +35,12 @@ pub fn load(players: io.Folder, id: Str) -> Progress {
 fn line_for(name: Str) -> Text { name.replace("\n", "/0a").replace("\r", "/0d") + "\n" }
 fn name_on(line: Str) -> Text { line.replace("/0a", "\n").replace("/0d", "\r") }
 
-pub fn Progress.paid_except(self, names: [Text]) -> List<Text> {
+// An archived player can't be told from a deleted one, so this isn't a failure.
+pub fn say_who_is_away(players: io.Folder, id: Str, found: [Text]) {
+  for name in load(players, id).paid_except(found) { say("{name}: was paid, but has no file") }
+}
+
+fn Progress.paid_except(self, names: [Text]) -> List<Text> {
   claim every name: Text {
     result.has(name) == (@paid.has(name) and not names.has(name))
   }

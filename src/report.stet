@@ -14,6 +14,8 @@ pub data Report {
   busy: List<Text> = [],
 }
 
+pub fn Report.came_to_nothing(self) -> Bool { @changed == 0 and @busy.is_empty() }
+
 data Line { player: Text, item: Text, entry: Entry }
 
 fn Report.lines(self) -> List<Line> {
