@@ -8,6 +8,7 @@ import ./grant
 import ./matching { Matched }
 import ./payouts { Payout, Plan }
 import ./player_files { Outcome }
+import ./player_names
 import ./progress
 import ./recall
 import ./report { Report, say }
@@ -211,7 +212,7 @@ pub fn preview_payout(
 pub fn recall_all(players: io.Folder, id: Str, wait: Duration) -> Report {
   // Every player in the folder is left without the gift, or else reported as busy or as failed.
   claim if succeeds {
-    last player_files.names returned names
+    last player_names.all returned names
       and every name in names { is_recalled(name, id) or is_reported(name, result) }
   }
 
@@ -234,7 +235,7 @@ pub fn recall_all(players: io.Folder, id: Str, wait: Duration) -> Report {
   _lock = campaign_files.lock(players, id, grant_stop_time)
 
   // The lost-time list may have changed since the grant, so this goes by the receipts.
-  names = player_files.names(players)
+  names = player_names.all(players)
   report = recall_each(players, id, names, wait)
   progress.say_who_is_away(players, id, names)
   players.sync()
@@ -281,7 +282,7 @@ pub fn preview_recall(players: io.Folder, id: Str, wait: Duration) -> Report {
   claim never uses files except [files.read, io.File.lock, Disk.lock]
 
   standing.check(players, id, :recall)
-  names = player_files.names(players)
+  names = player_names.all(players)
   var report = Report {}
   busy = rounds.visit_all(names, wait, name => {
     record(edit report, name, id, () => {

@@ -12,6 +12,7 @@ import ./matching { Matched }
 import ./payouts { Payout }
 import ./player { Player }
 import ./player_files
+import ./player_names
 import ./progress
 import ./report { Report, say }
 import ./roster
@@ -126,7 +127,7 @@ spec fn is_everyone_paid(
 }
 
 spec fn is_everyone_recalled(id: Str) -> Bool {
-  last player_files.names returned names and every name in names { commands.is_recalled(name, id) }
+  last player_names.all returned names and every name in names { commands.is_recalled(name, id) }
 }
 
 fn run(command: Command) -> u8 {
@@ -226,7 +227,7 @@ fn read_roster(file: cli.File) -> roster.Roster {
 
 fn match_roster(players: io.Folder, listed: roster.Roster, file: cli.File) -> Matched {
   claim if succeeds {
-    any player_files.names_to_match(folder, wanted) returned found {
+    any player_names.to_match(folder, wanted) returned found {
       identical(folder, players)
         and wanted == listed.keys()
         and any matching.match_rows(rows, known) returned matched {
@@ -235,7 +236,7 @@ fn match_roster(players: io.Folder, listed: roster.Roster, file: cli.File) -> Ma
     }
   }
 
-  names = player_files.names_to_match(players, listed.keys())
+  names = player_names.to_match(players, listed.keys())
   rows = matching.match_rows(listed, names) catch e {
     fail error.other("{file.text()}: {system.unquoted_line("{e}")}")
   }

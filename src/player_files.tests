@@ -21,8 +21,6 @@ fn add_slot() -> Outcome {
   })
 }
 
-test "only visible .json files are players" { expect names(players()) == ["ann"] }
-
 test "a change is saved" {
   expect add_slot() is :changed(_)
   expect player.parse(io.read("players/ann.json")).slots == 2

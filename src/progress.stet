@@ -3,8 +3,8 @@
 // restored file, so nobody is ever skipped on its word, and no failure here stops a run.
 import io
 import ./campaign_files
+import ./player_names { is_player_name }
 import ./report { say }
-import ./roster
 
 const save_interval = 1s
 
@@ -27,7 +27,7 @@ pub fn load(players: io.Folder, id: Str) -> Progress {
     ""
   }
 
-  names = text.lines().map(name_on).filter(name => roster.is_player_name(name))
+  names = text.lines().map(name_on).filter(name => is_player_name(name))
   Progress { path, paid: Set.of(names), saved_at: Clock.monotonic(), can_save }
 }
 

@@ -3,14 +3,6 @@ import csv
 import error
 import ./campaign { Minutes }
 
-// A player's file is NAME.json. A hidden one could be a save that isn't finished.
-pub fn is_player_name(name: Str) -> Bool {
-  claim result
-    == (name.size > 0 and name[0] != '.' and every byte in name.bytes { byte is not '/' | 0 })
-
-  not name.is_empty() and not name.starts_with(".") and not name.has('/') and not name.has(0)
-}
-
 // This is whatever someone typed, so it may be a name that no player could have.
 type ListedName = Text where not it.is_empty(), "can't be empty"
 

@@ -8,6 +8,7 @@ import io
 import ./campaign_files { Lock }
 import ./player { Receipt }
 import ./player_files
+import ./player_names
 import ./progress
 import ./report { say }
 
@@ -39,7 +40,7 @@ fn check_with<E>(players: io.Folder, id: Str, job: Job, has_lock_file: fn() -> B
   if job.refuses_recalled { fail_if_marked(players, id) }
   if not job.refuses_unknown or has_lock_file() { return }
 
-  names = player_files.names(players)
+  names = player_names.all(players)
   if not has_any_receipt(players, id, names) {
     progress.say_who_is_away(players, id, names)
     fail error.other("found no sign of campaign {id} in this folder")
