@@ -7,7 +7,7 @@ import ./campaign_files
 import ./grant
 import ./matching { Matched }
 import ./payouts { Payout, Plan }
-import ./player_files { Outcome }
+import ./player_files { Outcome, is_file_of }
 import ./player_names
 import ./progress
 import ./recall
@@ -39,15 +39,15 @@ pub fn pay_all(
 
   // Only a listed player is saved, with just their own gift or amend. For a grant, they have to be
   // eligible, and have no receipt.
-  claim before player_files.LockedFile.save(locked, _, _, saved) {
-    last player_files.LockedFile.load returned found
-      and rows.lost.get(locked.name) is some(minutes)
-      and match payout {
+  claim before player_files.save(_, _, original, saved) {
+    last player_files.player_in returned found and any name, minutes in rows.lost {
+      is_file_of(name, original) and match payout {
         :grant => not found.receipts.has(terms.id)
           and terms.gift_for(minutes) is some(gift)
           and identical(grant.granted(found, terms.id, gift), saved)
         :amend => identical(amend.amended(found, terms.id, terms.due_for(minutes)), saved)
       }
+    }
   }
 
   // A refused amend leaves no lock file, which the next run would take for a sign of the campaign.
@@ -140,12 +140,14 @@ fn pay_one(edit report: Report, players: io.Folder, plan: Plan, name: Str, gift:
     add_failure(name: name) called or is_paid(plan.payout, name, plan.id, gift)
   }
 
-  claim before player_files.LockedFile.save(locked, _, _, saved) {
-    last player_files.LockedFile.load returned found and locked.name == name and match plan.payout {
-      :grant =>
-        not found.receipts.has(plan.id) and identical(grant.granted(found, plan.id, gift), saved)
-      :amend => identical(amend.amended(found, plan.id, gift), saved)
-    }
+  claim before player_files.save(_, _, original, saved) {
+    last player_files.player_in returned found
+      and is_file_of(name, original)
+      and match plan.payout {
+        :grant =>
+          not found.receipts.has(plan.id) and identical(grant.granted(found, plan.id, gift), saved)
+        :amend => identical(amend.amended(found, plan.id, gift), saved)
+      }
   }
 
   standing.fail_if_marked(players, plan.id)
@@ -220,9 +222,8 @@ pub fn recall_all(players: io.Folder, id: Str, wait: Duration) -> Report {
   claim if succeeds { is_synced(players) }
 
   // A player is saved with just this campaign's recall applied.
-  claim before player_files.LockedFile.save(_, _, _, saved) {
-    last player_files.LockedFile.load returned found
-      and identical(recall.recalled(found, id), saved)
+  claim before player_files.save(_, _, _, saved) {
+    last player_files.player_in returned found and identical(recall.recalled(found, id), saved)
   }
 
   // A grant is stopped first, so that it can't pay someone whom the recall has passed.

@@ -10,7 +10,23 @@ import unix { FileControl }
 import ./locks { has_name, try_fcntl, try_flock }
 
 // An open file, with the name and the contents that it had when it was read.
-pub data Original { name: Str, file: read io.File, contents: [u8] }
+pub type Original {
+  pub readonly file_name: Str,
+  pub readonly file: read io.File,
+  pub readonly contents: List<u8>,
+}
+
+pub fn Original.read(file_name: Str, file: io.File) -> Original {
+  claim if succeeds {
+    result.file_name == file_name
+      and identical(result.file, file)
+      and any io.File.read_all(from, _) returned contents {
+        from.name == file.name and contents == result.contents
+      }
+  }
+
+  Original { file_name, file, contents: file.read_all() }
+}
 
 // Each campaign has one name for its drafts, so that its next run can find what a kill has left.
 // Whoever holds the lock of the file that's there may use the name.
@@ -48,7 +64,7 @@ pub fn replace(players: io.Folder, id: Str, original: Original, contents: [u8]) 
 
   claim before put_in_place(folder, path, replaced) {
     identical(folder, players)
-      and replaced.name == original.name
+      and replaced.file_name == original.file_name
       and io.Folder.create_new(path: path) returned _
       and io.File.add returned _
       and io.File.sync returned _
@@ -60,7 +76,7 @@ pub fn replace(players: io.Folder, id: Str, original: Original, contents: [u8]) 
   remove_leftover(players, id)
   draft = players.create_new(
     name,
-    replacing: original.name,
+    replacing: original.file_name,
   ) catch io.Error { reason: :exists, .. } {
     return false
   }
@@ -96,9 +112,9 @@ fn keep_group(original: Original, draft: io.File) {
 
 fn put_in_place(players: io.Folder, draft: Str, original: Original) -> Bool {
   claim never uses files except [files.read, swap, io.Folder.rename]
-  claim before swap(_, a, b) { a == draft and b == original.name }
+  claim before swap(_, a, b) { a == draft and b == original.file_name }
   claim before io.Folder.rename(_, from, to, _, _) {
-    from == draft and to == original.name and swap returned false
+    from == draft and to == original.file_name and swap returned false
   }
 
   // A swap is left to stand only if what it took out was the original.
@@ -109,24 +125,24 @@ fn put_in_place(players: io.Folder, draft: Str, original: Original) -> Bool {
 
   claim if succeeds and result { swap returned true or io.Folder.rename returned _ }
 
-  if not original.is_at(players, original.name) { return false }
-  is_swapped = swap(players, draft, original.name) catch io.Error { reason: :missing, .. } {
+  if not original.is_at(players, original.file_name) { return false }
+  is_swapped = swap(players, draft, original.file_name) catch io.Error { reason: :missing, .. } {
     return false
   }
 
   // On a disk that can't swap, a last look has to do.
   if not is_swapped {
-    if not has_name(players, original.name, original.file) { return false }
-    players.rename(draft, original.name, durable: false)
+    if not has_name(players, original.file_name, original.file) { return false }
+    players.rename(draft, original.file_name, durable: false)
     return true
   }
 
   is_original = original.is_at(players, draft) catch e {
-    _ = swap(players, draft, original.name)
+    _ = swap(players, draft, original.file_name)
     fail e
   }
 
-  if not is_original { _ = swap(players, draft, original.name) }
+  if not is_original { _ = swap(players, draft, original.file_name) }
   is_original
 }
 

@@ -8,6 +8,7 @@ import ./campaign_files
 import ./commands
 import ./drafts
 import ./letters { messages }
+import ./locks
 import ./matching { Matched }
 import ./payouts { Payout }
 import ./player { Player }
@@ -57,7 +58,7 @@ claim before io.Folder.remove(_, path, _) { path.starts_with(".compensate") }
 claim before io.Folder.save(_, path, _, _, _) { path.starts_with(".compensate/") }
 
 claim before drafts.replace(_, _, original, _) {
-  player_files.try_lock(file_name: original.name) returned true
+  locks.try_lock(file_name: original.file_name) returned true
 }
 
 // Whatever a row says, the only files that are opened in the players' folder are the tool's own,
@@ -65,7 +66,7 @@ claim before drafts.replace(_, _, original, _) {
 claim before io.Folder.read(_, path, _) { is_in_reach(path) }
 claim before io.Folder.open(_, path) { is_in_reach(path) }
 claim before io.Folder.open_to_write(_, path, _, _, _) { is_in_reach(path) }
-claim before drafts.replace(_, _, original, _) { is_visible(original.name) }
+claim before drafts.replace(_, _, original, _) { is_visible(original.file_name) }
 
 spec fn is_visible(path: Str) -> Bool { not path.starts_with(".") and not path.has('/') }
 
@@ -75,8 +76,8 @@ spec fn is_in_reach(path: Str) -> Bool {
 
 // Whatever the command, a save keeps every receipt, special stack and message, and the game's
 // fields.
-claim before player_files.LockedFile.save(_, _, _, saved) {
-  last player_files.LockedFile.load returned found and does_no_harm(found, saved)
+claim before player_files.save(_, _, _, saved) {
+  last player_files.player_in returned found and does_no_harm(found, saved)
 }
 
 spec fn does_no_harm(before: Player, after: Player) -> Bool {
@@ -134,9 +135,12 @@ fn run(command: Command) -> u8 {
   claim if succeeds and result == 0 { is_done(command) }
 
   // Whoever a grant or an amend saves was listed, in some capitals.
-  claim before player_files.LockedFile.save(locked, _, _, _) {
+  claim before player_files.save(_, _, original, _) {
     command is :recall(_, _, _) or any read_roster(_) returned listed {
-      any row, _ in listed { matching.is_alike(row, locked.name) }
+      any name: Text {
+        player_files.is_file_of(name, original)
+          and any row, _ in listed { matching.is_alike(row, name) }
+      }
     }
   }
 

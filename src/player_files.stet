@@ -1,8 +1,9 @@
-// Changes players' files while the game is running. No other module writes to them.
+// Reads and changes one player's file while the game is running. `update` is the only way to change
+// a player. It locks their file by locks.stet, and replaces it by drafts.stet.
 import io
 import system { Disk }
-import ./drafts
-import ./locks { has_name, try_fcntl, try_flock }
+import ./drafts { Original }
+import ./locks
 import ./player { Player }
 import ./player_names { file_name_of }
 
@@ -11,19 +12,29 @@ pub type Outcome = changed(Player) | unchanged(Player) | busy
 
 // The game may be halfway through a write, so a file isn't called damaged until it's been locked.
 spec fn failed_with_lock() -> Bool {
-  lock failed _
-    or LockedFile.shut_out_readers failed _
-    or LockedFile.load failed _
-    or LockedFile.save failed _
+  file_name_of failed _
+    or locks.open_locked failed _
+    or locks.shut_out_readers failed _
+    or Original.read failed _
+    or player_in failed _
+    or save failed _
+}
+
+spec fn was_locked(file_name: Str, file: io.File) -> Bool {
+  any locks.open_locked(_, opened) returned some(locked) {
+    opened == file_name and identical(locked, file)
+  }
 }
 
 // Returns none if the player is busy and can't be read. Only a file that can't be read is locked.
 pub fn load(players: io.Folder, name: Str) -> Player? {
   claim if fails { failed_with_lock() }
+  claim before Original.read(file_name, file) { was_locked(file_name, file) }
 
   if peek(players, name) is some(found) { return found }
-  var locked = try lock(players, name)
-  locked.load()
+  file_name = file_name_of(name)
+  file = try locks.open_locked(players, file_name)
+  player_in(Original.read(file_name, file))
 }
 
 // Reads a player with no lock, so a failure says nothing about their file.
@@ -57,7 +68,7 @@ pub fn update(players: io.Folder, id: Str, name: Str, change: fn(edit Player) ->
   // A file is saved at most once, and only after it was locked.
   claim drafts.replace.calls.size <= 1
   claim before drafts.replace(_, _, original, _) {
-    try_lock(file_name: original.name) returned true
+    locks.try_lock(file_name: original.file_name) returned true
   }
 
   claim if succeeds { (result is :changed(_)) == (drafts.replace returned true) }
@@ -72,20 +83,22 @@ pub fn update(players: io.Folder, id: Str, name: Str, change: fn(edit Player) ->
   // It's opened to write only for a lock's sake, and is never made.
   claim before io.Folder.open_to_write(_, _, create, _, _) { not create }
 
+  claim before Original.read(file_name, file) { was_locked(file_name, file) }
+
   // Only an exclusive fcntl lock shuts out all others, so one is taken before the file is read.
-  claim before LockedFile.load(_) {
+  claim before Original.read(_, _) {
     any Disk.lock(_, at, count, mode) returned :done {
       at == 0 and count == 1 << 61 and mode is :exclusive
     }
   }
 
   // It's read and saved under the same locks.
-  claim lock.calls.size <= 1
-  claim before LockedFile.save(locked, _, _, _) {
-    locked.name == name
-      and any LockedFile.load(from) returned _ {
-        from.name == name and identical(from.file, locked.file)
-      }
+  claim locks.open_locked.calls.size <= 1
+  claim before save(_, _, original, _) {
+    is_file_of(name, original)
+      and was_locked(original.file_name, original.file)
+      and any Original.read(_, _) returned made { identical(made, original) }
+      and any player_in(from) returned _ { identical(from, original) }
   }
 
   // The outcome has a player who was read from this name's file, or saved to it.
@@ -96,111 +109,48 @@ pub fn update(players: io.Folder, id: Str, name: Str, change: fn(edit Player) ->
   var first_look = peek(players, name)
   if edit first_look is some(seen) and not change(edit seen) { return :unchanged(seen) }
 
-  var locked = lock(players, name) else return :busy
-  _exclusive = locked.shut_out_readers(players) else return :busy
-  var found = locked.load()
-  if not change(edit found) { return :unchanged(found) }
-  if locked.save(players, id, found) { :changed(found) } else { :busy }
-}
-
-pub spec fn was_read(name: Str, found: Player) -> Bool {
-  (any peek(_, from) returned some(loaded) { from == name and identical(loaded, found) })
-    or any LockedFile.load(locked) returned loaded {
-      locked.name == name and identical(loaded, found)
-    }
-}
-
-pub spec fn was_saved(name: Str, found: Player) -> Bool {
-  any LockedFile.save(locked, _, _, saved) returned true {
-    locked.name == name and identical(saved, found)
-  }
-}
-
-// A player's file, whose locks are held for as long as this value lives.
-pub type LockedFile {
-  pub readonly name: Text,
-  file: io.File,
-  contents: List<u8> = [],  // as `load` read them
-}
-
-// Returns none if the player is busy.
-fn lock(players: io.Folder, name: Str) -> LockedFile? {
-  claim if succeeds and result is some(locked) {
-    locked.name == name
-      and locked.file.name == players.name_of("{name}.json")
-      and any try_lock(_, _, file) returned true { identical(file, locked.file) }
-  }
-
   file_name = file_name_of(name)
-  file = players.open(file_name)
-  if not try_lock(players, file_name, file) { return none }
-  LockedFile { name, file }
+  file = locks.open_locked(players, file_name) else return :busy
+  _exclusive = locks.shut_out_readers(players, file_name, file) else return :busy
+  original = Original.read(file_name, file)
+  var found = player_in(original)
+  if not change(edit found) { return :unchanged(found) }
+  if save(players, id, original, found) { :changed(found) } else { :busy }
 }
 
-// Trades the shared fcntl lock for an exclusive one, which lasts until the result is closed. That
-// takes a descriptor that's open for writing, so it can't come before `try_lock` has looked for
-// those. Returns none if the player is busy.
-fn LockedFile.shut_out_readers(self, players: io.Folder) -> io.File? {
-  file_name = file_name_of(@name)
-  writable = players.open_to_write(file_name, create: false) catch e {
-    if e.reason is :busy | :missing { return none }
-    fail e
-  }
-
-  _ = try_fcntl(@file, :unlock)
-  if not try_fcntl(writable, :exclusive) { return none }
-  if has_name(players, file_name, writable) and writable.stat().is_same_file(@file.stat()) {
-    writable
-  } else {
-    none
-  }
+pub spec fn is_file_of(name: Str, original: Original) -> Bool {
+  original.file_name == "{name}.json"
 }
 
-fn LockedFile.load(edit self) -> Player {
-  claim if succeeds {
-    any io.File.read_all(file, _) returned contents {
-      file.name == @file.name and was_parsed(contents, result)
+spec fn was_read(name: Str, found: Player) -> Bool {
+  (any peek(_, from) returned some(loaded) { from == name and identical(loaded, found) })
+    or any player_in(original) returned loaded {
+      is_file_of(name, original) and identical(loaded, found)
     }
-  }
+}
 
-  @contents = @file.read_all()
-  player.parse(@contents)
+spec fn was_saved(name: Str, found: Player) -> Bool {
+  any save(_, _, original, saved) returned true {
+    is_file_of(name, original) and identical(saved, found)
+  }
+}
+
+fn player_in(original: Original) -> Player {
+  claim if succeeds { was_parsed(original.contents, result) }
+
+  player.parse(original.contents)
 }
 
 // Returns false if the file has been changed, replaced or taken away since it was read.
-fn LockedFile.save(self, players: io.Folder, id: Str, found: Player) -> Bool {
+fn save(players: io.Folder, id: Str, original: Original, found: Player) -> Bool {
   claim if succeeds and result { drafts.replace returned true }
-  claim before drafts.replace(folder, _, original, contents) {
+  claim before drafts.replace(folder, _, replaced, contents) {
     identical(folder, players)
-      and original.name == "{@name}.json"
-      and original.contents == @contents
+      and identical(replaced, original)
       and any Player.file_text(written) returned text {
         identical(written, found) and contents == text.bytes
       }
   }
 
-  file_name = file_name_of(@name)
-  original = drafts.Original { name: file_name, file: @file, contents: @contents }
   drafts.replace(players, id, original, found.file_text())
-}
-
-// Returns false if another program is using the file. The locks last until `file` is closed.
-fn try_lock(players: io.Folder, file_name: Str, file: io.File) -> Bool {
-  claim if succeeds and result { io.File.lock returned _ and Disk.lock returned :done }
-  claim before io.File.lock(locked, _, is_shared) { identical(locked, file) and not is_shared }
-  claim if succeeds and result {
-    any io.Folder.is_open_for_writing(_, path) returned is_open {
-      path == file_name and is_open != true
-    }
-  }
-
-  if not try_flock(file) { return false }
-
-  // On Linux, flock and fcntl locks don't see each other, so this takes one of each.
-  if not try_fcntl(file, :shared) { return false }
-
-  // What a program writes through an open descriptor after the save would go to the old file.
-  if players.is_open_for_writing(file_name) == true { return false }
-
-  has_name(players, file_name, file)
 }

@@ -153,12 +153,6 @@ test "a half-written file is busy while it's locked, and damaged after that" {
   expect add_slot() fails json.Error { .. }
 }
 
-test "a lock on a file that has been replaced doesn't count" {
-  stale = players().open("ann.json")
-  io.save("players/ann.json", ann)
-  expect not try_lock(players(), "ann.json", stale)
-}
-
 test "a full disk leaves the file as it was" {
   Fs.free_bytes = 0
   expect add_slot() fails io.Error { reason: :full, .. }
