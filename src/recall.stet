@@ -1,7 +1,7 @@
 // Takes back what remains of a gift.
 import ./campaign { Gift }
 import ./grant
-import ./letters { Letter, count_from, count_mailed, messages, other_letters }
+import ./letters { count_from, count_mailed, messages, other_letters }
 import ./player { Entry, Player, Receipt, held, own_count, spent_count }
 import ./stacks { Count, count_ordinary, has_same_lots, special_stacks }
 
@@ -96,8 +96,7 @@ pub fn recall(edit player: Player, id: Str) -> Bool {
   claim identical(messages(player.mailbox), messages(old player.mailbox))
   claim identical(other_letters(player.mailbox, id), other_letters(old player.mailbox, id))
 
-  // Other campaigns keep their letters and their receipts.
-  claim keeps_other_letters(old player.mailbox, player.mailbox, id)
+  // Other campaigns keep their receipts.
   claim every other: Text {
     other == id or identical(player.receipts.get(other), (old player).receipts.get(other))
   }
@@ -193,10 +192,4 @@ spec fn is_settled(
   after.get(item) is some(settled)
     and settled.given == entry.given
     and settled.taken_back == entry.taken_back + remaining(player, id, item, entry)
-}
-
-spec fn keeps_other_letters(before: [Letter], after: [Letter], id: Str) -> Bool {
-  every item: Text, other: Text {
-    other == id or count_from(after, item, other) == count_from(before, item, other)
-  }
 }

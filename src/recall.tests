@@ -2,6 +2,7 @@ import json
 import ./amend
 import ./campaign { Portion }
 import ./grant
+import ./letters { Letter }
 import ./player { Amended }
 import ./stacks { Lot }
 

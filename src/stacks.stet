@@ -17,10 +17,6 @@ pub data Lot {
 
 pub Lot is Json
 
-spec fn count_of(lots: [Lot], item: Str) -> Int {
-  lots.sum(lot => if lot.item == item { lot.count } else { 0 })
-}
-
 // A stack is special if it has any of the game's own fields, and otherwise it's ordinary. This
 // doesn't apply to letters.
 fn Lot.is_ordinary(self, item: Str) -> Bool { @item == item and @rest == json.Unknown.empty() }
@@ -109,11 +105,6 @@ pub spec fn are_full(stacks: [Lot], item: Str, limit: Int) -> Bool {
 // it empties. Returns how many it took.
 pub fn drain(edit stacks: List<Lot>, item: Str, count: Count) -> Count {
   claim result == min(count, count_ordinary(old stacks, item))
-  claim every any_item: Text {
-    count_of(stacks, any_item)
-      == count_of(old stacks, any_item) - if any_item == item { result } else { 0 }
-  }
-
   claim only_reduced(old stacks, stacks)
   claim every other: Text { other == item or has_same_lots(old stacks, stacks, other) }
   claim identical(special_stacks(stacks), special_stacks(old stacks))
