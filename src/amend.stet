@@ -57,7 +57,7 @@ pub fn amend(edit player: Player, id: Str, gift: Gift) -> Bool {
 
   claim mails_only_overflow(old player, player, gift)
   claim player.inventory.size <= max(player.slots, (old player).inventory.size)
-  claim keeps_limits(old player.inventory, player.inventory, gift)
+  claim raises_none_over_limit(old player.inventory, player.inventory, gift)
   claim leaves_the_rest(old player, player, id)
 
   receipt =
@@ -141,7 +141,7 @@ spec fn mails_only_overflow(before: Player, after: Player, gift: Gift) -> Bool {
 }
 
 // Each stack is within its corrected limit, or else has no more than an old one that's like it.
-spec fn keeps_limits(before: [Lot], after: [Lot], gift: Gift) -> Bool {
+spec fn raises_none_over_limit(before: [Lot], after: [Lot], gift: Gift) -> Bool {
   every stack in after {
     (gift.get(stack.item) is some(portion) and stack.count <= portion.stack_limit)
       or any earlier in before { stacks.covers(earlier, stack) }
@@ -289,7 +289,7 @@ fn top_up(edit player: Player, id: Str, gift: Gift) {
 
   claim every item: Text { own_count(player, item) == own_count(old player, item) }
   claim mails_only_overflow(old player, player, gift)
-  claim grant.keeps_limits(old player.inventory, player.inventory, gift)
+  claim grant.touched_stacks_fit(old player.inventory, player.inventory, gift)
   claim player.inventory.size <= max(player.slots, (old player).inventory.size)
   claim leaves_the_rest(old player, player, id)
 

@@ -35,7 +35,7 @@ pub fn grant(edit player: Player, id: Str, gift: Gift) -> Bool {
   // No special stack is changed, removed or added.
   claim identical(special_stacks(player.inventory), special_stacks(old player.inventory))
 
-  claim keeps_limits(old player.inventory, player.inventory, gift)
+  claim touched_stacks_fit(old player.inventory, player.inventory, gift)
   claim player.inventory.size <= max(player.slots, (old player).inventory.size)
 
   // The player keeps each stack and each letter, with all of its fields.
@@ -85,7 +85,7 @@ pub fn deliver_all(edit player: Player, id: Str, gift: Gift) -> Map<Text, Entry>
   }
 
   claim identical(special_stacks(player.inventory), special_stacks(old player.inventory))
-  claim keeps_limits(old player.inventory, player.inventory, gift)
+  claim touched_stacks_fit(old player.inventory, player.inventory, gift)
   claim player.inventory.size <= max(player.slots, (old player).inventory.size)
   claim only_topped_up(old player.inventory, player.inventory)
   claim only_adds_letters(old player.mailbox, player.mailbox, id)
@@ -122,7 +122,7 @@ pub fn deliver_all(edit player: Player, id: Str, gift: Gift) -> Map<Text, Entry>
         == if _rest.has(any_item) { none } else { gift.get(any_item)?.count }
     }
 
-    invariant keeps_limits(old player.inventory, player.inventory, gift)
+    invariant touched_stacks_fit(old player.inventory, player.inventory, gift)
     invariant only_topped_up(old player.inventory, player.inventory)
     invariant fills_old_stacks_first(old player.inventory, player.inventory, gift)
     invariant every done, entry in items { entry.mailed == 0 or has_no_room(player, done, gift) }
@@ -152,7 +152,7 @@ spec fn is_accurate(entry: Entry, before: Player, after: Player, id: Str, item: 
 }
 
 // Each stack is either untouched, or holds one of the gift's items and is within its limit.
-pub spec fn keeps_limits(before: [Lot], after: [Lot], gift: Gift) -> Bool {
+pub spec fn touched_stacks_fit(before: [Lot], after: [Lot], gift: Gift) -> Bool {
   every at, stack in after {
     (at < before.size and stack == before[at])
       or (gift.get(stack.item) is some(portion) and stack.count <= portion.stack_limit)
