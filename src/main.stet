@@ -245,16 +245,9 @@ fn match_roster(players: io.Folder, listed: roster.Roster, file: cli.File) -> Ma
     fail error.other("{file.text()}: {system.unquoted_line("{e}")}")
   }
 
-  say_who_is_meant(listed, rows)
+  // The list can't settle whether a row meant a namesake, so the crew has to be told.
+  for row, name in rows.taken_to_mean { say("{row}: taken to mean {name}") }
   rows
-}
-
-// The list can't settle whether a row meant a namesake, so the crew has to be told.
-fn say_who_is_meant(listed: roster.Roster, rows: Matched) {
-  names = rows.lost.keys()
-  for at, row in listed.keys() {
-    if names[at] != row { say("{row}: taken to mean {names[at]}") }
-  }
 }
 
 fn finish(report: Report, verb: Str, table_text: Str) -> u8 {

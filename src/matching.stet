@@ -3,8 +3,12 @@ import error
 import ./roster { Roster }
 
 // A row that means one player has their file's name in `lost`, and any other keeps its listed name.
-// They stay in the list's order. Those in `ambiguous` fit more than one player.
-pub data Matched { lost: Roster, ambiguous: Set<Text> }
+// They stay in the list's order.
+pub data Matched {
+  lost: Roster,
+  ambiguous: Set<Text>,            // the rows that fit more than one player
+  taken_to_mean: Map<Text, Text>,  // the player for each row that's matched in other capitals
+}
 
 pub spec fn is_alike(a: Str, b: Str) -> Bool { a.lower_ascii() == b.lower_ascii() }
 
@@ -74,7 +78,7 @@ pub fn match_rows(listed: Roster, players: Set<Text>) -> Matched {
 
   proof maps_go_by_entries()
   by_lower_case = index(players)
-  var lost: Roster = Map(), ambiguous = Set<Text>()
+  var lost: Roster = Map(), ambiguous = Set<Text>(), taken_to_mean = Map<Text, Text>()
   for row, minutes in listed {
     invariant every done, time in listed {
       _rest.has(done) or any name, kept in lost { kept == time and goes_by(done, name, players) }
@@ -109,10 +113,11 @@ pub fn match_rows(listed: Roster, players: Set<Text>) -> Matched {
       fail error.other("{name} is listed twice, in different capitals")
     }
 
+    if name != row { taken_to_mean[row] = name }
     lost[name] = minutes
   }
 
-  Matched { lost, ambiguous }
+  Matched { lost, ambiguous, taken_to_mean }
 }
 
 type Fit = one(Text) | several

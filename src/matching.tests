@@ -7,6 +7,8 @@ test "a row takes its player's name, and keeps its place and its time" {
     match_rows(Map.of_pairs([("ZED", 5), ("Nobody", 0), ("Ann", 9)]), Set.of(["ann", "Zed"]))
   expect matched.lost.keys() == ["Zed", "Nobody", "ann"] and matched.lost.values() == [5, 0, 9]
   expect matched.ambiguous.is_empty()
+  expect matched.taken_to_mean.keys() == ["ZED", "Ann"]
+  expect matched.taken_to_mean.values() == ["Zed", "ann"]
 }
 
 test "an exact name wins, and any other that fits both players is ambiguous" {
