@@ -131,17 +131,21 @@ spec fn is_everyone_recalled(id: Str) -> Bool {
   last player_names.all returned names and every name in names { commands.is_recalled(name, id) }
 }
 
+spec fn was_listed(original: drafts.Original) -> Bool {
+  any read_roster(_) returned listed {
+    any name: Text {
+      player_files.is_file_of(name, original)
+        and any row, _ in listed { matching.is_alike(row, name) }
+    }
+  }
+}
+
 fn run(command: Command) -> u8 {
   claim if succeeds and result == 0 { is_done(command) }
 
   // Whoever a grant or an amend saves was listed, in some capitals.
   claim before player_files.save(_, _, original, _) {
-    command is :recall(_, _, _) or any read_roster(_) returned listed {
-      any name: Text {
-        player_files.is_file_of(name, original)
-          and any row, _ in listed { matching.is_alike(row, name) }
-      }
-    }
+    command is :recall(_, _, _) or was_listed(original)
   }
 
   // A dry run opens the folder to edit, as a lock needs, but makes no call that changes the disk.
@@ -175,9 +179,15 @@ fn run_payout(
     options.dry_run or is_everyone_paid(payout, campaign_file, lost_time_file)
   }
 
+  claim before player_files.save(_, _, original, _) { was_listed(original) }
+
   (terms, listed) = (read_campaign(campaign_file), read_roster(lost_time_file))
   players = io.Folder.open_to_edit(folder.path())
   rows = match_roster(players, listed, lost_time_file)
+  prove every name, _ in rows.lost {
+    any row, _ in listed { matching.is_alike(row, name) }
+  }
+
   report = if options.dry_run {
     commands.preview_payout(payout, players, terms, rows, options.wait)
   } else {
