@@ -49,12 +49,24 @@ claim never uses files except [
   drafts.replace,
 ]
 
-// Only the tool's own files are removed, renamed, or saved with no lock.
-claim before io.Folder.rename_new(_, from, to, _, _) {
-  from.starts_with(".compensate/") and to.starts_with(".compensate/")
+// Only the lock file and the draft of the command's own campaign are ever removed.
+claim before io.Folder.remove(_, path, _) {
+  (any read_campaign(_) returned terms { is_lock_or_draft(path, terms.id) })
+    or any cli.read<Command> returned :recall(_, id, _) { is_lock_or_draft(path, id) }
 }
 
-claim before io.Folder.remove(_, path, _) { path.starts_with(".compensate") }
+spec fn is_lock_or_draft(path: Str, id: Str) -> Bool {
+  path == ".compensate/{id}.lock" or path == ".compensate-{id}.draft"
+}
+
+// Nor is a recall's mark renamed away. This call only gives a new lock file its name.
+claim before io.Folder.rename_new(_, from, to, _, _) {
+  any id: Text {
+    from == ".compensate/{id}.new" and to == ".compensate/{id}.lock"
+  }
+}
+
+// Only the tool's own files are saved with no lock.
 claim before io.Folder.save(_, path, _, _, _) { path.starts_with(".compensate/") }
 
 claim before drafts.replace(_, _, original, _) {
