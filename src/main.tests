@@ -8,47 +8,18 @@ import server/scenarios {
   CommandResult, main_host, read_file, run_command, start_command, write_file,
 }
 import ./player { Player }
+import ./scenes/helpers {
+  all_potions, amend_command, amended_table, away_line, drink, due_header, during, empty_handed,
+  expect_both_runs, expect_no_change, expect_paid_once, expect_refused, expect_run, gift_header,
+  gift_table, grant_command, lines, list_of, lock_file, mark_file, newcomer, potions, progress_file,
+  recall_command, remove_own_files, saved, shortfall_header, terms, while_playing, while_writing,
+  with_mistaken_grant, with_players, with_tool, write_list,
+}
 import ./stacks
 
-const terms = `{"id": "jan-7", "minimum_minutes": 10, "rewards": {"potion": {"per_hour": 10, "max": 50, "stack_limit": 20}}}`
-const newcomer = `{"slots": 1, "inventory": [{"item": "potion", "count": 10}]}`
-const grant_command = "grant players jan-7.json lost.csv"
-const gift_header = "player,item,given,mailed\n"
-const gift_table = "{gift_header}ann,potion,30,20\nbo,potion,5,0\n"
-
-fn with_tool(scene: fn()) {
-  files: [(Str, [u8])] = [
-    ("jan-7.json", terms),
-    ("lost.csv", "player,lost_minutes\nann,180\nbo,30\ncy,9\n"),
-    ("players/ann.json", newcomer),
-    ("players/bo.json", newcomer),
-    ("players/cy.json", newcomer),
-  ]
+// Runs a scene on a simulated machine that has the tool and these files.
+pub fn with_machine(files: [(Str, [u8])], scene: fn()) {
   scenarios.run(main, autostart: false, files: files, scene)
-}
-
-fn saved(name: Str) -> Player {
-  player.parse(read_file("players/{name}.json") else panic("{name} has a file"))
-}
-
-fn potions(name: Str) -> Int {
-  found = saved(name)
-  carried = found.inventory.sum(stack => if stack.item == "potion" { stack.count } else { 0 })
-  carried + letters.total(found.mailbox, "potion")
-}
-
-fn expect_paid_once() {
-  expect potions("ann") == 40 and potions("bo") == 15
-  expect read_file("players/cy.json") == newcomer
-}
-
-// Holds a player's lock meanwhile, as the game does.
-fn while_playing(name: Str, f: fn()) {
-  main_host().run_function(() => {
-    lock = io.lock("players/{name}.json")
-    f()
-    _ = take lock
-  })
 }
 
 test "eligible players are paid, and a second run pays nobody" with scenarios {
@@ -96,7 +67,7 @@ test "a game that saves under a read lock doesn't erase the gift" with scenarios
 
 test "a missing or damaged file is reported, and stops nobody else" with scenarios {
   with_tool(() => {
-    write_file("lost.csv", "player,lost_minutes\nzed,60\nann,180\nbo,30\n")
+    write_list(["zed,60", "ann,180", "bo,30"])
     write_file("players/ann.json", `{"slots": 1`)
     run = run_command(grant_command)
     expect run.exit_code == 1 and run.stderr.contains("1 granted, 0 done earlier, 0 busy, 2 failed")
@@ -148,9 +119,9 @@ test "bad input stops the run before anyone is paid" with scenarios {
   (file, contents, message) = each(
     ("jan-7.json", terms.replace("minimum", "least"), "least_minutes"),
     ("jan-7.json", "", "is empty"),
-    ("lost.csv", "player,lost_minutes\nann,180\nann,5\n", `"ann" is listed twice`),
-    ("lost.csv", "player,lost_minutes\nann,60\nANN,0\n", `"ann" is listed twice`),
-    ("lost.csv", "player,lost_minutes\nann,180\nbo,soon\n", "line 3"),
+    ("lost.csv", list_of(["ann,180", "ann,5"]), `"ann" is listed twice`),
+    ("lost.csv", list_of(["ann,60", "ANN,0"]), `"ann" is listed twice`),
+    ("lost.csv", list_of(["ann,180", "bo,soon"]), "line 3"),
   )
   with_tool(() => {
     write_file(file, contents)
@@ -164,17 +135,15 @@ test "bad input stops the run before anyone is paid" with scenarios {
 test "a mistaken command line never looks like success" with scenarios {
   command = each("grant players", "{grant_command} --dryrun", "recall players ../jan-7")
   with_tool(() => {
-    before = every_file()
-    expect run_command(command).exit_code == 2
-    expect every_file() == before
+    expect_no_change(() => { expect run_command(command).exit_code == 2 })
   })
 }
 
 test "a player who's added to the list is paid, and nobody else again" with scenarios {
   with_tool(() => {
-    write_file("lost.csv", "player,lost_minutes\nbo,30\n")
+    write_list(["bo,30"])
     expect run_command(grant_command).exit_code == 0
-    write_file("lost.csv", "player,lost_minutes\nbo,30\nann,180\n")
+    write_list(["bo,30", "ann,180"])
     run = run_command(grant_command)
     expect run.exit_code == 0 and run.stdout == gift_table
     expect_paid_once()
@@ -189,8 +158,6 @@ test "a reader that goes away doesn't stop the gifts" with scenarios {
     expect_paid_once()
   })
 }
-
-const progress_file = "players/.compensate/jan-7.progress"
 
 type Mishap = deleted | lists_everyone | overwritten(List<u8>) | is_a_folder | links_to_a_player
 
@@ -242,16 +209,6 @@ test "a second run of a campaign gives way to the first" with scenarios {
   }))
 }
 
-const recall_command = "recall players jan-7"
-const shortfall_header = "player,item,given,taken_back,shortfall\n"
-
-fn drink(name: Str, count: stacks.Count) {
-  var playing = saved(name)
-  playing.inventory[0].count -= count
-  playing.spent.get_or_insert("potion", 0) += count
-  write_file("players/{name}.json", playing.file_text())
-}
-
 test "a recall reports its shortfalls, and a second takes nothing more" with scenarios {
   with_tool(() => {
     expect run_command(grant_command).exit_code == 0
@@ -301,7 +258,7 @@ test "a recall puts off a busy player, unless they never had the gift" with scen
 test "a recall reports a damaged file, and takes that gift once it's mended" with scenarios {
   with_tool(() => {
     expect run_command(grant_command).exit_code == 0
-    main_host().run_function(() => io.remove_tree("players/.compensate"))
+    remove_own_files()
     paid = saved("ann")
     write_file("players/ann.json", `{"slots": 1`)
     run = run_command(recall_command)
@@ -311,10 +268,6 @@ test "a recall reports a damaged file, and takes that gift once it's mended" wit
     write_file("players/ann.json", paid.file_text())
     expect run_command(recall_command).exit_code == 0 and potions("ann") == 10
   })
-}
-
-fn away_line(name: Str) -> Text {
-  "compensate: {system.unquoted_line(name)}: was paid, but has no file\n"
 }
 
 test "a recall's dry run names a paid player who has no file" with scenarios {
@@ -335,7 +288,7 @@ test "a recall's dry run names a paid player who has no file" with scenarios {
 test "a recall names a paid player who has no file, even after a shorter list" with scenarios {
   with_tool(() => {
     write_file(progress_file, "ann\nwendell\n")
-    write_file("lost.csv", "player,lost_minutes\nann,60\n")
+    write_list(["ann,60"])
     write_file("players/ann.json", `{"slots": 2, "inventory": []}`)
     granted = run_command(grant_command)
     expect granted.exit_code == 0 and granted.stdout == "{gift_header}ann,potion,10,0\n"
@@ -363,8 +316,8 @@ test "whatever lists were granted, a recall names just the paid who are away, in
   with_tool(() => {
     for guest in Guest.all { write_file("players/{guest.player}.json", newcomer) }
     for list in lists {
-      rows = list.map(guest => "\"{guest.player}\",60\n").join("")
-      write_file("lost.csv", "player,lost_minutes\n{rows}")
+      rows = list.map(guest => "\"{guest.player}\",60")
+      write_list(rows)
       expect run_command(grant_command).exit_code == 0
     }
 
@@ -385,7 +338,7 @@ test "whatever lists were granted, a recall names just the paid who are away, in
 test "no kill, power cut or failing disk makes a later grant forget who was paid" with scenarios {
   with_tool(() => {
     expect run_command(grant_command).exit_code == 0
-    write_file("lost.csv", "player,lost_minutes\ncy,60\n")
+    write_list(["cy,60"])
     _ = simulate(() => run_command(grant_command))
     scenarios.power_loss()
     scenarios.remove_file("players/ann.json")
@@ -459,9 +412,7 @@ test "whenever the game saves, a recall names everyone that it leaves with the g
   paid = ["ann", "bo"]
   with_tool(() => {
     expect run_command(grant_command).exit_code == 0
-    if are_own_files_gone {
-      main_host().run_function(() => io.remove_tree("players/.compensate"))
-    }
+    if are_own_files_gone { remove_own_files() }
 
     var started: scenarios.HostProcess? = none
     for tick in -18..=43 {
@@ -506,10 +457,8 @@ test "a recalled receipt stops a grant, even if the tool's own files are gone" w
     })
 
     expect run_command(recall_command).exit_code == 0
-    scenarios.remove_file("players/.compensate/jan-7.recalled")
-    if not is_only_mark_gone {
-      main_host().run_function(() => io.remove_tree("players/.compensate"))
-    }
+    scenarios.remove_file(mark_file)
+    if not is_only_mark_gone { remove_own_files() }
 
     again = run_command(grant_command)
     expect again.exit_code == 2 and again.stderr.contains("has been recalled")
@@ -524,8 +473,8 @@ test "with the mark gone, an unfinished recall stops a grant at a recalled recei
       expect run_command("{recall_command} --wait 0s").exit_code == 3
     })
 
-    main_host().run_function(() => io.remove_tree("players/.compensate"))
-    write_file("lost.csv", "player,lost_minutes\nann,180\nbo,30\ncy,60\n")
+    remove_own_files()
+    write_list(["ann,180", "bo,30", "cy,60"])
     again = run_command(grant_command)
     expect again.exit_code == 2 and again.stderr.contains("has been recalled")
     expect read_file("players/cy.json") == newcomer
@@ -539,8 +488,8 @@ test "with the mark gone, a recalled receipt anywhere on the list stops every gi
       expect run_command("{recall_command} --wait 0s").exit_code == 3
     })
 
-    scenarios.remove_file("players/.compensate/jan-7.recalled")
-    write_file("lost.csv", "player,lost_minutes\nann,180\ncy,60\nbo,30\n")
+    scenarios.remove_file(mark_file)
+    write_list(["ann,180", "cy,60", "bo,30"])
     again = run_command(grant_command)
     expect again.exit_code == 2 and again.stderr.contains("has been recalled")
     expect read_file("players/cy.json") == newcomer
@@ -551,8 +500,8 @@ test "a recalled receipt that couldn't be read at first stops a grant at its tur
   with_tool(() => {
     expect run_command(grant_command).exit_code == 0
     expect run_command(recall_command).exit_code == 0
-    scenarios.remove_file("players/.compensate/jan-7.recalled")
-    write_file("lost.csv", "player,lost_minutes\nann,180\n")
+    scenarios.remove_file(mark_file)
+    write_list(["ann,180"])
     var started: scenarios.HostProcess? = none
     while_writing("ann", 0, () => {
       started = start_command(grant_command)
@@ -567,7 +516,7 @@ test "a recalled receipt that couldn't be read at first stops a grant at its tur
 test "a mistyped id is refused, but the receipts are enough for a real one" with scenarios {
   with_tool(() => {
     expect run_command(grant_command).exit_code == 0
-    main_host().run_function(() => io.remove_tree("players/.compensate"))
+    remove_own_files()
     mistyped = run_command("recall players jan-8")
     expect mistyped.exit_code == 2 and mistyped.stderr.contains("no sign of campaign")
     expect run_command(recall_command).exit_code == 0
@@ -581,7 +530,7 @@ fn inventory_text(name: Str) -> Text { json.encode(saved(name).inventory).replac
 test "a grant and its recall leave a player's rare items alone" with scenarios {
   stacks_before = `[{"item":"potion","count":5},{"item":"potion","count":12,"quality":"rare"}]`
   with_tool(() => {
-    write_file("lost.csv", "player,lost_minutes\nann,120\n")
+    write_list(["ann,120"])
     write_file("players/ann.json", `{"slots": 2, "inventory": ` + stacks_before + "}")
     granted = run_command(grant_command)
     stacks_between = inventory_text("ann")
@@ -614,7 +563,7 @@ test "a field of any value makes a stack special, and it still takes a slot" wit
   value = each("false", "null", "0", `""`, "[]", `{}`)
   special = `{"item":"potion","count":3,"bound":` + value + "}"
   with_tool(() => {
-    write_file("lost.csv", "player,lost_minutes\nbo,180\n")
+    write_list(["bo,180"])
     write_file("players/bo.json", `{"slots": 2, "inventory": [` + special + "]}")
     run = run_command(grant_command)
     expect run.exit_code == 0 and run.stdout == "{gift_header}bo,potion,30,10\n"
@@ -647,7 +596,7 @@ test "a receipt that's already saved stops a second gift, and is recalled" with 
     ),
   )
   with_tool(() => {
-    write_file("lost.csv", "player,lost_minutes\n{name},60\n")
+    write_list(["{name},60"])
     write_file("players/{name}.json", contents)
     expect run_command(grant_command).stderr.contains(" 0 granted")
     expect read_file("players/{name}.json") == contents
@@ -660,7 +609,7 @@ test "a receipt that's already saved stops a second gift, and is recalled" with 
 
 test "messages and null lists stop neither a gift nor its recall" with scenarios {
   with_tool(() => {
-    write_file("lost.csv", "player,lost_minutes\nann,180\nbo,60\n")
+    write_list(["ann,180", "bo,60"])
     write_file(
       "players/ann.json",
       `{"slots": 1, "inventory": [{"item": "potion", "count": 15}], "mailbox": [{"from": "bo", "text": "Raid at nine?"}, {"item": null, "count": 0, "text": "Welcome"}]}`,
@@ -688,7 +637,7 @@ test "a message with a count and a campaign isn't taken for the gift" with scena
 
 test "a letter with an item and no count is damage, and an empty one isn't" with scenarios {
   with_tool(() => {
-    write_file("lost.csv", "player,lost_minutes\ncyril,60\ned,60\n")
+    write_list(["cyril,60", "ed,60"])
     write_file(
       "players/cyril.json",
       `{"slots": 2, "inventory": [], "mailbox": [{"item": "potion", "text": "For you"}]}`,
@@ -739,35 +688,19 @@ test "a gift has just the name that its campaign gives, or else the campaign is 
   })
 }
 
-// For a while, the fake disk keeps a file that was removed while it was open, under a NUL.
-fn every_file() -> Map<Text, List<u8>> {
-  var files = main_host().edit_disk(disk => copy disk.files)
-  files.retain((path, _) => not path.has(0))
-  files
-}
-
 test "a dry run prints what the real one will, and changes no file" with scenarios {
   with_tool(() => {
-    for command in [grant_command, recall_command] {
-      before = every_file()
-      dry = run_command("{command} --dry-run")
-      expect dry.exit_code == 0 and dry.stderr.contains("2 would be")
-      expect every_file() == before
-      expect run_command(command).stdout == dry.stdout
+    for (command, printed) in [
+      (grant_command, gift_table),
+      (recall_command, "{shortfall_header}bo,potion,5,2,3\n"),
+    ] {
+      expect_no_change(() => {
+        expect run_command("{command} --dry-run").stderr.contains("2 would be")
+      })
+
+      expect_both_runs(command, 0, printed)
       drink("bo", 3)
     }
-  })
-}
-
-// The game has locked the player's file, and has written only its first bytes so far.
-fn while_writing(name: Str, size: Size, f: fn()) {
-  main_host().run_function(() => {
-    file = io.open_to_write("players/{name}.json")
-    file.lock()
-    contents = file.read_all()
-    file.resize(size)
-    f()
-    file.write_at(0, contents)
   })
 }
 
@@ -827,15 +760,6 @@ test "after a kill, a power cut or a failing disk, a second recall takes the res
   })
 }
 
-// Starts a command, pauses it for up to 3s at one of its file operations, and calls `other` there.
-fn during(command: Str, other: concurrent fn(), last: Int = 170) {
-  operation = each(1..=last)
-  (_, interruption) =
-    sim.pause_at_file_operation(operation, 3s, () => run_command(command), _ => other())
-  if operation == last { expect interruption is none }  // So no operation was left out.
-  if interruption is none { other() }
-}
-
 test "two campaigns at once both pay everyone" with scenarios {
   with_tool(() => {
     write_file("jan-8.json", terms.replace("jan-7", "jan-8"))
@@ -864,16 +788,11 @@ test "two runs of one campaign pay once, even if its lock file is deleted" with 
 
 test "a recall during a grant leaves nobody with the gift" with scenarios {
   with_tool(() => {
-    write_file("players/.compensate/jan-7.lock", "")  // An earlier run was killed as it began.
+    write_file(lock_file, "")  // An earlier run was killed as it began.
     during(grant_command, () => { expect run_command(recall_command).exit_code == 0 })
     expect potions("ann") == 10 and potions("bo") == 10
   })
 }
-
-const amend_command = "amend players jan-7.json lost.csv"
-const due_header = "player,item,due,given,mailed,taken_back,shortfall\n"
-
-fn lines(rows: [Str]) -> Text { rows.map(row => "{row}\n").join("") }
 
 test "an overpaid campaign is amended down and up, granted again and recalled" with scenarios {
   with_tool(() => {
@@ -881,7 +800,7 @@ test "an overpaid campaign is amended down and up, granted again and recalled" w
       "jan-7.json",
       `{"id": "jan-7", "minimum_minutes": 10, "rewards": {"potion": {"per_hour": 10, "max": 50, "stack_limit": 20}}}`,
     )
-    write_file("lost.csv", "player,lost_minutes\ned,30\nann,60\nbo,60\ncy,0\nflo,5\n")
+    write_list(["ed,30", "ann,60", "bo,60", "cy,0", "flo,5"])
     write_file(
       "players/ann.json",
       `{"slots": 2, "inventory": [{"item": "potion", "count": 20}, {"item": "potion", "count": 20}], "mailbox": [{"item": "potion", "count": 60, "campaign": "jan-7"}], "receipts": {"jan-7": {"items": {"potion": {"given": 100, "mailed": 60, "own_before": 0, "spent_before": 0, "taken_back": 0}}, "recalled": false}}}`,
@@ -913,7 +832,7 @@ test "an overpaid campaign is amended down and up, granted again and recalled" w
       ]),
     }
 
-    write_file("players/.compensate/jan-7.progress", "flo\nnobody\n")
+    write_file(progress_file, "flo\nnobody\n")
     again = run_command(amend_command)
     expect again.exit_code == 0 and again.stdout == lowered
     expect again.stderr.contains("0 amended, 4 done earlier")
@@ -922,51 +841,23 @@ test "an overpaid campaign is amended down and up, granted again and recalled" w
       "jan-7.json",
       `{"id": "jan-7", "minimum_minutes": 10, "rewards": {"potion": {"per_hour": 120, "max": 500, "stack_limit": 20}, "gem": {"per_hour": 1, "max": 3, "stack_limit": 99}}}`,
     )
-    expect_run(
-      amend_command,
-      none,
-      (
-        0,
-        due_header + lines([
-          "ann,potion,120,210,140,90,0", "ann,gem,1,1,1,0,0", "bo,potion,120,120,0,0,0",
-          "bo,gem,1,1,0,0,0", "cy,potion,0,100,0,70,30", "ed,potion,60,60,60,0,0",
-          "ed,gem,1,1,1,0,0",
-        ]),
-      ),
-    )
-    expect_run(
-      grant_command,
-      none,
-      (
-        0,
-        gift_header + lines([
-          "ann,potion,210,140", "ann,gem,1,1", "bo,potion,120,0", "bo,gem,1,0", "ed,potion,60,60",
-          "ed,gem,1,1",
-        ]),
-      ),
-    )
+    raised = due_header + lines([
+      "ann,potion,120,210,140,90,0", "ann,gem,1,1,1,0,0", "bo,potion,120,120,0,0,0",
+      "bo,gem,1,1,0,0,0", "cy,potion,0,100,0,70,30", "ed,potion,60,60,60,0,0", "ed,gem,1,1,1,0,0",
+    ])
+    expect_run(amend_command, 0, raised)
+
+    granted = gift_header + lines([
+      "ann,potion,210,140", "ann,gem,1,1", "bo,potion,120,0", "bo,gem,1,0", "ed,potion,60,60",
+      "ed,gem,1,1",
+    ])
+    expect_run(grant_command, 0, granted)
     expect ["players/di.json", "players/flo.json"].map(path => read_file(path)) == untouched
-    expect_run(
-      recall_command,
-      none,
-      (
-        0,
-        shortfall_header
-          + lines(["bo,potion,120,20,100", "cy,potion,100,70,30", "di,potion,100,96,4"]),
-      ),
-    )
+
+    shortfalls = ["bo,potion,120,20,100", "cy,potion,100,70,30", "di,potion,100,96,4"]
+    expect_run(recall_command, 0, shortfall_header + lines(shortfalls))
     expect_refused(amend_command, "has been recalled")
   })
-}
-
-// The command and its dry run both exit with 2, and change no file.
-fn expect_refused(command: Str, reason: Str) {
-  before = every_file()
-  for option in ["", " --dry-run"] {
-    run = run_command("{command}{option}")
-    expect run.exit_code == 2 and run.stdout == "" and run.stderr.contains(reason)
-    expect every_file() == before
-  }
 }
 
 test "an amend swaps a wrong item, fails a missing player and refuses a mistyped id"
@@ -976,7 +867,7 @@ test "an amend swaps a wrong item, fails a missing player and refuses a mistyped
       "jan-7.json",
       `{"id": "jan-7", "minimum_minutes": 10, "rewards": {"elixir": {"per_hour": 4, "max": 40, "stack_limit": 5}}}`,
     )
-    write_file("lost.csv", "player,lost_minutes\ngus,60\nhal,180\nwendell,0\n")
+    write_list(["gus,60", "hal,180", "wendell,0"])
     write_file(
       "players/gus.json",
       `{"slots": 2, "inventory": [{"item": "potion", "count": 3, "quality": "rare"}, {"item": "potion", "count": 10}], "mailbox": [{"text": "Raid at nine?"}], "receipts": {"jan-7": {"items": {"potion": {"given": 10, "mailed": 0, "own_before": 0, "spent_before": 0, "taken_back": 0}}, "recalled": false}}}`,
@@ -989,19 +880,17 @@ test "an amend swaps a wrong item, fails a missing player and refuses a mistyped
       "typo.json",
       `{"id": "jan7", "minimum_minutes": 10, "rewards": {"elixir": {"per_hour": 4, "max": 40, "stack_limit": 5}}}`,
     )
-    before = every_file()
-    dry = run_command("{amend_command} --dry-run")
-    expect dry.exit_code == 1 and dry.stderr.contains("compensate: wendell: ")
-    expect dry.stderr.contains("2 would be amended, 0 done earlier, 0 busy, 1 failed")
-    expect dry.stdout
-      == due_header + lines([
-        "gus,potion,0,10,0,10,0", "gus,elixir,4,4,0,0,0", "hal,potion,0,10,0,6,4",
-        "hal,elixir,12,12,7,0,0",
-      ])
-    expect every_file() == before
+    dues = due_header + lines([
+      "gus,potion,0,10,0,10,0", "gus,elixir,4,4,0,0,0", "hal,potion,0,10,0,6,4",
+      "hal,elixir,12,12,7,0,0",
+    ])
+    expect_no_change(() => {
+      dry = run_command("{amend_command} --dry-run")
+      expect dry.stderr.contains("2 would be amended, 0 done earlier, 0 busy, 1 failed")
+    })
 
     expect_refused("amend players typo.json lost.csv", "no sign of campaign jan7")
-    expect_run(amend_command, none, (1, dry.stdout))
+    expect_both_runs(amend_command, 1, dues, ["compensate: wendell: "])
   })
 }
 
@@ -1021,8 +910,8 @@ test "with the tool's files gone, a recalled receipt off the list stops an amend
       expect run_command("{recall_command} --wait 0s").exit_code == 3
     })
 
-    main_host().run_function(() => io.remove_tree("players/.compensate"))
-    write_file("lost.csv", "player,lost_minutes\ncy,60\n")
+    remove_own_files()
+    write_list(["cy,60"])
     expect_refused(amend_command, "has been recalled")
   })
 }
@@ -1031,8 +920,8 @@ test "with the mark gone, any listed player's recalled receipt stops an amend" w
   with_tool(() => {
     expect run_command(grant_command).exit_code == 0
     expect run_command(recall_command).exit_code == 0
-    scenarios.remove_file("players/.compensate/jan-7.recalled")
-    write_file("lost.csv", "player,lost_minutes\ncy,60\nbo,0\n")
+    scenarios.remove_file(mark_file)
+    write_list(["cy,60", "bo,0"])
     expect_refused(amend_command, "has been recalled")
   })
 }
@@ -1040,7 +929,7 @@ test "with the mark gone, any listed player's recalled receipt stops an amend" w
 test "a recall stops a running amend, and names a player whom only that paid" with scenarios {
   with_tool(() => {
     expect run_command(grant_command).exit_code == 0
-    write_file("lost.csv", "player,lost_minutes\nann,60\ncy,60\n")
+    write_list(["ann,60", "cy,60"])
     var started: scenarios.HostProcess? = none
     while_playing("ann", () => {
       started = start_command("{amend_command} --wait 1h")
@@ -1059,22 +948,6 @@ test "a recall stops a running amend, and names a player whom only that paid" wi
   })
 }
 
-// After the grant, Ann goes down from 30 to 10, Bo up from 5 to 20, and Cy gets his first 10.
-const corrected_list = "player,lost_minutes\nann,60\nbo,120\ncy,60\n"
-
-const amended_table = due_header
-  + lines(["ann,potion,10,30,20,20,0", "bo,potion,20,20,10,0,0", "cy,potion,10,10,0,0,0"])
-
-fn with_mistaken_grant(scene: fn()) {
-  with_tool(() => {
-    expect run_command(grant_command).exit_code == 0
-    write_file("lost.csv", corrected_list)
-    scene()
-  })
-}
-
-fn all_potions() -> [Int; 3] { [potions("ann"), potions("bo"), potions("cy")] }
-
 test "after a kill, a power cut or a failing disk, a second amend does the rest" with scenarios {
   with_mistaken_grant(() => {
     first = simulate(() => run_command(amend_command))
@@ -1084,7 +957,7 @@ test "after a kill, a power cut or a failing disk, a second amend does the rest"
 
     if first.exit_code == 0 { expect all_potions() == [20, 30, 20] }
 
-    expect_run(amend_command, none, (0, amended_table))
+    expect_run(amend_command, 0, amended_table)
     scenarios.power_loss()
     expect all_potions() == [20, 30, 20]
   })
@@ -1098,7 +971,7 @@ test "an amend resumes, whatever happens to the progress file" (mishap: Mishap) 
 
     drink("ann", 15)
     mishap.befall_progress()
-    expect_run(amend_command, none, (0, amended_table))
+    expect_run(amend_command, 0, amended_table)
     expect all_potions() == [5, 30, 20]
   })
 }
@@ -1121,32 +994,7 @@ test "two amends at once correct once, even if the lock file is deleted" with sc
   })
 }
 
-const empty_handed = `{"slots": 1, "inventory": []}`
 const no_slots = `{"slots": 0, "inventory": []}`
-
-fn write_list(rows: [Str]) {
-  write_file("lost.csv", "player,lost_minutes\n" + lines(rows))
-}
-
-// Starts with just these players, each by name and contents.
-fn with_players(players: [(Str, Str)], scene: fn()) {
-  with_tool(() => {
-    main_host().run_function(() => io.remove_tree("players"))
-    for (name, contents) in players { write_file("players/{name}.json", contents) }
-    scene()
-  })
-}
-
-// The command and its dry run both end this way, and the dry run changes no file.
-fn expect_both_runs(command: Str, exit_code: Int, printed: Str, messages: [Str]) {
-  before = every_file()
-  dry = run_command("{command} --dry-run")
-  expect every_file() == before
-  for run in [dry, run_command(command)] {
-    expect run.exit_code == exit_code and run.stdout == printed
-    for message in messages { expect run.stderr.replace("would be ", "").contains(message) }
-  }
-}
 
 test "a player who's listed in other capitals goes by their file's name" with scenarios {
   ann = `{"slots": 1, "inventory": [{"item": "potion", "count": 15}]}`
@@ -1166,12 +1014,7 @@ test "a player who's listed in other capitals goes by their file's name" with sc
       expect io.list_names("players") == [".compensate", "Zed.json", "ann.json", "bo_2.json"]
     })
 
-    expect_both_runs(
-      grant_command,
-      0,
-      gift_header + lines(["Zed,potion,30,30", "ann,potion,10,5"]),
-      [],
-    )
+    expect_both_runs(grant_command, 0, gift_header + lines(["Zed,potion,30,30", "ann,potion,10,5"]))
     scenarios.remove_file("players/Zed.json")
     expect run_command(recall_command).stderr
       == away_line("Zed") + "compensate: 2 recalled, 0 done earlier, 0 busy, 0 failed\n"
@@ -1390,7 +1233,7 @@ test "no kill, power cut or failing disk pays a namesake, or anyone twice" with 
     write_list(["ann,180", "BO,30"])
     _ = simulate(() => run_command(grant_command))
     write_list(["ann,180", "Bo,30"])
-    expect_run(grant_command, none, (0, gift_table))
+    expect_run(grant_command, 0, gift_table)
     expect_paid_once()
     expect read_file("players/Ann.json") == newcomer
   })
@@ -1436,11 +1279,14 @@ fn Past.play(self) {
   if self is :nothing { return }
   if self is :left_busy {
     write_list(["ann,180"])
-    return expect_run(grant_command, :ann, (3, gift_header))
+    return while_playing("ann", () => expect_run(grant_command, 3, gift_header))
   }
 
   expect run_command(grant_command).exit_code == 0
-  if self is :partly_recalled { expect_run(recall_command, :ann, (3, shortfall_header)) }
+  if self is :partly_recalled {
+    while_playing("ann", () => expect_run(recall_command, 3, shortfall_header))
+  }
+
   if self is :paid_and_archived {
     for name in ["ann", "bo"] { scenarios.remove_file("players/{name}.json") }
   }
@@ -1455,10 +1301,10 @@ test "a grant that pays nobody and leaves nobody busy makes no difference to wha
   with_tool(() => {
     past.play()
     write_file("players/damaged.json", `{"slots": `)
-    main_host().run_function(() => {
-      if lost_files == "everything" { io.remove_tree("players/.compensate") }
-      if lost_files.starts_with("jan-7") { io.remove("players/.compensate/{lost_files}") }
-    })
+    if lost_files == "everything" { remove_own_files() }
+    if lost_files.starts_with("jan-7") {
+      main_host().run_function(() => io.remove("players/.compensate/{lost_files}"))
+    }
 
     write_list(["cy,60"])
     without_it = run_command("{later} --dry-run")
@@ -1466,7 +1312,7 @@ test "a grant that pays nobody and leaves nobody busy makes no difference to wha
     if run_command(grant_command).stderr.contains(" 1 granted") { return }
 
     write_list(["cy,60"])
-    expect_run(later, none, (without_it.exit_code, without_it.stdout))
+    expect_run(later, without_it.exit_code, without_it.stdout)
   })
 }
 
@@ -1474,7 +1320,7 @@ test "nor does it let an amend go ahead, whatever runs beside it" with scenarios
   idle_grant = "grant players jan-7.json idle.csv"
   other = each(idle_grant, amend_command)
   with_tool(() => {
-    write_file("idle.csv", "player,lost_minutes\ncy,0\n")
+    write_list(["cy,0"], "idle.csv")
     during(idle_grant, () => { _ = run_command(other) }, last: 80)
     expect_refused(amend_command, "no sign")
     expect all_potions() == [10, 10, 10]
@@ -1484,7 +1330,7 @@ test "nor does it let an amend go ahead, whatever runs beside it" with scenarios
 // Starts a grant whose only player, Ann, is busy.
 fn with_waiting_grant(scene: fn(scenarios.HostProcess)) {
   with_tool(() => {
-    write_file("ann.csv", "player,lost_minutes\nann,60\n")
+    write_list(["ann,60"], "ann.csv")
     write_list(["bo,60"])
     while_playing("ann", () => {
       granting = start_command("grant players jan-7.json ann.csv")
@@ -1510,7 +1356,7 @@ test "a grant that's stopped partway leaves a sign only if it has paid someone" 
     while_playing("ann", () => {
       granting = start_command(grant_command)
       _ = tasks.sleep(1500ms)
-      write_file("players/.compensate/jan-7.recalled", "")
+      write_file(mark_file, "")
       expect granting.wait_for_exit(1m) == 2
     })
 
@@ -1521,9 +1367,9 @@ test "a grant that's stopped partway leaves a sign only if it has paid someone" 
 
 test "a recall stops a grant that hasn't yet paid anyone, and can be repeated" with scenarios {
   with_waiting_grant(granting => {
-    expect_run(recall_command, none, (0, shortfall_header))
+    expect_run(recall_command, 0, shortfall_header)
     expect granting.wait_for_exit(1s) == 2
-    expect_run(recall_command, none, (0, shortfall_header))
+    expect_run(recall_command, 0, shortfall_header)
     expect_refused(grant_command, "has been recalled")
   })
 }
@@ -1768,23 +1614,19 @@ fn Model.recall(edit self, id: Id, busy: Name?) -> (Int, Text) {
   (code, printed)
 }
 
-fn expect_run(command: Str, busy: Name?, expected: (Int, Text)) {
-  if busy is some(name) {
-    return while_playing(name.name, () => expect_run(command, none, expected))
-  }
-
-  run = run_command("{command} --wait 0s")
-  expect (run.exit_code, run.stdout) == expected
+fn expect_as_model(command: Str, busy: Name?, expected: (Int, Text)) {
+  name = busy else return expect_run(command, expected.0, expected.1)
+  while_playing(name.name, () => expect_run(command, expected.0, expected.1))
 }
 
 // About a third of the rows are in capitals, which makes no difference to the model.
 fn Model.write_list(self) {
   rows = [Name.cy, Name.ann, Name.bo].map(name => {
     lost = @players[name].lost
-    "{if lost % 3 == 1 { name.name.upper_ascii() } else { Text(name.name) }},{lost}\n"
+    "{if lost % 3 == 1 { name.name.upper_ascii() } else { Text(name.name) }},{lost}"
   })
 
-  write_file("lost.csv", "player,lost_minutes\n" + rows.join(""))
+  write_list(rows)
 }
 
 fn compare_with_model(lost: [Lost; 3], actions: [Action]) {
@@ -1800,13 +1642,13 @@ fn compare_with_model(lost: [Lost; 3], actions: [Action]) {
   for action in actions + [Action.recall(:a, none), Action.recall(:b, none)] {
     match action {
       :grant(id, busy) =>
-        expect_run("grant players {id.name}.json lost.csv", busy, model.grant(id, busy))
+        expect_as_model("grant players {id.name}.json lost.csv", busy, model.grant(id, busy))
       :amend(id, busy, corrections) => {
         for name, minutes in corrections { model.players[name].lost = minutes }
         model.write_list()
-        expect_run("amend players {id.name}.json lost.csv", busy, model.amend(id, busy))
+        expect_as_model("amend players {id.name}.json lost.csv", busy, model.amend(id, busy))
       }
-      :recall(id, busy) => expect_run("recall players {id.name}", busy, model.recall(id, busy))
+      :recall(id, busy) => expect_as_model("recall players {id.name}", busy, model.recall(id, busy))
       :drink(name, sips) => {
         edit one = model.players[name]
         count = min(sips, one.carried)
