@@ -978,7 +978,7 @@ test "an amend resumes, whatever happens to the progress file" (mishap: Mishap) 
 
 test "a recall during an amend leaves nobody with a gift or a top-up" with scenarios {
   with_mistaken_grant(() => {
-    during(amend_command, () => { expect run_command(recall_command).exit_code == 0 }, last: 230)
+    during(amend_command, () => { expect run_command(recall_command).exit_code == 0 })
     expect all_potions() == [10, 10, 10]
   })
 }
@@ -988,7 +988,7 @@ test "two amends at once correct once, even if the lock file is deleted" with sc
     during(amend_command, () => {
       main_host().run_function(() => io.remove("players/.compensate/jan-7.lock"))
       expect run_command(amend_command).stdout == amended_table
-    }, last: 230)
+    })
 
     expect all_potions() == [20, 30, 20]
   })
@@ -1316,12 +1316,13 @@ test "a grant that pays nobody and leaves nobody busy makes no difference to wha
   })
 }
 
-test "nor does it let an amend go ahead, whatever runs beside it" with scenarios {
+test "a grant that pays nobody never lets an amend go ahead, whatever runs beside it"
+    with scenarios {
   idle_grant = "grant players jan-7.json idle.csv"
   other = each(idle_grant, amend_command)
   with_tool(() => {
     write_list(["cy,0"], "idle.csv")
-    during(idle_grant, () => { _ = run_command(other) }, last: 80)
+    during(idle_grant, () => { _ = run_command(other) })
     expect_refused(amend_command, "no sign")
     expect all_potions() == [10, 10, 10]
   })
@@ -1340,10 +1341,10 @@ fn with_waiting_grant(scene: fn(scenarios.HostProcess)) {
   })
 }
 
-test "an amend that starts while such a grant is running doesn't pay once it has ended"
+test "an amend that starts during a grant pays nobody, if that grant then comes to nothing"
     with scenarios {
   with_waiting_grant(granting => {
-    during(amend_command, () => scenarios.remove_file("players/ann.json"), last: 80)
+    during(amend_command, () => scenarios.remove_file("players/ann.json"))
     expect granting.wait_for_exit(1m) == 1 and potions("bo") == 10
     expect_refused(amend_command, "no sign")
   })
@@ -1407,16 +1408,12 @@ test "whenever the game takes a lock of any kind, the file stays as it read it" 
   (command, potions_after) = each((grant_command, 40), (amend_command, 20), (recall_command, 10))
   with_tool(() => {
     prepare_for(command)
-    during(
-      command,
-      () => main_host().run_function(() => {
-        file = open_locked(kind) else return
-        contents = file.read_all()
-        _ = tasks.sleep(6s)  // The tool goes on meanwhile.
-        expect io.read("players/ann.json") == contents
-      }),
-      last: 120,
-    )
+    during(command, () => main_host().run_function(() => {
+      file = open_locked(kind) else return
+      contents = file.read_all()
+      _ = tasks.sleep(6s)  // The tool goes on meanwhile.
+      expect io.read("players/ann.json") == contents
+    }))
 
     expect potions("ann") == potions_after
   })
@@ -1444,11 +1441,7 @@ test "whenever a job restores, deletes or archives a player, no command undoes i
   with_tool(() => {
     prepare_for(command)
     backup = Player { ..saved("ann"), slots: 7 }.file_text()
-    during(
-      command,
-      () => main_host().run_function(() => chore.do_to("players/ann.json", backup)),
-      last: 120,
-    )
+    during(command, () => main_host().run_function(() => chore.do_to("players/ann.json", backup)))
 
     is_restored = chore is :rename_backup | :copy_backup
     if is_restored { expect saved("ann").slots == 7 }

@@ -153,11 +153,24 @@ pub fn while_writing(name: Str, size: Size, f: fn()) {
   })
 }
 
-// Starts a command, pauses it for up to 3s at one of its file operations, and calls `other` there.
-pub fn during(command: Str, other: concurrent fn(), last: Int = 170) {
-  operation = each(1..=last)
+// Counts the command's file operations in a run of the test that's then thrown away.
+fn count_file_operations(command: Str) -> Int {
+  counted = sim.in_own_run(() => {
+    before = sim.file_operations()
+    _ = run_command(command)
+    "{sim.file_operations() - before}".into_bytes()
+  })
+
+  counted.to_int() else panic("it's a number")
+}
+
+// Runs the rest of the test once for each of the command's file operations, with the command paused
+// there for up to 3s while `other` is called. The last time, `other` comes after the command.
+pub fn during(command: Str, other: concurrent fn()) {
+  count = count_file_operations(command)
+  operation = each(1..=count + 1)
   (_, interruption) =
     sim.pause_at_file_operation(operation, 3s, () => run_command(command), _ => other())
-  if operation == last { expect interruption is none }  // So no operation was left out.
+  expect (interruption is none) == (operation > count)  // So no operation was left out.
   if interruption is none { other() }
 }
