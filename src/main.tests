@@ -10,10 +10,10 @@ import server/scenarios {
 import ./player { Player }
 import ./scenes/helpers {
   all_potions, amend_command, amended_table, away_line, drink, due_header, during, empty_handed,
-  expect_both_runs, expect_no_change, expect_paid_once, expect_refused, expect_run, gift_header,
-  gift_table, grant_command, lines, list_of, lock_file, mark_file, newcomer, potions, progress_file,
-  recall_command, remove_own_files, saved, shortfall_header, terms, while_playing, while_writing,
-  with_mistaken_grant, with_players, with_tool, write_list,
+  expect_both_runs, expect_no_change, expect_paid_once, expect_refused, expect_run, from_campaign,
+  gift_header, gift_table, grant_command, lines, list_of, lock_file, lot, mark_file, newcomer,
+  paid_player, potions, progress_file, recall_command, remove_own_files, saved, shortfall_header,
+  terms, while_playing, while_writing, with_mistaken_grant, with_players, with_tool, write_list,
 }
 import ./stacks
 
@@ -226,14 +226,22 @@ test "a recall reports its shortfalls, and a second takes nothing more" with sce
 }
 
 test "if a player's spent count has fallen, a recall takes only the letter" with scenarios {
-  ed = `{"slots": 1, "inventory": [{"item": "potion", "count": 20}], "mailbox": [{"item": "potion", "count": 10, "campaign": "jan-7"}], "spent": {"potion": 2}, "receipts": {"jan-7": {"items": {"potion": {"given": 30, "mailed": 10, "own_before": 0, "spent_before": 7, "taken_back": 0}}, "recalled": false}}}`
+  ed = paid_player(
+    given: 30,
+    mailed: 10,
+    spent_before: 7,
+    slots: 1,
+    stacks: [lot(20)],
+    mailbox: [lot(10, from_campaign)],
+    spent: 2,
+  )
   with_players([("ed", ed)], () => {
     expect_both_runs(recall_command, 0, "{shortfall_header}ed,potion,30,10,20\n", ["1 recalled"])
   })
 }
 
 test "what a player has used counts against each of two gifts" with scenarios {
-  flo = `{"slots": 1, "inventory": [{"item": "potion", "count": 17}], "spent": {"potion": 3}, "receipts": {"jan-8": {"items": {"potion": {"given": 10, "mailed": 0, "own_before": 0, "spent_before": 0, "taken_back": 0}}, "recalled": false}, "jan-9": {"items": {"potion": {"given": 10, "mailed": 0, "own_before": 0, "spent_before": 0, "taken_back": 0}}, "recalled": false}}}`
+  flo = paid_player(given: 10, ids: ["jan-8", "jan-9"], slots: 1, stacks: [lot(17)], spent: 3)
   shortfalls = "{shortfall_header}flo,potion,10,7,3\n"
   with_players([("flo", flo)], () => {
     for id in ["jan-8", "jan-9"] {
@@ -259,13 +267,13 @@ test "a recall reports a damaged file, and takes that gift once it's mended" wit
   with_tool(() => {
     expect run_command(grant_command).exit_code == 0
     remove_own_files()
-    paid = saved("ann")
+    mended = saved("ann")
     write_file("players/ann.json", `{"slots": 1`)
     run = run_command(recall_command)
     expect run.exit_code == 1 and run.stderr.contains("compensate: ann: ")
     expect read_file("players/ann.json") == `{"slots": 1` and potions("bo") == 10
 
-    write_file("players/ann.json", paid.file_text())
+    write_file("players/ann.json", mended.file_text())
     expect run_command(recall_command).exit_code == 0 and potions("ann") == 10
   })
 }
@@ -273,10 +281,7 @@ test "a recall reports a damaged file, and takes that gift once it's mended" wit
 test "a recall's dry run names a paid player who has no file" with scenarios {
   with_tool(() => {
     write_file(progress_file, "ann\nwendell\n")
-    write_file(
-      "players/ann.json",
-      `{"slots": 2, "inventory": [{"item": "potion", "count": 7}], "spent": {"potion": 3}, "receipts": {"jan-7": {"items": {"potion": {"given": 10, "mailed": 0, "own_before": 0, "spent_before": 0, "taken_back": 0}}, "recalled": false}}}`,
-    )
+    write_file("players/ann.json", paid_player(given: 10, stacks: [lot(7)], spent: 3))
     expect run_command("{recall_command} --dry-run") == CommandResult {
       stdout: "{shortfall_header}ann,potion,10,7,3\n",
       stderr: away_line("wendell")
@@ -572,25 +577,28 @@ test "a field of any value makes a stack special, and it still takes a slot" wit
 }
 
 test "a receipt that's already saved stops a second gift, and is recalled" with scenarios {
+  sword = lot(1, `"enchant": "fire"`, item: "sword")
+  rare = lot(4, `"quality": "rare"`)
+  (stack, letter) = (lot(20, from_campaign), lot(10, `"campaign": "jan-7", "read": true`))
   (name, contents, shortfalls, stacks_after) = each(
     // The gift has become special.
     (
       "cy",
-      `{"slots": 5, "inventory": [{"item": "sword", "count": 1, "enchant": "fire"}], "receipts": {"jan-7": {"items": {"sword": {"given": 1, "mailed": 0, "own_before": 0, "spent_before": 0, "taken_back": 0}}, "recalled": false}}}`,
+      paid_player(given: 1, item: "sword", slots: 5, stacks: [sword]),
       "cy,sword,1,0,1\n",
       `[{"item":"sword","count":1,"enchant":"fire"}]`,
     ),
     // The receipt counted a special stack, so the recall errs in the player's favor.
     (
       "di",
-      `{"slots": 5, "inventory": [{"item": "potion", "count": 11}, {"item": "potion", "count": 4, "quality": "rare"}], "receipts": {"jan-7": {"items": {"potion": {"given": 10, "mailed": 0, "own_before": 5, "spent_before": 0, "taken_back": 0}}, "recalled": false}}}`,
+      paid_player(given: 10, own_before: 5, slots: 5, stacks: [lot(11), rare]),
       "di,potion,10,6,4\n",
       `[{"item":"potion","count":5},{"item":"potion","count":4,"quality":"rare"}]`,
     ),
     // `campaign` doesn't make a stack special, and nothing makes a letter so.
     (
       "ed",
-      `{"slots": 1, "inventory": [{"item": "potion", "count": 20, "campaign": "jan-7"}], "mailbox": [{"item": "potion", "count": 10, "campaign": "jan-7", "read": true}], "receipts": {"jan-7": {"items": {"potion": {"given": 30, "mailed": 30, "own_before": 0, "spent_before": 0, "taken_back": 0}}, "recalled": false}}}`,
+      paid_player(given: 30, mailed: 30, slots: 1, stacks: [stack], mailbox: [letter]),
       "",
       "[]",
     ),
@@ -625,11 +633,10 @@ test "messages and null lists stop neither a gift nor its recall" with scenarios
 }
 
 test "a message with a count and a campaign isn't taken for the gift" with scenarios {
+  message = Text(`{"campaign": "jan-7", "count": 10, "text": "Sorry for the outage"}`)
+  di = paid_player(given: 10, mailed: 10, stacks: [lot(4)], mailbox: [message], spent: 6)
   with_tool(() => {
-    write_file(
-      "players/di.json",
-      `{"slots": 2, "inventory": [{"item": "potion", "count": 4}], "mailbox": [{"campaign": "jan-7", "count": 10, "text": "Sorry for the outage"}], "spent": {"potion": 6}, "receipts": {"jan-7": {"items": {"potion": {"given": 10, "mailed": 10, "own_before": 0, "spent_before": 0, "taken_back": 0}}, "recalled": false}}}`,
-    )
+    write_file("players/di.json", di)
     run = run_command(recall_command)
     expect run.exit_code == 0 and run.stdout == "{shortfall_header}di,potion,10,4,6\n"
   })
@@ -795,30 +802,15 @@ test "a recall during a grant leaves nobody with the gift" with scenarios {
 }
 
 test "an overpaid campaign is amended down and up, granted again and recalled" with scenarios {
-  with_tool(() => {
-    write_file(
-      "jan-7.json",
-      `{"id": "jan-7", "minimum_minutes": 10, "rewards": {"potion": {"per_hour": 10, "max": 50, "stack_limit": 20}}}`,
-    )
+  letter = lot(60, from_campaign)
+  full = lot(20)
+  ann = paid_player(given: 100, mailed: 60, stacks: [full, full], mailbox: [letter])
+  bo = paid_player(given: 100, own_before: 50, slots: 8, stacks: [full], spent: 130)
+  cy = paid_player(given: 100, slots: 5, stacks: [full, full, full, lot(10)], spent: 30)
+  di = paid_player(given: 100, slots: 5, stacks: [full, full, full, full, lot(16)], spent: 4)
+  (ed, flo) = (`{"slots": 0, "inventory": []}`, `{"slots": 2, "inventory": []}`)
+  with_players([("ann", ann), ("bo", bo), ("cy", cy), ("di", di), ("ed", ed), ("flo", flo)], () => {
     write_list(["ed,30", "ann,60", "bo,60", "cy,0", "flo,5"])
-    write_file(
-      "players/ann.json",
-      `{"slots": 2, "inventory": [{"item": "potion", "count": 20}, {"item": "potion", "count": 20}], "mailbox": [{"item": "potion", "count": 60, "campaign": "jan-7"}], "receipts": {"jan-7": {"items": {"potion": {"given": 100, "mailed": 60, "own_before": 0, "spent_before": 0, "taken_back": 0}}, "recalled": false}}}`,
-    )
-    write_file(
-      "players/bo.json",
-      `{"slots": 8, "inventory": [{"item": "potion", "count": 20}], "spent": {"potion": 130}, "receipts": {"jan-7": {"items": {"potion": {"given": 100, "mailed": 0, "own_before": 50, "spent_before": 0, "taken_back": 0}}, "recalled": false}}}`,
-    )
-    write_file(
-      "players/cy.json",
-      `{"slots": 5, "inventory": [{"item": "potion", "count": 20}, {"item": "potion", "count": 20}, {"item": "potion", "count": 20}, {"item": "potion", "count": 10}], "spent": {"potion": 30}, "receipts": {"jan-7": {"items": {"potion": {"given": 100, "mailed": 0, "own_before": 0, "spent_before": 0, "taken_back": 0}}, "recalled": false}}}`,
-    )
-    write_file(
-      "players/di.json",
-      `{"slots": 5, "inventory": [{"item": "potion", "count": 20}, {"item": "potion", "count": 20}, {"item": "potion", "count": 20}, {"item": "potion", "count": 20}, {"item": "potion", "count": 16}], "spent": {"potion": 4}, "receipts": {"jan-7": {"items": {"potion": {"given": 100, "mailed": 0, "own_before": 0, "spent_before": 0, "taken_back": 0}}, "recalled": false}}}`,
-    )
-    write_file("players/ed.json", `{"slots": 0, "inventory": []}`)
-    write_file("players/flo.json", `{"slots": 2, "inventory": []}`)
     untouched = ["players/di.json", "players/flo.json"].map(path => read_file(path))
     lowered = due_header + lines([
       "ann,potion,10,100,60,90,0", "bo,potion,10,100,0,0,90", "cy,potion,0,100,0,70,30",
@@ -862,24 +854,16 @@ test "an overpaid campaign is amended down and up, granted again and recalled" w
 
 test "an amend swaps a wrong item, fails a missing player and refuses a mistyped id"
     with scenarios {
+  elixirs = `{"id": "jan-7", "minimum_minutes": 10, "rewards": {"elixir": {"per_hour": 4, "max": 40, "stack_limit": 5}}}`
+  message = Text(`{"text": "Raid at nine?"}`)
+  gus = paid_player(given: 10, stacks: [lot(3, `"quality": "rare"`), lot(10)], mailbox: [message])
+  hal = paid_player(given: 10, stacks: [lot(4, `"enchant": "fire"`), lot(6)])
   with_tool(() => {
-    write_file(
-      "jan-7.json",
-      `{"id": "jan-7", "minimum_minutes": 10, "rewards": {"elixir": {"per_hour": 4, "max": 40, "stack_limit": 5}}}`,
-    )
+    write_file("jan-7.json", elixirs)
+    write_file("typo.json", elixirs.replace("jan-7", "jan7"))
     write_list(["gus,60", "hal,180", "wendell,0"])
-    write_file(
-      "players/gus.json",
-      `{"slots": 2, "inventory": [{"item": "potion", "count": 3, "quality": "rare"}, {"item": "potion", "count": 10}], "mailbox": [{"text": "Raid at nine?"}], "receipts": {"jan-7": {"items": {"potion": {"given": 10, "mailed": 0, "own_before": 0, "spent_before": 0, "taken_back": 0}}, "recalled": false}}}`,
-    )
-    write_file(
-      "players/hal.json",
-      `{"slots": 2, "inventory": [{"item": "potion", "count": 4, "enchant": "fire"}, {"item": "potion", "count": 6}], "receipts": {"jan-7": {"items": {"potion": {"given": 10, "mailed": 0, "own_before": 0, "spent_before": 0, "taken_back": 0}}, "recalled": false}}}`,
-    )
-    write_file(
-      "typo.json",
-      `{"id": "jan7", "minimum_minutes": 10, "rewards": {"elixir": {"per_hour": 4, "max": 40, "stack_limit": 5}}}`,
-    )
+    write_file("players/gus.json", gus)
+    write_file("players/hal.json", hal)
     dues = due_header + lines([
       "gus,potion,0,10,0,10,0", "gus,elixir,4,4,0,0,0", "hal,potion,0,10,0,6,4",
       "hal,elixir,12,12,7,0,0",
@@ -1263,7 +1247,7 @@ test "a grant that failed every row is no sign of its campaign" with scenarios {
 
 test "with the tool's files gone, a refused grant doesn't hide a recall from an amend"
     with scenarios {
-  recalled = `{"slots": 2, "inventory": [], "receipts": {"jan-7": {"items": {"potion": {"given": 10, "mailed": 0, "own_before": 0, "spent_before": 0, "taken_back": 10}}, "recalled": true}}}`
+  recalled = paid_player(given: 10, taken_back: 10, is_recalled: true)
   with_players([("ann", recalled), ("bo", empty_handed)], () => {
     write_list(["ann,60"])
     expect_both_runs(grant_command, 2, "", ["recalled"])

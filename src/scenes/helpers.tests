@@ -27,6 +27,41 @@ pub const terms = `{"id": "jan-7", "minimum_minutes": 10, "rewards": {"potion": 
 pub const newcomer = `{"slots": 1, "inventory": [{"item": "potion", "count": 10}]}`
 pub const empty_handed = `{"slots": 1, "inventory": []}`
 
+// A stack or a letter, as JSON. `field` is any that it has besides its item and count.
+pub fn lot(count: Int, field: Str = "", item: Str = "potion") -> Text {
+  "\{\"item\": \"{item}\", \"count\": {count}{if field == "" { "" } else { ", {field}" }}}"
+}
+
+pub const from_campaign = `"campaign": "jan-7"`
+
+// The file of a player who was given one item, by each of these campaigns. It's written by hand, so
+// that these tests also show that an earlier build's files still open.
+pub fn paid_player(
+  given: Int,
+  mailed: Int = 0,
+  own_before: Int = 0,
+  spent_before: Int = 0,
+  taken_back: Int = 0,
+  is_recalled: Bool = false,
+  item: Str = "potion",
+  ids: [Str] = ["jan-7"],
+  slots: Int = 2,
+  stacks: [Text] = [],
+  mailbox: [Text] = [],
+  spent: Int? = none,
+) -> Text {
+  entry = """
+    \{"given": {given}, "mailed": {mailed}, "own_before": {own_before},
+     "spent_before": {spent_before}, "taken_back": {taken_back}}
+    """
+  receipt = "\{\"items\": \{\"{item}\": {entry}}, \"recalled\": {is_recalled}}"
+  var fields = "\"slots\": {slots}, \"inventory\": [{stacks.join(", ")}]"
+  if not mailbox.is_empty() { fields.add(", \"mailbox\": [{mailbox.join(", ")}]") }
+  if spent is some(count) { fields.add(", \"spent\": \{\"{item}\": {count}}") }
+  receipts = ids.map(id => "\"{id}\": {receipt}")
+  "\{{fields}, \"receipts\": \{{receipts.join(", ")}}}"
+}
+
 // Starts with three newcomers. Ann is due 30 potions and Bo is due 5, but Cy isn't eligible.
 pub fn with_tool(scene: fn()) {
   list = list_of(["ann,180", "bo,30", "cy,9"])
