@@ -1,52 +1,24 @@
-// These tests run the real main on a simulated machine.
+// These tests run the real main on a simulated machine, to try its input and output. Those in
+// scenes/ try each of the tool's rules in the same way.
 import file_details
 import io
 import json
-import sim
 import tasks
 import server/scenarios {
   CommandResult, main_host, read_file, run_command, start_command, write_file,
 }
-import ./player { Player }
 import ./scenes/helpers {
   all_potions, amend_command, amended_table, away_line, drink, due_header, during, empty_handed,
-  expect_both_runs, expect_no_change, expect_paid_once, expect_refused, expect_run, from_campaign,
-  gift_header, gift_table, grant_command, lines, list_of, lock_file, lot, mark_file, newcomer,
-  paid_player, potions, progress_file, recall_command, remove_own_files, saved, shortfall_header,
-  terms, while_playing, while_writing, with_mistaken_grant, with_players, with_tool, write_list,
+  expect_both_runs, expect_no_change, expect_paid_once, expect_refused, expect_run, folder_listing,
+  from_campaign, gift_header, gift_table, grant_command, lines, list_of, lock_file, lot, mark_file,
+  newcomer, paid_player, potions, progress_file, recall_command, remove_own_files, saved,
+  shortfall_header, terms, while_playing, while_writing, with_mistaken_grant, with_players,
+  with_tool, write_list,
 }
-import ./stacks
 
 // Runs a scene on a simulated machine that has the tool and these files.
 pub fn with_machine(files: [(Str, [u8])], scene: fn()) {
   scenarios.run(main, autostart: false, files: files, scene)
-}
-
-test "eligible players are paid, and a second run pays nobody" with scenarios {
-  with_tool(() => {
-    expect run_command(grant_command) == CommandResult {
-      stdout: gift_table,
-      stderr: "compensate: 2 of 3 listed players eligible\ncompensate: 2 granted, 0 done earlier, 0 busy, 0 failed\n",
-    }
-
-    again = run_command(grant_command)
-    expect again.exit_code == 0 and again.stdout == gift_table
-    expect again.stderr.contains("0 granted, 2 done earlier")
-    expect_paid_once()
-  })
-}
-
-test "a busy player is put off, and paid by a later run" with scenarios {
-  with_tool(() => {
-    while_playing("ann", () => {
-      run = run_command("{grant_command} --wait 3s")
-      expect run.exit_code == 3 and run.stderr.contains("ann: still busy")
-      expect potions("ann") == 10 and potions("bo") == 15
-    })
-
-    expect run_command(grant_command).exit_code == 0
-    expect_paid_once()
-  })
 }
 
 test "a game that saves under a read lock doesn't erase the gift" with scenarios {
@@ -62,56 +34,6 @@ test "a game that saves under a read lock doesn't erase the gift" with scenarios
 
     expect run_command(grant_command).exit_code == 0
     expect_paid_once()
-  })
-}
-
-test "a missing or damaged file is reported, and stops nobody else" with scenarios {
-  with_tool(() => {
-    write_list(["zed,60", "ann,180", "bo,30"])
-    write_file("players/ann.json", `{"slots": 1`)
-    run = run_command(grant_command)
-    expect run.exit_code == 1 and run.stderr.contains("1 granted, 0 done earlier, 0 busy, 2 failed")
-    expect run.stderr.contains("compensate: zed: ") and run.stderr.contains("compensate: ann: ")
-    expect read_file("players/zed.json") is none and read_file("players/ann.json") == `{"slots": 1`
-    expect potions("bo") == 15
-  })
-}
-
-test "changed terms pay nobody twice, and are reported" with scenarios {
-  with_tool(() => {
-    expect run_command(grant_command).exit_code == 0
-    write_file("jan-7.json", terms.replace(`"max": 50`, `"max": 25`))
-    run = run_command(grant_command)
-    expect run.exit_code == 1 and run.stderr.contains("ann: has had a different gift")
-    expect_paid_once()
-  })
-}
-
-test "a new stack limit changes nobody, and a new maximum fails only those whom it affects"
-    with scenarios {
-  two_items = `{"id": "jan-7", "minimum_minutes": 10, "rewards": {"potion": {"per_hour": 10, "max": 50, "stack_limit": 20}, "gem": {"per_hour": 1, "max": 3, "stack_limit": 99}}}`
-  players = [
-    ("ann", `{"slots": 2, "inventory": []}`),
-    ("bo", `{"slots": 2, "inventory": []}`),
-    ("cy", `{"slots": 1, "inventory": [{"item": "potion", "count": 15}]}`),
-    ("di", `{"slots": 1, "inventory": [{"item": "potion", "count": 25}]}`),
-  ]
-  with_players(players, () => {
-    write_file("jan-7.json", two_items)
-    write_list(["di,600", "ann,9", "cy,61", "bo,10"])
-    below_max = gift_header + lines(["bo,potion,2,0", "bo,gem,1,0", "cy,potion,11,6", "cy,gem,2,2"])
-    granted = below_max + lines(["di,potion,50,50", "di,gem,3,3"])
-    expect_both_runs(grant_command, 0, granted, ["3 of 4 listed"])
-
-    write_file("jan-7.json", two_items.replace(`"stack_limit": 20`, `"stack_limit": 99`))
-    dues = due_header + lines([
-      "bo,potion,2,2,0,0,0", "bo,gem,1,1,0,0,0", "cy,potion,11,11,6,0,0", "cy,gem,2,2,2,0,0",
-      "di,potion,50,50,50,0,0", "di,gem,3,3,3,0,0",
-    ])
-    expect_both_runs(amend_command, 0, dues, ["0 amended, 3 done earlier"])
-
-    write_file("jan-7.json", two_items.replace(`"max": 50`, `"max": 40`))
-    expect_both_runs(grant_command, 1, below_max, ["di: has had a different gift"])
   })
 }
 
@@ -136,17 +58,6 @@ test "a mistaken command line never looks like success" with scenarios {
   command = each("grant players", "{grant_command} --dryrun", "recall players ../jan-7")
   with_tool(() => {
     expect_no_change(() => { expect run_command(command).exit_code == 2 })
-  })
-}
-
-test "a player who's added to the list is paid, and nobody else again" with scenarios {
-  with_tool(() => {
-    write_list(["bo,30"])
-    expect run_command(grant_command).exit_code == 0
-    write_list(["bo,30", "ann,180"])
-    run = run_command(grant_command)
-    expect run.exit_code == 0 and run.stdout == gift_table
-    expect_paid_once()
   })
 }
 
@@ -190,15 +101,6 @@ test "everyone is paid once, whatever happens to the progress file" (mishap: Mis
   })
 }
 
-test "a player who's restored from before the gift gets it again" with scenarios {
-  with_tool(() => {
-    expect run_command(grant_command).exit_code == 0
-    write_file("players/ann.json", newcomer)
-    expect run_command(grant_command).stderr.contains("1 granted, 1 done earlier")
-    expect_paid_once()
-  })
-}
-
 test "a second run of a campaign gives way to the first" with scenarios {
   with_tool(() => while_playing("ann", () => {
     first = start_command("{grant_command} --wait 5s")
@@ -207,75 +109,6 @@ test "a second run of a campaign gives way to the first" with scenarios {
     expect second.exit_code == 2 and second.stderr.contains("another run")
     expect first.wait_for_exit(1m) == 3
   }))
-}
-
-test "a recall reports its shortfalls, and a second takes nothing more" with scenarios {
-  with_tool(() => {
-    expect run_command(grant_command).exit_code == 0
-    drink("bo", 3)
-    for counts in ["2 recalled, 0 done earlier", "0 recalled, 2 done earlier"] {
-      expect run_command(recall_command) == CommandResult {
-        stdout: "{shortfall_header}bo,potion,5,2,3\n",
-        stderr: "compensate: {counts}, 0 busy, 0 failed\n",
-      }
-
-      expect potions("ann") == 10 and potions("bo") == 10
-      expect read_file("players/cy.json") == newcomer
-    }
-  })
-}
-
-test "if a player's spent count has fallen, a recall takes only the letter" with scenarios {
-  ed = paid_player(
-    given: 30,
-    mailed: 10,
-    spent_before: 7,
-    slots: 1,
-    stacks: [lot(20)],
-    mailbox: [lot(10, from_campaign)],
-    spent: 2,
-  )
-  with_players([("ed", ed)], () => {
-    expect_both_runs(recall_command, 0, "{shortfall_header}ed,potion,30,10,20\n", ["1 recalled"])
-  })
-}
-
-test "what a player has used counts against each of two gifts" with scenarios {
-  flo = paid_player(given: 10, ids: ["jan-8", "jan-9"], slots: 1, stacks: [lot(17)], spent: 3)
-  shortfalls = "{shortfall_header}flo,potion,10,7,3\n"
-  with_players([("flo", flo)], () => {
-    for id in ["jan-8", "jan-9"] {
-      expect_both_runs("recall players {id}", 0, shortfalls, ["1 recalled"])
-    }
-  })
-}
-
-test "a recall puts off a busy player, unless they never had the gift" with scenarios {
-  with_tool(() => {
-    expect run_command(grant_command).exit_code == 0
-    while_playing("ann", () => {
-      expect run_command("{recall_command} --wait 2s").exit_code == 3
-      expect potions("ann") == 40 and potions("bo") == 10
-    })
-
-    while_playing("cy", () => { expect run_command(recall_command).exit_code == 0 })
-    expect potions("ann") == 10
-  })
-}
-
-test "a recall reports a damaged file, and takes that gift once it's mended" with scenarios {
-  with_tool(() => {
-    expect run_command(grant_command).exit_code == 0
-    remove_own_files()
-    mended = saved("ann")
-    write_file("players/ann.json", `{"slots": 1`)
-    run = run_command(recall_command)
-    expect run.exit_code == 1 and run.stderr.contains("compensate: ann: ")
-    expect read_file("players/ann.json") == `{"slots": 1` and potions("bo") == 10
-
-    write_file("players/ann.json", mended.file_text())
-    expect run_command(recall_command).exit_code == 0 and potions("ann") == 10
-  })
 }
 
 test "a recall's dry run names a paid player who has no file" with scenarios {
@@ -695,45 +528,6 @@ test "a gift has just the name that its campaign gives, or else the campaign is 
   })
 }
 
-test "a dry run prints what the real one will, and changes no file" with scenarios {
-  with_tool(() => {
-    for (command, printed) in [
-      (grant_command, gift_table),
-      (recall_command, "{shortfall_header}bo,potion,5,2,3\n"),
-    ] {
-      expect_no_change(() => {
-        expect run_command("{command} --dry-run").stderr.contains("2 would be")
-      })
-
-      expect_both_runs(command, 0, printed)
-      drink("bo", 3)
-    }
-  })
-}
-
-test "a dry run puts off a player who's half written, as the real one does" with scenarios {
-  with_tool(() => while_writing("ann", 0, () => {
-    dry = run_command("{grant_command} --dry-run --wait 2s")
-    expect dry.exit_code == 3 and dry.stderr.contains("ann: still busy")
-    expect dry.stdout == "{gift_header}bo,potion,5,0\n"
-  }))
-}
-
-test "a dry run waits for the game to finish writing" with scenarios {
-  (command, printed) = each((grant_command, gift_table), (recall_command, shortfall_header))
-  with_tool(() => {
-    expect run_command(grant_command).exit_code == 0
-    var started: scenarios.HostProcess? = none
-    while_writing("ann", 9, () => {
-      started = start_command("{command} --dry-run")
-      _ = tasks.sleep(5s)
-    })
-
-    dry = started else panic("it was started")
-    expect dry.wait_for_exit(1m) == 0 and dry.stdout() == printed
-  })
-}
-
 fn expect_all_or_nothing() {
   for (name, paid) in [("ann", 40), ("bo", 15)] {
     has_gift = saved(name).receipts.get("jan-7") is some(receipt) and not receipt.recalled
@@ -798,92 +592,6 @@ test "a recall during a grant leaves nobody with the gift" with scenarios {
     write_file(lock_file, "")  // An earlier run was killed as it began.
     during(grant_command, () => { expect run_command(recall_command).exit_code == 0 })
     expect potions("ann") == 10 and potions("bo") == 10
-  })
-}
-
-test "an overpaid campaign is amended down and up, granted again and recalled" with scenarios {
-  letter = lot(60, from_campaign)
-  full = lot(20)
-  ann = paid_player(given: 100, mailed: 60, stacks: [full, full], mailbox: [letter])
-  bo = paid_player(given: 100, own_before: 50, slots: 8, stacks: [full], spent: 130)
-  cy = paid_player(given: 100, slots: 5, stacks: [full, full, full, lot(10)], spent: 30)
-  di = paid_player(given: 100, slots: 5, stacks: [full, full, full, full, lot(16)], spent: 4)
-  (ed, flo) = (`{"slots": 0, "inventory": []}`, `{"slots": 2, "inventory": []}`)
-  with_players([("ann", ann), ("bo", bo), ("cy", cy), ("di", di), ("ed", ed), ("flo", flo)], () => {
-    write_list(["ed,30", "ann,60", "bo,60", "cy,0", "flo,5"])
-    untouched = ["players/di.json", "players/flo.json"].map(path => read_file(path))
-    lowered = due_header + lines([
-      "ann,potion,10,100,60,90,0", "bo,potion,10,100,0,0,90", "cy,potion,0,100,0,70,30",
-      "ed,potion,5,5,5,0,0",
-    ])
-    expect run_command(amend_command) == CommandResult {
-      stdout: lowered,
-      stderr: lines([
-        "compensate: 3 of 5 listed players eligible",
-        "compensate: 4 amended, 0 done earlier, 0 busy, 0 failed",
-      ]),
-    }
-
-    write_file(progress_file, "flo\nnobody\n")
-    again = run_command(amend_command)
-    expect again.exit_code == 0 and again.stdout == lowered
-    expect again.stderr.contains("0 amended, 4 done earlier")
-
-    write_file(
-      "jan-7.json",
-      `{"id": "jan-7", "minimum_minutes": 10, "rewards": {"potion": {"per_hour": 120, "max": 500, "stack_limit": 20}, "gem": {"per_hour": 1, "max": 3, "stack_limit": 99}}}`,
-    )
-    raised = due_header + lines([
-      "ann,potion,120,210,140,90,0", "ann,gem,1,1,1,0,0", "bo,potion,120,120,0,0,0",
-      "bo,gem,1,1,0,0,0", "cy,potion,0,100,0,70,30", "ed,potion,60,60,60,0,0", "ed,gem,1,1,1,0,0",
-    ])
-    expect_run(amend_command, 0, raised)
-
-    granted = gift_header + lines([
-      "ann,potion,210,140", "ann,gem,1,1", "bo,potion,120,0", "bo,gem,1,0", "ed,potion,60,60",
-      "ed,gem,1,1",
-    ])
-    expect_run(grant_command, 0, granted)
-    expect ["players/di.json", "players/flo.json"].map(path => read_file(path)) == untouched
-
-    shortfalls = ["bo,potion,120,20,100", "cy,potion,100,70,30", "di,potion,100,96,4"]
-    expect_run(recall_command, 0, shortfall_header + lines(shortfalls))
-    expect_refused(amend_command, "has been recalled")
-  })
-}
-
-test "an amend swaps a wrong item, fails a missing player and refuses a mistyped id"
-    with scenarios {
-  elixirs = `{"id": "jan-7", "minimum_minutes": 10, "rewards": {"elixir": {"per_hour": 4, "max": 40, "stack_limit": 5}}}`
-  message = Text(`{"text": "Raid at nine?"}`)
-  gus = paid_player(given: 10, stacks: [lot(3, `"quality": "rare"`), lot(10)], mailbox: [message])
-  hal = paid_player(given: 10, stacks: [lot(4, `"enchant": "fire"`), lot(6)])
-  with_tool(() => {
-    write_file("jan-7.json", elixirs)
-    write_file("typo.json", elixirs.replace("jan-7", "jan7"))
-    write_list(["gus,60", "hal,180", "wendell,0"])
-    write_file("players/gus.json", gus)
-    write_file("players/hal.json", hal)
-    dues = due_header + lines([
-      "gus,potion,0,10,0,10,0", "gus,elixir,4,4,0,0,0", "hal,potion,0,10,0,6,4",
-      "hal,elixir,12,12,7,0,0",
-    ])
-    expect_no_change(() => {
-      dry = run_command("{amend_command} --dry-run")
-      expect dry.stderr.contains("2 would be amended, 0 done earlier, 0 busy, 1 failed")
-    })
-
-    expect_refused("amend players typo.json lost.csv", "no sign of campaign jan7")
-    expect_both_runs(amend_command, 1, dues, ["compensate: wendell: "])
-  })
-}
-
-test "an amend fails a damaged player, even one who's due nothing" with scenarios {
-  with_tool(() => {
-    expect run_command(grant_command).exit_code == 0
-    write_file("players/cy.json", `{"slots": 1`)
-    run = run_command(amend_command)
-    expect run.exit_code == 1 and run.stderr.contains("compensate: cy: ")
   })
 }
 
@@ -1431,11 +1139,6 @@ test "whenever a job restores, deletes or archives a player, no command undoes i
     if is_restored { expect saved("ann").slots == 7 }
     expect folder_listing() == "{if is_restored { "ann.json " } else { "" }}bo.json cy.json"
   })
-}
-
-fn folder_listing() -> Text {
-  names = main_host().run_function(() => io.list_names("players"))
-  names.filter(name => name != ".compensate").join(" ")
 }
 
 test "the next run clears away the draft that a kill, a power cut or a failing disk left"

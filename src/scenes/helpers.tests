@@ -160,6 +160,11 @@ pub fn remove_own_files() {
   main_host().run_function(() => io.remove_tree("players/.compensate"))
 }
 
+pub fn folder_listing() -> Text {
+  names = main_host().run_function(() => io.list_names("players"))
+  names.filter(name => name != ".compensate").join(" ")
+}
+
 pub fn drink(name: Str, count: stacks.Count) {
   var playing = saved(name)
   playing.inventory[0].count -= count
