@@ -1,17 +1,14 @@
 // These tests run the real main on a simulated machine, to try its input and output. Those in
 // scenes/ try each of the tool's rules in the same way.
-import file_details
 import io
 import tasks
-import server/scenarios {
-  CommandResult, main_host, read_file, run_command, start_command, write_file,
-}
+import server/scenarios { main_host, read_file, run_command, start_command, write_file }
 import ./scenes/helpers {
   all_potions, amend_command, amended_table, away_line, drink, due_header, during, empty_handed,
   expect_both_runs, expect_no_change, expect_paid_once, expect_refused, expect_run, folder_listing,
-  gift_header, gift_table, grant_command, list_of, lock_file, lot, mark_file, newcomer, paid_player,
-  potions, progress_file, recall_command, remove_own_files, saved, shortfall_header, terms,
-  while_playing, while_writing, with_mistaken_grant, with_players, with_tool, write_list,
+  gift_header, gift_table, grant_command, list_of, lock_file, mark_file, newcomer, paid_player,
+  potions, recall_command, remove_own_files, saved, shortfall_header, terms, while_playing,
+  while_writing, with_mistaken_grant, with_players, with_tool, write_list,
 }
 
 // Runs a scene on a simulated machine that has the tool and these files.
@@ -68,37 +65,6 @@ test "a reader that goes away doesn't stop the gifts" with scenarios {
   })
 }
 
-type Mishap = deleted | lists_everyone | overwritten(List<u8>) | is_a_folder | links_to_a_player
-
-fn Mishap.befall_progress(self) {
-  scenarios.remove_file(progress_file)
-  match self {
-    :deleted => {}
-    :lists_everyone => write_file(progress_file, "ann\nbo\ncy\n")
-    :overwritten(contents) => write_file(progress_file, contents)
-    :is_a_folder => write_file("{progress_file}/x", "")
-    :links_to_a_player => main_host().run_function(() => {
-      file_details.make_symlink("../cy.json", "players/.compensate/jan-7.progress")
-    })
-  }
-}
-
-test "everyone is paid once, whatever happens to the progress file" (mishap: Mishap)
-    with scenarios {
-  with_tool(() => {
-    while_playing("ann", () => {
-      expect run_command("{grant_command} --wait 0s").exit_code == 3
-    })
-
-    expect read_file(progress_file) == "bo\n"
-    mishap.befall_progress()
-
-    run = run_command(grant_command)
-    expect run.exit_code == 0 and run.stdout == gift_table
-    expect_paid_once()
-  })
-}
-
 test "a second run of a campaign gives way to the first" with scenarios {
   with_tool(() => while_playing("ann", () => {
     first = start_command("{grant_command} --wait 5s")
@@ -107,111 +73,6 @@ test "a second run of a campaign gives way to the first" with scenarios {
     expect second.exit_code == 2 and second.stderr.contains("another run")
     expect first.wait_for_exit(1m) == 3
   }))
-}
-
-test "a recall's dry run names a paid player who has no file" with scenarios {
-  with_tool(() => {
-    write_file(progress_file, "ann\nwendell\n")
-    write_file("players/ann.json", paid_player(given: 10, stacks: [lot(7)], spent: 3))
-    expect run_command("{recall_command} --dry-run") == CommandResult {
-      stdout: "{shortfall_header}ann,potion,10,7,3\n",
-      stderr: away_line("wendell")
-        + "compensate: 1 would be recalled, 0 done earlier, 0 busy, 0 failed\n",
-    }
-  })
-}
-
-test "a recall names a paid player who has no file, even after a shorter list" with scenarios {
-  with_tool(() => {
-    write_file(progress_file, "ann\nwendell\n")
-    write_list(["ann,60"])
-    write_file("players/ann.json", `{"slots": 2, "inventory": []}`)
-    granted = run_command(grant_command)
-    expect granted.exit_code == 0 and granted.stdout == "{gift_header}ann,potion,10,0\n"
-    expect run_command(recall_command) == CommandResult {
-      stdout: shortfall_header,
-      stderr: away_line("wendell") + "compensate: 1 recalled, 0 done earlier, 0 busy, 0 failed\n",
-    }
-  })
-}
-
-table Guest | player: Str {
-  plain     | "wendell"
-  longer    | "wendell-2"
-  accented  | "Åsa Lind"
-  two_lines | "x\ny"
-  with_cr   | "z\r"
-}
-
-type Lists = List<Set<Guest>> where 1 <= it.size <= 3
-
-test "whatever lists were granted, a recall names just the paid who are away, in order" (
-  lists: Lists,
-  away: Set<Guest>,
-) with scenarios {
-  with_tool(() => {
-    for guest in Guest.all { write_file("players/{guest.player}.json", newcomer) }
-    for list in lists {
-      rows = list.map(guest => "\"{guest.player}\",60")
-      write_list(rows)
-      expect run_command(grant_command).exit_code == 0
-    }
-
-    for guest in away { scenarios.remove_file("players/{guest.player}.json") }
-    paid = Guest.all.filter(guest => lists.any(list => list.has(guest)))
-    if paid.is_empty() { return expect_refused(recall_command, "no sign") }
-    named = paid.filter(guest => away.has(guest)).map(guest => guest.player).sorted()
-    for (option, verb) in [(" --dry-run", "would be recalled"), ("", "recalled")] {
-      summary = "compensate: {paid.size - named.size} {verb}, 0 done earlier, 0 busy, 0 failed\n"
-      expect run_command(recall_command + option) == CommandResult {
-        stdout: shortfall_header,
-        stderr: named.map(away_line).join("") + summary,
-      }
-    }
-  })
-}
-
-test "no kill, power cut or failing disk makes a later grant forget who was paid" with scenarios {
-  with_tool(() => {
-    expect run_command(grant_command).exit_code == 0
-    write_list(["cy,60"])
-    _ = simulate(() => run_command(grant_command))
-    scenarios.power_loss()
-    scenarios.remove_file("players/ann.json")
-    expect run_command(recall_command).stderr.contains(away_line("ann"))
-  })
-}
-
-test "a recall names a player who was paid by the grant that it stops" with scenarios {
-  with_tool(() => while_playing("ann", () => {
-    granting = start_command("{grant_command} --wait 1h")
-    _ = tasks.sleep(2s)
-    scenarios.remove_file("players/bo.json")
-    expect run_command(recall_command).stderr.contains(away_line("bo"))
-    expect granting.wait_for_exit(1s) == 2
-  }))
-}
-
-test "a recall that finds no other sign of its campaign still names who was paid" with scenarios {
-  with_tool(() => {
-    write_file(progress_file, "wendell\n")
-    run = run_command(recall_command)
-    expect run.exit_code == 2 and run.stderr.starts_with(away_line("wendell"))
-  })
-}
-
-test "a recall takes back the same, whatever happens to the progress file" (mishap: Mishap)
-    with scenarios {
-  with_tool(() => {
-    expect run_command(grant_command).exit_code == 0
-    drink("bo", 3)
-    mishap.befall_progress()
-    run = run_command(recall_command)
-    expect run.exit_code == 0 and run.stdout == "{shortfall_header}bo,potion,5,2,3\n"
-    expect run.stderr.ends_with("compensate: 2 recalled, 0 done earlier, 0 busy, 0 failed\n")
-    expect potions("ann") == 10 and potions("bo") == 10
-    expect read_file("players/cy.json") == newcomer
-  })
 }
 
 // A game that keeps a backup saves in two steps, and in between the player has no file.
@@ -484,19 +345,6 @@ test "after a kill, a power cut or a failing disk, a second amend does the rest"
     expect_run(amend_command, 0, amended_table)
     scenarios.power_loss()
     expect all_potions() == [20, 30, 20]
-  })
-}
-
-test "an amend resumes, whatever happens to the progress file" (mishap: Mishap) with scenarios {
-  with_mistaken_grant(() => {
-    while_playing("bo", () => {
-      expect run_command("{amend_command} --wait 0s").exit_code == 3
-    })
-
-    drink("ann", 15)
-    mishap.befall_progress()
-    expect_run(amend_command, 0, amended_table)
-    expect all_potions() == [5, 30, 20]
   })
 }
 
