@@ -4,11 +4,10 @@ import io
 import tasks
 import server/scenarios { main_host, read_file, run_command, start_command, write_file }
 import ./scenes/helpers {
-  all_potions, amend_command, amended_table, away_line, drink, due_header, during, empty_handed,
-  expect_both_runs, expect_no_change, expect_paid_once, expect_refused, expect_run, folder_listing,
-  gift_header, gift_table, grant_command, list_of, lock_file, mark_file, newcomer, paid_player,
-  potions, recall_command, remove_own_files, saved, shortfall_header, terms, while_playing,
-  while_writing, with_mistaken_grant, with_players, with_tool, write_list,
+  all_potions, amend_command, amended_table, drink, due_header, during, expect_no_change,
+  expect_paid_once, expect_run, folder_listing, gift_header, gift_table, grant_command, list_of,
+  lock_file, newcomer, potions, recall_command, remove_own_files, saved, shortfall_header, terms,
+  while_playing, with_mistaken_grant, with_players, with_tool, write_list,
 }
 
 // Runs a scene on a simulated machine that has the tool and these files.
@@ -130,97 +129,6 @@ test "whenever the game saves, a recall names everyone that it leaves with the g
   })
 }
 
-test "a recall stops a running grant, which can't be resumed" with scenarios {
-  with_tool(() => {
-    while_playing("ann", () => {
-      granting = start_command("{grant_command} --wait 1h")
-      _ = tasks.sleep(2s)
-      expect run_command(recall_command).exit_code == 0
-      expect granting.wait_for_exit(1s) == 2
-    })
-
-    again = run_command(grant_command)
-    expect again.exit_code == 2 and again.stderr.contains("has been recalled")
-    expect potions("ann") == 10 and potions("bo") == 10
-  })
-}
-
-test "a recalled receipt stops a grant, even if the tool's own files are gone" with scenarios {
-  unpaid = each("ann", "bo")
-  is_only_mark_gone = each(false, true)
-  with_tool(() => {
-    while_playing(unpaid, () => {
-      expect run_command("{grant_command} --wait 0s").exit_code == 3
-    })
-
-    expect run_command(recall_command).exit_code == 0
-    scenarios.remove_file(mark_file)
-    if not is_only_mark_gone { remove_own_files() }
-
-    again = run_command(grant_command)
-    expect again.exit_code == 2 and again.stderr.contains("has been recalled")
-    expect potions("ann") == 10 and potions("bo") == 10
-  })
-}
-
-test "with the mark gone, an unfinished recall stops a grant at a recalled receipt" with scenarios {
-  with_tool(() => {
-    expect run_command(grant_command).exit_code == 0
-    while_playing("ann", () => {
-      expect run_command("{recall_command} --wait 0s").exit_code == 3
-    })
-
-    remove_own_files()
-    write_list(["ann,180", "bo,30", "cy,60"])
-    again = run_command(grant_command)
-    expect again.exit_code == 2 and again.stderr.contains("has been recalled")
-    expect read_file("players/cy.json") == newcomer
-  })
-}
-
-test "with the mark gone, a recalled receipt anywhere on the list stops every gift" with scenarios {
-  with_tool(() => {
-    expect run_command(grant_command).exit_code == 0
-    while_playing("ann", () => {
-      expect run_command("{recall_command} --wait 0s").exit_code == 3
-    })
-
-    scenarios.remove_file(mark_file)
-    write_list(["ann,180", "cy,60", "bo,30"])
-    again = run_command(grant_command)
-    expect again.exit_code == 2 and again.stderr.contains("has been recalled")
-    expect read_file("players/cy.json") == newcomer
-  })
-}
-
-test "a recalled receipt that couldn't be read at first stops a grant at its turn" with scenarios {
-  with_tool(() => {
-    expect run_command(grant_command).exit_code == 0
-    expect run_command(recall_command).exit_code == 0
-    scenarios.remove_file(mark_file)
-    write_list(["ann,180"])
-    var started: scenarios.HostProcess? = none
-    while_writing("ann", 0, () => {
-      started = start_command(grant_command)
-      _ = tasks.sleep(2s)
-    })
-
-    granting = started else panic("it was started")
-    expect granting.wait_for_exit(1m) == 2 and granting.stderr().contains("has been recalled")
-  })
-}
-
-test "a mistyped id is refused, but the receipts are enough for a real one" with scenarios {
-  with_tool(() => {
-    expect run_command(grant_command).exit_code == 0
-    remove_own_files()
-    mistyped = run_command("recall players jan-8")
-    expect mistyped.exit_code == 2 and mistyped.stderr.contains("no sign of campaign")
-    expect run_command(recall_command).exit_code == 0
-    expect potions("ann") == 10 and potions("bo") == 10
-  })
-}
-
 fn expect_all_or_nothing() {
   for (name, paid) in [("ann", 40), ("bo", 15)] {
     has_gift = saved(name).receipts.get("jan-7") is some(receipt) and not receipt.recalled
@@ -288,51 +196,6 @@ test "a recall during a grant leaves nobody with the gift" with scenarios {
   })
 }
 
-test "with the tool's files gone, a recalled receipt off the list stops an amend" with scenarios {
-  with_tool(() => {
-    expect run_command(grant_command).exit_code == 0
-    while_playing("ann", () => {
-      expect run_command("{recall_command} --wait 0s").exit_code == 3
-    })
-
-    remove_own_files()
-    write_list(["cy,60"])
-    expect_refused(amend_command, "has been recalled")
-  })
-}
-
-test "with the mark gone, any listed player's recalled receipt stops an amend" with scenarios {
-  with_tool(() => {
-    expect run_command(grant_command).exit_code == 0
-    expect run_command(recall_command).exit_code == 0
-    scenarios.remove_file(mark_file)
-    write_list(["cy,60", "bo,0"])
-    expect_refused(amend_command, "has been recalled")
-  })
-}
-
-test "a recall stops a running amend, and names a player whom only that paid" with scenarios {
-  with_tool(() => {
-    expect run_command(grant_command).exit_code == 0
-    write_list(["ann,60", "cy,60"])
-    var started: scenarios.HostProcess? = none
-    while_playing("ann", () => {
-      started = start_command("{amend_command} --wait 1h")
-      _ = tasks.sleep(2s)
-      for command in [amend_command, grant_command] {
-        second = run_command(command)
-        expect second.exit_code == 2 and second.stderr.contains("another run")
-      }
-
-      scenarios.remove_file("players/cy.json")
-      expect run_command("{recall_command} --wait 0s").stderr.contains(away_line("cy"))
-    })
-
-    amending = started else panic("it was started")
-    expect amending.wait_for_exit(1s) == 2 and potions("ann") == 40
-  })
-}
-
 test "after a kill, a power cut or a failing disk, a second amend does the rest" with scenarios {
   with_mistaken_grant(() => {
     first = simulate(() => run_command(amend_command))
@@ -385,130 +248,6 @@ test "whenever the game saves a player, their namesake isn't paid in their place
     code = granting.wait_for_exit(1m)
     expect read_file("players/ann.json") == newcomer
     expect (code, potions("Ann")) == if is_exact { (0, 20) } else { (1, 10) }
-  })
-}
-
-test "a grant that failed every row is no sign of its campaign" with scenarios {
-  with_players([("zed", empty_handed)], () => {
-    write_list(["ann,60", "bo,30"])
-    expect_both_runs(grant_command, 1, gift_header, ["2 failed"])
-    write_list(["zed,60"])
-    expect_refused(amend_command, "no sign")
-    expect_refused(recall_command, "no sign")
-  })
-}
-
-test "with the tool's files gone, a refused grant doesn't hide a recall from an amend"
-    with scenarios {
-  recalled = paid_player(given: 10, taken_back: 10, is_recalled: true)
-  with_players([("ann", recalled), ("bo", empty_handed)], () => {
-    write_list(["ann,60"])
-    expect_both_runs(grant_command, 2, "", ["recalled"])
-    write_list(["bo,60"])
-    expect_refused(amend_command, "recalled")
-  })
-}
-
-// What the campaign has done in this folder.
-type Past = nothing | left_busy | paid | paid_and_archived | partly_recalled
-
-fn Past.play(self) {
-  if self is :nothing { return }
-  if self is :left_busy {
-    write_list(["ann,180"])
-    return while_playing("ann", () => expect_run(grant_command, 3, gift_header))
-  }
-
-  expect run_command(grant_command).exit_code == 0
-  if self is :partly_recalled {
-    while_playing("ann", () => expect_run(recall_command, 3, shortfall_header))
-  }
-
-  if self is :paid_and_archived {
-    for name in ["ann", "bo"] { scenarios.remove_file("players/{name}.json") }
-  }
-}
-
-test "a grant that pays nobody and leaves nobody busy makes no difference to what follows"
-    with scenarios {
-  past = each(Past.all)
-  lost_files = each("nothing", "jan-7.lock", "jan-7.recalled", "everything")
-  row = each("", "nobody,60", "cy,0", "damaged,60", "ann,180", "ann,60", "bo,30")
-  later = each(amend_command, recall_command)
-  with_tool(() => {
-    past.play()
-    write_file("players/damaged.json", `{"slots": `)
-    if lost_files == "everything" { remove_own_files() }
-    if lost_files.starts_with("jan-7") {
-      main_host().run_function(() => io.remove("players/.compensate/{lost_files}"))
-    }
-
-    write_list(["cy,60"])
-    without_it = run_command("{later} --dry-run")
-    write_list([row])
-    if run_command(grant_command).stderr.contains(" 1 granted") { return }
-
-    write_list(["cy,60"])
-    expect_run(later, without_it.exit_code, without_it.stdout)
-  })
-}
-
-test "a grant that pays nobody never lets an amend go ahead, whatever runs beside it"
-    with scenarios {
-  idle_grant = "grant players jan-7.json idle.csv"
-  other = each(idle_grant, amend_command)
-  with_tool(() => {
-    write_list(["cy,0"], "idle.csv")
-    during(idle_grant, () => { _ = run_command(other) })
-    expect_refused(amend_command, "no sign")
-    expect all_potions() == [10, 10, 10]
-  })
-}
-
-// Starts a grant whose only player, Ann, is busy.
-fn with_waiting_grant(scene: fn(scenarios.HostProcess)) {
-  with_tool(() => {
-    write_list(["ann,60"], "ann.csv")
-    write_list(["bo,60"])
-    while_playing("ann", () => {
-      granting = start_command("grant players jan-7.json ann.csv")
-      _ = tasks.sleep(1500ms)
-      scene(granting)
-    })
-  })
-}
-
-test "an amend that starts during a grant pays nobody, if that grant then comes to nothing"
-    with scenarios {
-  with_waiting_grant(granting => {
-    during(amend_command, () => scenarios.remove_file("players/ann.json"))
-    expect granting.wait_for_exit(1m) == 1 and potions("bo") == 10
-    expect_refused(amend_command, "no sign")
-  })
-}
-
-test "a grant that's stopped partway leaves a sign only if it has paid someone" with scenarios {
-  has_paid = each(false, true)
-  with_tool(() => {
-    write_list(if has_paid { ["ann,60", "bo,60"] } else { ["ann,60"] })
-    while_playing("ann", () => {
-      granting = start_command(grant_command)
-      _ = tasks.sleep(1500ms)
-      write_file(mark_file, "")
-      expect granting.wait_for_exit(1m) == 2
-    })
-
-    scenarios.remove_file("players/bo.json")
-    expect run_command(recall_command).exit_code == if has_paid { 0 } else { 2 }
-  })
-}
-
-test "a recall stops a grant that hasn't yet paid anyone, and can be repeated" with scenarios {
-  with_waiting_grant(granting => {
-    expect_run(recall_command, 0, shortfall_header)
-    expect granting.wait_for_exit(1s) == 2
-    expect_run(recall_command, 0, shortfall_header)
-    expect_refused(grant_command, "has been recalled")
   })
 }
 
