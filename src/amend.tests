@@ -1,25 +1,12 @@
 import ./player { Total }
+import ./samples { Few, ann, drink, gift_of, potion_gift }
 import ./stacks { Count, Lot }
-
-// Ann has ten potions of her own, and room for ten more.
-fn ann() -> Player {
-  Player { slots: 1, inventory: [Lot { item: "potion", count: 10 }] }
-}
-
-fn gift_of(counts: [(Text, Count)], stack_limit: stacks.PositiveCount = 20) -> Gift {
-  Map.of(counts, ((item, count)) => (item, Portion { count, stack_limit }))
-}
 
 // Returns the due, given, mailed, taken back and shortfall.
 fn Player.set_due(edit self, count: Count) -> [Total; 5] {
-  expect amend(edit self, "a", gift_of(if count == 0 { [] } else { [("potion", count)] }))
+  expect amend(edit self, "a", potion_gift(count))
   entry = @receipts["a"].items["potion"]
   [entry.due(), entry.given, entry.mailed, entry.taken_back, entry.shortfall()]
-}
-
-fn Player.drink(edit self, count: Count) {
-  @inventory[0].count -= count
-  @spent.get_or_insert("potion", 0) += count
 }
 
 // Returns how many potions a recall would take now.
@@ -47,7 +34,7 @@ test "an excess comes out of the letters first" {
 test "a shortfall is never collected, but counts as had if the due rises" {
   var player = ann()
   _ = player.set_due(10)
-  player.drink(8)
+  drink(edit player, 8)
   if each(false, true) { player.spent = Map() }  // This game keeps no count.
   expect player.set_due(3) == [3, 10, 0, 2, 5]
   player.inventory[0].count += 9
@@ -62,10 +49,10 @@ test "use before a top-up doesn't count against it, and use after it does" {
   keeps_count = each(false, true)
   var player = ann()
   _ = player.set_due(5)
-  player.drink(12)
+  drink(edit player, 12)
   if not keeps_count { player.spent = Map() }
   expect player.set_due(11) == [11, 11, 0, 0, 0] and player.remaining() == 6
-  player.drink(2)
+  drink(edit player, 2)
   if not keeps_count { player.spent = Map() }
   expect player.remaining() == 4
 }
@@ -73,7 +60,7 @@ test "use before a top-up doesn't count against it, and use after it does" {
 test "an item whose due is as before keeps its count and its stacks" {
   var player = ann()
   _ = player.set_due(5)
-  player.drink(2)
+  drink(edit player, 2)
   before = copy player
   expect not amend(edit player, "a", gift_of([("potion", 5)], stack_limit: 2))
   expect amend(edit player, "a", gift_of([("gem", 1), ("potion", 5)], stack_limit: 2))
@@ -114,7 +101,6 @@ test "totals can pass the limit on a count, and never overflow" {
 }
 
 type Item = potion | gem | elixir
-type Few = Int where 1 <= it <= 30
 type Figures = Map<Item, (Few, Few)>
 
 fn gift_by(figures: Figures) -> Gift {

@@ -4,33 +4,14 @@ import ./campaign { Portion }
 import ./grant
 import ./letters { Letter }
 import ./player { Amended }
+import ./samples { Amount, Few, add_spent, ann, drink, give, potion_gift, take_back }
 import ./stacks { Lot }
-
-// Ann has ten potions of her own, and room for ten more.
-fn ann() -> Player {
-  Player { slots: 1, inventory: [Lot { item: "potion", count: 10 }] }
-}
-
-fn Player.give(edit self, id: Str, count: Count) {
-  expect grant.grant(edit self, id, Map.of_pairs([("potion", Portion { count, stack_limit: 20 })]))
-}
-
-fn Player.drink(edit self, count: Count) {
-  @inventory[0].count -= count
-  @spent.get_or_insert("potion", 0) += count
-}
-
-fn Player.take_back(edit self, id: Str) -> Int {
-  earlier = @receipts[id].items["potion"].taken_back
-  expect recall(edit self, id)
-  @receipts[id].items["potion"].taken_back - earlier
-}
 
 test "an untouched gift is all taken back, once" {
   var player = ann()
   expect not recall(edit player, "a")
-  player.give("a", 30)
-  expect player.take_back("a") == 30
+  give(edit player, "a", 30)
+  expect take_back(edit player, "a") == 30
   expect not recall(edit player, "a")
   expect player.inventory == ann().inventory and player.mailbox.is_empty()
 }
@@ -38,50 +19,50 @@ test "an untouched gift is all taken back, once" {
 test "what was used isn't made up from the player's own items" {
   used = each(0..=15)
   var player = ann()
-  player.give("a", 5)
-  player.drink(used)
+  give(edit player, "a", 5)
+  drink(edit player, used)
   if each(false, true) { player.spent = Map() }  // This game keeps no count.
-  expect player.take_back("a") == max(5 - used, 0)
+  expect take_back(edit player, "a") == max(5 - used, 0)
 }
 
 test "items that were earned after the gift was used are kept" {
   var player = ann()
-  player.give("a", 5)
-  player.drink(4)
+  give(edit player, "a", 5)
+  drink(edit player, 4)
   player.inventory[0].count += 9
-  expect player.take_back("a") == 1
+  expect take_back(edit player, "a") == 1
 }
 
 test "an unopened letter is taken back, whatever else was used" {
   var player = ann()
-  player.give("a", 30)
-  player.drink(20)
-  expect player.take_back("a") == 20
+  give(edit player, "a", 30)
+  drink(edit player, 20)
+  expect take_back(edit player, "a") == 20
 }
 
 test "a used gift isn't made up from a later one" {
   var player = ann()
-  player.give("a", 5)
+  give(edit player, "a", 5)
   player.inventory[0].count -= 5
-  player.give("b", 5)
-  expect player.take_back("a") == 0
-  expect player.take_back("b") == 5
+  give(edit player, "b", 5)
+  expect take_back(edit player, "a") == 0
+  expect take_back(edit player, "b") == 5
 }
 
 test "recalling one gift doesn't look like using up another" {
   (first, second) = each(("a", "b"), ("b", "a"))
   var player = ann()
-  player.give("a", 7)
-  player.give("b", 7)
-  expect player.take_back(first) == 7 and player.take_back(second) == 7
+  give(edit player, "a", 7)
+  give(edit player, "b", 7)
+  expect take_back(edit player, first) == 7 and take_back(edit player, second) == 7
 }
 
 test "after the game resets its count, only the letter is taken" {
   var player = ann()
-  player.drink(1)
-  player.give("a", 30)
+  drink(edit player, 1)
+  give(edit player, "a", 30)
   player.spent = Map()
-  expect player.take_back("a") == 19
+  expect take_back(edit player, "a") == 19
 }
 
 test "a recall counts from the last amend, and adds to what was taken back" {
@@ -90,8 +71,8 @@ test "a recall counts from the last amend, and adds to what was taken back" {
   entry = Entry { given: 70, mailed: 9, own_before: -20, spent_before: 0, taken_back: 40, amended }
   var player = ann()
   player.receipts["a"] = Receipt { items: Map.of_pairs([("potion", entry)]) }
-  player.drink(3)
-  expect player.take_back("a") == 5 and player.inventory[0].count == 2
+  drink(edit player, 3)
+  expect take_back(edit player, "a") == 5 and player.inventory[0].count == 2
   expect player.receipts["a"].items["potion"].taken_back == 45
 }
 
@@ -104,7 +85,6 @@ table Fields         | text: Str                          | is_special: Bool {
 }
 
 type Item = potion | gem
-type Amount = Int where 0 <= it <= 30
 data Sample { item: Item, count: Amount, fields: Fields }
 
 fn Sample.json_text(self) -> Text {
@@ -162,19 +142,19 @@ test "what has become special isn't made up from the player's own items" {
   improved = each(1..=15)
   rare = lots([Sample { item: :potion, count: improved, fields: :rare }])
   var player = Player { ..ann(), slots: 2 }
-  player.give("a", 5)
+  give(edit player, "a", 5)
   player.inventory[0].count -= improved
   player.inventory.extend(rare)
-  expect player.take_back("a") == max(5 - improved, 0)
+  expect take_back(edit player, "a") == max(5 - improved, 0)
   expect player.inventory == [Lot { item: "potion", count: min(10, 15 - improved) }] + rare
 }
 
 test "a letter counts toward what a player holds, whatever fields it has" {
   mailbox = parcels([Sample { item: :potion, count: 3, fields: each(Fields.all) }])
   var player = Player { ..ann(), mailbox }
-  player.give("a", 5)
+  give(edit player, "a", 5)
   player.mailbox.clear()
-  expect player.take_back("a") == 2
+  expect take_back(edit player, "a") == 2
 }
 
 type FieldName = count | campaign | stet_version | text
@@ -224,7 +204,7 @@ test "whatever messages a player has or gets, they're kept, and a twin with none
   portion: (Few, Few),
   drunk: Amount,
 ) {
-  gift: Gift = Map.of_pairs([("potion", Portion { count: portion.0, stack_limit: portion.1 })])
+  gift = potion_gift(portion.0, stack_limit: portion.1)
   before = mail.map(letter => json.normalize(letter.json_text()))
   goods = mail.filter(letter => letter is :goods(_)).map(letter => letter.json_text())
   granted = [before, goods].map(letters => {
@@ -239,7 +219,7 @@ test "whatever messages a player has or gets, they're kept, and a twin with none
   arrived = later.map(note => json.normalize(note.json_text()))
   played = [with_letters(granted[0], letters_in(granted[0]) + arrived), granted[1]]
   taken = played.map(file => resaved(file, (edit found) => {
-    found.drink(min(drunk, 10))
+    drink(edit found, min(drunk, 10))
     recall(edit found, "a")
   }))
 
@@ -250,7 +230,6 @@ test "whatever messages a player has or gets, they're kept, and a twin with none
 // The model knows what a player's file can't: where each potion came from.
 type Source = own | first | second
 type Sender = Source where it is not :own
-type Few = Int where 1 <= it <= 30
 
 type Step =
   | give(Sender, Few)
@@ -282,8 +261,6 @@ fn Player.take_out(edit self) {
   stack.count -= 1
   @inventory.retain(each => each.count > 0)
 }
-
-fn Player.add_spent(edit self, count: Count) { @spent.get_or_insert("potion", 0) += count }
 
 // The game's way to add a potion, which returns false if there's no room.
 fn Player.pick_up(edit self) -> Bool {
@@ -323,14 +300,6 @@ fn Potions.remove(edit self, sender: Source, count: Int) {
   }
 }
 
-fn potion_gift(count: Count) -> Gift {
-  if count == 0 {
-    Map()
-  } else {
-    Map.of_pairs([("potion", Portion { count, stack_limit: 20 })])
-  }
-}
-
 type Slots = Int where 2 <= it <= 4
 
 // `counts_enchanted` says whether the game adds to `spent` when a potion becomes special.
@@ -344,7 +313,7 @@ fn play(steps: [Step], slots: Slots, counts_enchanted: Bool) {
   for step in steps + [Step.recall(:first), Step.recall(:second)] {
     match step {
       :give(sender, count) => if not given.has(sender) {
-        player.give(sender.name, count)
+        give(edit player, sender.name, count)
         model.add(sender, count, slots)
         given[sender] = count
         gone_before[sender] = gone
@@ -367,14 +336,14 @@ fn play(steps: [Step], slots: Slots, counts_enchanted: Bool) {
       }
       :recall(sender) => if given.has(sender) and not recalled.has(sender) {
         recalled.add(sender)
-        taken = player.take_back(sender.name)
+        taken = take_back(edit player, sender.name)
         expect taken <= model.from(sender)
         expect taken >= given[sender] - (gone - gone_before[sender])
         model.remove(sender, taken)
       }
       :drink(source) => if remove_one(edit model.carried, source) {
         player.take_out()
-        player.add_spent(1)
+        add_spent(edit player, 1)
         gone += 1
       }
       :earn => if player.pick_up() { model.carried.push(:own) }
@@ -391,7 +360,7 @@ fn play(steps: [Step], slots: Slots, counts_enchanted: Bool) {
       }
       :lose_letter => if player.mailbox.pop() is some(letter) {
         count = lot_in(letter).count
-        player.add_spent(count)
+        add_spent(edit player, count)
         for _ in 0..count { expect remove_one(edit model.letters, sender_of(letter)) }
         gone += count
       }
@@ -399,7 +368,7 @@ fn play(steps: [Step], slots: Slots, counts_enchanted: Bool) {
           and remove_one(edit model.carried, source) {
         player.take_out()
         player.inventory.push(rare_potion())
-        if counts_enchanted { player.add_spent(1) }
+        if counts_enchanted { add_spent(edit player, 1) }
         model.special += 1
         gone += 1
       }
@@ -414,7 +383,7 @@ fn play(steps: [Step], slots: Slots, counts_enchanted: Bool) {
       }
       :use_special => if player.inventory.find(rare_potion()) is some(at) {
         _ = player.inventory.remove(at)
-        player.add_spent(1)
+        add_spent(edit player, 1)
         model.special -= 1
         gone += 1
       }
@@ -485,8 +454,8 @@ test "if enchanting isn't counted, it holds for a player who earns nothing" (
 test "a potion that's earned after the gift is enchanted is kept only if the game counts that" {
   counts_enchanted = each(true, false)
   var player = Player { slots: 2, inventory: [] }
-  player.give("a", 1)
+  give(edit player, "a", 1)
   player.inventory = [rare_potion(), Lot { item: "potion", count: 1 }]
-  if counts_enchanted { player.add_spent(1) }
-  expect player.take_back("a") == if counts_enchanted { 0 } else { 1 }
+  if counts_enchanted { add_spent(edit player, 1) }
+  expect take_back(edit player, "a") == if counts_enchanted { 0 } else { 1 }
 }
