@@ -1,10 +1,10 @@
 #!/usr/bin/env python3
 """Checks on the real kernel that each way of using a player's file puts off each command."""
 import fcntl
-import os
 import shutil
-import subprocess
 from pathlib import Path
+
+from tool import start, write_list
 
 DEMO = Path(__file__).resolve().parent.parent / "demo"
 COMMANDS = [
@@ -24,13 +24,12 @@ WAYS = {
 
 
 def exit_code(folder, command):
-    arguments = [os.environ["PROGRAM"], *command, "--wait", "0s"]
-    return subprocess.run(arguments, cwd=folder, stdout=subprocess.DEVNULL).returncode
+    return start(*command, "--wait", "0s", cwd=folder).wait()
 
 
 for way, (mode, lock) in WAYS.items():
     shutil.copytree(DEMO, way)
-    Path(way, "less.csv").write_text("player,lost_minutes\nann,60\n")
+    write_list(f"{way}/less.csv", {"ann": 60})
     ann = Path(way, "players/ann.json")
     for command in COMMANDS:
         before = ann.read_bytes()

@@ -14,7 +14,8 @@ import time
 from collections import Counter
 from pathlib import Path
 
-PROGRAM = os.environ["PROGRAM"]
+from tool import start, write_campaign, write_list
+
 NAMES = [f"p{number}" for number in range(int(os.environ.get("PLAYERS", 3000)))]
 LOST = {name: number % 400 for number, name in enumerate(NAMES)}
 START = {"slots": 2, "inventory": [{"item": "potion", "count": 7}], "logins": 0}
@@ -46,10 +47,6 @@ def play(names):
         logins[name] += 1
 
 
-def start(*arguments):
-    return subprocess.Popen([PROGRAM, *arguments], stdout=subprocess.DEVNULL)
-
-
 def kill_once_changed(name, *arguments):
     path = Path(f"players/{name}.json")
     before = path.stat().st_ino  # Only the tool replaces files.
@@ -58,12 +55,6 @@ def kill_once_changed(name, *arguments):
         time.sleep(0.001)
     run.kill()
     run.wait()
-
-
-def write_terms(campaign, per_hour):
-    rewards = {"potion": {"per_hour": per_hour, "max": 50, "stack_limit": 20}}
-    terms = {"id": campaign, "minimum_minutes": 10, "rewards": rewards}
-    Path(f"{campaign}.json").write_text(json.dumps(terms))
 
 
 def check(rates):
@@ -82,10 +73,9 @@ def check(rates):
 os.mkdir("players")
 for name in NAMES:
     Path(f"players/{name}.json").write_text(json.dumps(START))
-rows = "".join(f"{name.upper() if lost % 2 else name},{lost}\n" for name, lost in LOST.items())
-Path("lost.csv").write_text("player,lost_minutes\n" + rows)
+write_list("lost.csv", {name.upper() if lost % 2 else name: lost for name, lost in LOST.items()})
 for campaign in "ab":
-    write_terms(campaign, per_hour=10)
+    write_campaign(campaign, per_hour=10, minimum_minutes=10)
 
 servers = [threading.Thread(target=play, args=[NAMES[n:400:4]], daemon=True) for n in range(4)]
 for server in servers:
@@ -101,7 +91,7 @@ check(rates=[10, 10])
 
 # The amend down is never finished, so the one up finds players at both of the earlier rates.
 for name, rate in [("p900", 2), ("p450", 15)]:
-    write_terms("a", per_hour=rate)
+    write_campaign("a", per_hour=rate, minimum_minutes=10)
     kill_once_changed(name, "amend", "players", "a.json", "lost.csv")
     Path("players/.compensate/a.progress").write_bytes(b"\xff\0")
 
@@ -109,7 +99,9 @@ assert start("amend", "players", "a.json", "lost.csv").wait() == 0
 check(rates=[15, 10])
 
 kill_once_changed("p1234", "recall", "players", "a")
-report = subprocess.check_output([PROGRAM, "recall", "players", "a"], text=True)
+recall = start("recall", "players", "a", stdout=subprocess.PIPE, text=True)
+report, _ = recall.communicate()
+assert recall.returncode == 0
 assert report == "player,item,given,taken_back,shortfall\n", report
 
 game_over.set()

@@ -9,6 +9,8 @@ import subprocess
 import time
 from pathlib import Path
 
+from tool import start, write_campaign, write_list
+
 NAMES = [f"p{number:03}" for number in range(200)]
 COMMANDS = [
     ["grant", "players", "a.json", "lost.csv"],
@@ -22,23 +24,20 @@ JOBS = {
 }
 
 
-def start(command):
-    arguments = [os.environ["PROGRAM"], *command, "--wait", "0s"]
-    return subprocess.Popen(arguments, stdout=subprocess.DEVNULL, stderr=subprocess.DEVNULL)
+def start_quietly(command):
+    return start(*command, "--wait", "0s", stderr=subprocess.DEVNULL)
 
 
 def set_up(command):
     for folder in ["players", "backups", "archive"]:
         os.mkdir(folder)
-    rewards = {"potion": {"per_hour": 10, "max": 50, "stack_limit": 20}}
-    Path("a.json").write_text(json.dumps({"id": "a", "rewards": rewards}))
-    for file, minutes in [("lost.csv", 60), ("less.csv", 30)]:
-        rows = "".join(f"{name},{minutes}\n" for name in NAMES)
-        Path(file).write_text("player,lost_minutes\n" + rows)
+    write_campaign("a")
+    write_list("lost.csv", dict.fromkeys(NAMES, 60))
+    write_list("less.csv", dict.fromkeys(NAMES, 30))
     for name in NAMES:
         Path(f"players/{name}.json").write_text('{"slots": 2, "inventory": []}')
     if command != COMMANDS[0]:
-        assert start(COMMANDS[0]).wait() == 0
+        assert start_quietly(COMMANDS[0]).wait() == 0
     for name in NAMES:
         player = json.loads(Path(f"players/{name}.json").read_text())
         Path(f"backups/{name}.json").write_text(json.dumps({**player, "restored": True}))
@@ -47,7 +46,7 @@ def set_up(command):
 def check(job, command):
     set_up(command)
     inodes = {name: os.stat(f"players/{name}.json").st_ino for name in NAMES}
-    run = start(command)
+    run = start_quietly(command)
     for number, (before, name) in enumerate(zip(NAMES[::2], NAMES[1::2])):
         while os.stat(f"players/{before}.json").st_ino == inodes[before] and run.poll() is None:
             pass
