@@ -37,8 +37,8 @@ The only exceptions are the limits that README.md gives.
 
 ### Players' files
 - A recall's players are the visible `.json` files in any of five listings of the folder, made over
-  a second. So are a list's, if any row has no exact file. A damaged file or a symbolic link counts.
-  Rows are matched once, as the run starts.
+  a second. So are a list's, if any row has no exact file, and only then does it spend that second.
+  A damaged file or a symbolic link counts. Rows are matched once, as the run starts.
 - A player is busy if their file has any lock on it, or is open for writing. Linux tells that last
   only to the file's owner, or to root with CAP_LEASE. No command waits for one who needs no change.
 - A file that's missing, damaged or a symbolic link fails, and is never made or mended. That goes
@@ -70,7 +70,10 @@ The only exceptions are the limits that README.md gives.
 - In a table, a `'` is put before a name that a spreadsheet would take for a formula.
 - An amend's summary counts a player as amended if it saved them, even with only a shortfall, or
   with their first gift. One who has no receipt and isn't eligible isn't counted.
-- A shortfall doesn't change the exit code.
+- Every row that's matched in other capitals is named, eligible or not, in the list's order. The
+  tables are in the order of the files' names.
+- Naming such a row, or a paid player who's away, changes neither the table, the summary nor the
+  exit code. A shortfall doesn't change the exit code.
 
 ### The tool's own files
 - The progress file keeps everyone who was ever paid, whatever later lists say. So a recall names,

@@ -63,7 +63,7 @@ Paying 50,000 players has taken from 30 seconds to three minutes, depending on t
 |-|-|
 | 0 | Everyone is done, and it's on the disk. |
 | 1 | Some players failed and are named, or the table couldn't be printed. Others may be busy too. |
-| 2 | The run stopped for bad input, a folder error, or a campaign that's running, recalled or unknown. |
+| 2 | It stopped for bad input, a folder error, or a running, recalled or unknown campaign. |
 | 3 | Only busy players are left. |
 
 **To resume, run the same command again.** The players' receipts decide who has been paid, so nobody
@@ -104,12 +104,8 @@ is paid twice. The table covers the earlier runs too.
 
 A row means the player with exactly that name, even if their file is busy or damaged. Failing that,
 it means the one whose name differs only in the case of A to Z, so `ANN` finds `ann.json`, but `É`
-isn't `é`. Items and campaign ids have to match exactly. If any row has no exact file, the run first
-spends a second or more listing the folder.
-
-Before it changes anyone, a run names each row that it matched in other capitals, eligible or not,
-in the list's order, as in `Ann: taken to mean ann`. That changes neither the table nor the exit
-code. The player then goes by their file's name in messages, and in the tables and their order.
+isn't `é`. The run says so before it changes anyone, as in `ANN: taken to mean ann`, and then goes
+by the file's name. Items and campaign ids have to match exactly.
 
 A row that fits several players, or none, fails by its listed name, and the others go on. A grant
 doesn't fail a row that isn't eligible. A name that begins with a dot, or has a slash or a NUL, fits
@@ -137,8 +133,7 @@ ends with nobody paid and nobody busy neither adds a sign nor removes one, but c
 it runs. A recall stops a running grant or amend, and its id can't be used again.
 
 A recall and its dry run name each player whom the progress file has as paid, but whose file is
-gone, as in `wendell: was paid, but has no file`. That changes neither the table, the summary nor
-the exit code. Run the recall again if they come back.
+gone, as in `wendell: was paid, but has no file`. Run the recall again if they come back.
 
 ### Special stacks and messages
 
