@@ -18,6 +18,9 @@ pub table Payout | verb: Str | job: standing.Job {
 pub data Plan { payout: Payout, id: Text, dues: Map<Text, Gift>, ambiguous: Set<Text> }
 
 pub fn plan(payout: Payout, terms: Campaign, rows: Matched) -> Plan {
+  // Only a listed player gets a turn.
+  claim every name, _ in result.dues { rows.lost.has(name) }
+
   dues = match payout {
     :grant => eligible_gifts(terms, rows.lost)
     :amend => listed_dues(terms, rows.lost)
